@@ -1,0 +1,26 @@
+// The smoothing settings that a fit chooses among.
+
+// How far an estimate moves toward each new day's sales: 0 ignores the day, and 1 forgets the past.
+pub type Weight = F32 where 0.0 <= it <= 1.0
+
+// The weights that Holt-Winters calls alpha, beta and gamma.
+pub data Settings { level: Weight, trend: Weight, season: Weight }
+
+// 300 settings. Each list starts with its smallest weight, so a tie goes to the steadiest settings.
+pub const default_grid: List<Settings> = grid(
+  [0.02, 0.05, 0.1, 0.15, 0.2, 0.3, 0.4, 0.5, 0.7, 0.9],
+  [0.0, 0.01, 0.03, 0.1, 0.2],
+  [0.05, 0.1, 0.15, 0.2, 0.3, 0.5],
+)
+
+// Returns every combination of the weights, ordered by level, then by trend and then by season.
+pub fn grid(levels: [Weight], trends: [Weight], seasons: [Weight]) -> List<Settings> {
+  var all = List<Settings>()
+  for level in levels {
+    for trend in trends {
+      for season in seasons { all.push(Settings { level, trend, season }) }
+    }
+  }
+
+  all
+}
