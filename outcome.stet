@@ -1,0 +1,21 @@
+// What the package says about one product.
+import ./smoothing { Settings }
+
+pub data Forecast {
+  // Tomorrow's demand if the shop opens. It isn't rounded, so the caller chooses which way to err.
+  units: F32,
+
+  // The root mean square of the misses that these settings made, each forecasting one day ahead.
+  typical_error: F32,
+
+  settings: Settings,
+}
+
+pub type Outcome =
+  | fitted(Forecast)
+  // The history needs this many more open days, on weekdays that it already has sales for.
+  | too_short(Size)
+  // The product has never been on sale on tomorrow's weekday, so a forecast would be a guess.
+  | unseen_weekday
+  // With each of the settings, the misses grew until they overflowed.
+  | unstable
