@@ -1,3 +1,6 @@
+import random
+import sim
+import ./bench/made_up
 import ./samples { days, fitted }
 
 const halves = Settings { level: 0.5, trend: 0.5, season: 0.5 }
@@ -80,4 +83,70 @@ test "a product that's only baked on Saturdays is forecast for Saturdays" {
   weeks = List.filled_by(8 * 7, at => if at % 7 == 0 { Day.sold(12) } else { Day.closed })
   expect fitted(alone(weeks)).units == 12.0
   expect alone(weeks + [Day.sold(12)]) == :unseen_weekday
+}
+
+// Histories of all lengths, with many near the shortest that can be fitted.
+fn any_histories(edit rng: random.Rng, count: Size) -> List<List<Day>> {
+  List.filled_by(count, _ => {
+    size = rng.below(if rng.chance(0.5) { 25 } else { 90 })
+    made_up.history(edit rng, size)
+  })
+}
+
+// There are few weights to choose from, and they include both ends, so ties are common.
+fn any_candidates() -> List<Settings> {
+  weights: List<Weight> = [0.0, 0.1, 0.3, 0.9, 1.0]
+  List.filled_by(1 + Sim.below(10), _ => {
+    Settings { level: sim.one_of(weights), trend: sim.one_of(weights), season: sim.one_of(weights) }
+  })
+}
+
+test "each product gets what the plain version gives it alone, in any company" (seed: u32) {
+  var rng = random.new(seed)
+  var histories = any_histories(edit rng, rng.below(40))
+  candidates = any_candidates()
+  for _ in 0..2 {
+    for product, result in forecast_all(histories, candidates) {
+      expect result == plain.forecast(histories[product], candidates)
+    }
+
+    rng.shuffle(edit histories)
+  }
+}
+
+test "so does a product with any sales and closures at all" (a: List<Day>, b: List<Day>) {
+  histories: List<List<Day>> = [a + b + a, b + a + a + b + b, b]
+  candidates = any_candidates()
+  expect forecast_all(histories, candidates) == plain.forecast_all(histories, candidates)
+}
+
+test "no candidate fits better by itself than the one that's chosen" (seed: u32) {
+  var rng = random.new(seed)
+  histories = any_histories(edit rng, 8)
+  candidates = any_candidates()
+  chosen = forecast_all(histories, candidates)
+  for candidate in candidates {
+    for product, single in forecast_all(histories, [candidate]) {
+      if single is :fitted(other) {
+        expect fitted(chosen[product]).typical_error <= other.typical_error
+      }
+    }
+  }
+}
+
+test "closing before the first sale, or for whole weeks, changes nothing" (seed: u32) {
+  var rng = random.new(seed)
+  history = made_up.history(edit rng, 60)
+  at = rng.below(61)
+  late_start = List.filled(rng.below(10), Day.closed) + history
+  holiday = history[..at] + List.filled(7 * rng.between(1, 3), Day.closed) + history[at..]
+  outcomes = forecast_all([history, late_start, holiday], any_candidates())
+  expect outcomes[1] == outcomes[0] and outcomes[2] == outcomes[0]
+}
+
+test "a weekday that opens late starts from the level of its time" {
+  // Sales have doubled by the time of the first Sunday, which sells 25 more than other days.
+  no_sundays = days("x 50 50 50 50 50 50  x 100 100 100 100 100 100  x 100 100 100 100 100 100")
+  history = no_sundays + days("125 100 100 100 100 100 100")
+  expect fitted(alone(history, [Settings { level: 1.0, trend: 0.0, season: 0.0 }])).units == 125.0
 }
