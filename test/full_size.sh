@@ -1,0 +1,16 @@
+#!/bin/sh
+# Other tests run vector code a lane at a time. This one runs the real instructions, with and without
+# AVX-512, on 2,000 products, 730 days and 300 settings, and checks each answer and the time.
+set -e
+
+work=$(mktemp -d)
+trap 'rm -rf "$work"' EXIT
+
+for flag in "" --no-avx512; do
+  stet build bench/main.stet $flag -o "$work/bench"
+  "$work/bench" > "$work/report" || { cat "$work/report"; exit 1; }
+  cat "$work/report"
+
+  ms=$(sed -n 's/^full histories: \([0-9]*\) ms,.* of 2000 fitted$/\1/p' "$work/report")
+  test "$ms" -lt 5000
+done
