@@ -2,6 +2,8 @@
 
 pub const week = 7
 
+pub type Weekday = Int where 0 <= it < week
+
 // The fewest days that settings may be judged on.
 pub const min_scored_days = 7
 
@@ -10,8 +12,7 @@ pub const min_scored_days = 7
 pub type Day = sold(u32) | closed
 
 // Whether the product was ever on sale on a weekday. Weekday 0 is that of the history's first day.
-pub fn was_open_on(history: [Day], weekday: Size) -> Bool {
-  require weekday < week
+pub fn was_open_on(history: [Day], weekday: Weekday) -> Bool {
   claim result == any at in 0..history.size { at % 7 == weekday and history[at] is :sold(_) }
 
   for at in weekday..history.size by week {

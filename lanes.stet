@@ -3,7 +3,7 @@
 // A lane has to give the plain version's answer to the last bit, so it does the same float
 // operations in the same order. Don't regroup a sum here or fuse a multiply with an add.
 import ./batch { Batch, Row, no_sales, width }
-import ./history { Day, week }
+import ./history { Day, Weekday, week }
 import ./smoothing { Settings }
 
 // How many settings go through the days together. Each day depends on the one before, so with
@@ -64,55 +64,46 @@ simd fn smooth(batch: Batch, settings: [Settings; tile]) -> Trials {
   }
 
   zeros = [[F32(0); width]; tile]
-  var level = copy zeros, trend = copy zeros, squared_error = copy zeros, season = [zeros; week]
-  var weekday: Size = 0
-  for day in 0..batch.sales.size {
-    var sales = batch.sales[day]
+  var level = copy zeros, trend = copy zeros, squared_error = copy zeros, seasons = [zeros; week]
+  var weekday: Weekday = 0
+  for day, sales in batch.sales {
+    // Indexing by the weekday inside the loops below would keep their rows out of registers.
+    var season = seasons[weekday]
 
-    // A weekday's first sales only set its season. For the rest of the step that lane is closed.
-    first_sales = batch.first_sales[day]
-    if first_sales != 0 {
+    // A weekday's first sales only set its season.
+    if batch.first_sales[day] is some(firsts) {
       for j in 0..tile {
         for k in 0..width {
-          (start, kept) = (sales[k] - level[j][k], season[weekday][j][k])
-          season[weekday][j][k] = if has_lane(first_sales, k) { start } else { kept }
+          (start, kept) = (firsts[k] - level[j][k], season[j][k])
+          season[j][k] = if firsts[k] != no_sales { start } else { kept }
         }
-      }
-
-      for k in 0..width {
-        sales[k] = if has_lane(first_sales, k) { no_sales } else { sales[k] }
       }
     }
 
-    // In a closed lane the trend isn't applied and the miss is 0, so nothing changes.
+    // In a lane with no sales the trend isn't applied and the miss is 0, so nothing changes.
     for j in 0..tile {
       for k in 0..width {
         is_open = sales[k] != no_sales
         base = if is_open { level[j][k] + trend[j][k] } else { level[j][k] }
-        difference = (sales[k] - season[weekday][j][k]) - base
+        difference = (sales[k] - season[j][k]) - base
         miss = if is_open { difference } else { 0.0 }
         level[j][k] = base + level_gain[j] * miss
         trend[j][k] += trend_gain[j] * miss
-        season[weekday][j][k] += season_gain[j] * miss
+        season[j][k] += season_gain[j] * miss
         squared_error[j][k] += miss * miss
       }
     }
 
+    seasons[weekday] = season
     weekday = if weekday == week - 1 { 0 } else { weekday + 1 }
   }
 
   var tomorrow = zeros
   for j in 0..tile {
     for k in 0..width {
-      tomorrow[j][k] = (level[j][k] + trend[j][k]) + season[weekday][j][k]
+      tomorrow[j][k] = (level[j][k] + trend[j][k]) + seasons[weekday][j][k]
     }
   }
 
   Trials { squared_error, tomorrow }
-}
-
-inline fn has_lane(lanes: u32, lane: Int) -> Bool {
-  require 0 <= lane < width
-
-  (lanes & (u32(1) << lane)) != 0
 }
