@@ -150,3 +150,10 @@ test "a weekday that opens late starts from the level of its time" {
   history = no_sundays + days("125 100 100 100 100 100 100")
   expect fitted(alone(history, [Settings { level: 1.0, trend: 0.0, season: 0.0 }])).units == 125.0
 }
+
+test "outcomes come back in the order of the histories, across several batches" {
+  count = each(15, 16, 17, 50)
+  histories = List.filled_by(count, at => List.filled(14 + at * 7 % 11, Day.sold(u32(at))))
+  units = forecast_all(histories, [halves]).map(result => fitted(result).units)
+  expect units == List.filled_by(count, at => F32(at))
+}

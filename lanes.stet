@@ -2,6 +2,7 @@
 //
 // A lane has to give the plain version's answer to the last bit, so it does the same float
 // operations in the same order. Don't regroup a sum here or fuse a multiply with an add.
+import parallel
 import ./batch { Batch, Row, no_sales, width }
 import ./history { Day, Weekday, week }
 import ./smoothing { Settings }
@@ -13,6 +14,8 @@ const tile = 4
 // A product's best settings. If they all overflowed, squared_error is infinite.
 pub data Fit { candidate: Size, squared_error: F32, tomorrow: F32 }
 
+const no_fit = Fit { candidate: 0, squared_error: F32.infinity(), tomorrow: 0.0 }
+
 // What a tile of settings made of a batch.
 type Trials { squared_error: [Row; tile], tomorrow: [Row; tile] }
 
@@ -20,18 +23,22 @@ type Trials { squared_error: [Row; tile], tomorrow: [Row; tile] }
 pub fn best_fits(histories: [List<Day>], candidates: [Settings]) -> List<Fit> {
   require not candidates.is_empty()
 
-  var fits = List<Fit>()
-  for products in List<Size>.filled_by(histories.size, product => product).chunks(width) {
-    fits.extend(fit_batch(Batch(histories, products), candidates)[..products.size])
-  }
+  // A batch takes as long as its longest history, so those of like length go together.
+  var order = List<Size>.filled_by(histories.size, product => product)
+  order.sort_by_int(product => histories[product].size)
+  batch_fits = parallel.map(order.chunks(width).list(), products => {
+    fit_batch(Batch(histories, products), candidates)
+  })
 
+  var fits = List.filled(histories.size, no_fit)
+  for place, product in order { fits[product] = batch_fits[place / width][place % width] }
   fits
 }
 
 fn fit_batch(batch: Batch, candidates: [Settings]) -> [Fit; width] {
   require not candidates.is_empty()
 
-  var best = [Fit { candidate: 0, squared_error: F32.infinity(), tomorrow: 0.0 }; width]
+  var best = [no_fit; width]
   for first in 0..candidates.size by tile {
     // The last tile may have spare places, whose results are ignored.
     count = min(tile, candidates.size - first)
