@@ -42,6 +42,34 @@ pub fn forecast_all(
 ) -> List<Outcome> {
   require not candidates.is_empty()
   tested claim same as plain.forecast_all
+  claim result.size == histories.size
+
+  // Nobody is told to bake a negative amount, or one that isn't a number.
+  claim every each in result {
+    if each is :fitted(forecast) { forecast.units >= 0.0 and forecast.units.is_finite() }
+  }
+
+  // A history is flagged as too short exactly when it has fewer than seven days to be scored on.
+  claim every at, history in histories {
+    scored = sales.scored_among_first(history, history.size)
+    if result[at] is :too_short(missing) {
+      scored < 7 and missing == 7 - scored
+    } else {
+      scored >= 7
+    }
+  }
+
+  // Fourteen open days are always enough, however they're spread.
+  claim every at, history in histories {
+    if history.count(day => day is :sold(_)) >= 14 { result[at] is not :too_short(_) }
+  }
+
+  // A forecast is only given for a weekday that the product has been on sale on.
+  claim every at, history in histories {
+    if result[at] is :fitted(_) {
+      any day in 0..history.size { day % 7 == history.size % 7 and history[day] is :sold(_) }
+    }
+  }
 
   fits = lanes.best_fits(histories, candidates)
   List.filled_by(histories.size, product => outcome(histories[product], fits[product], candidates))

@@ -22,12 +22,37 @@ pub fn was_open_on(history: [Day], weekday: Weekday) -> Bool {
   false
 }
 
-// Counts the days that settings are judged on. Those are the open days, apart from each weekday's
-// first, which only gives that weekday its starting value.
+// Settings are judged on the open days, apart from each weekday's first, which only gives that
+// weekday its starting value.
+pub spec fn scored_among_first(history: [Day], count: Int) -> Int {
+  require 0 <= count <= history.size
+  decreases count
+
+  if count == 0 { return 0 }
+  last = count - 1
+  is_repeat = any at in 0..last { at % 7 == last % 7 and history[at] is :sold(_) }
+  scored_among_first(history, last) + if history[last] is :sold(_) and is_repeat { 1 } else { 0 }
+}
+
 pub fn scored_days(history: [Day]) -> Size {
-  var count = history.count(day => day is :sold(_))
-  for weekday in 0..week {
-    if was_open_on(history, weekday) { count -= 1 }
+  claim result == scored_among_first(history, history.size)
+
+  // Only one day of each weekday goes unscored.
+  claim result >= history.count(day => day is :sold(_)) - 7
+
+  var count: Size = 0, was_open = [false; week]
+  for at, day in history {
+    invariant count == scored_among_first(history, at)
+    invariant every weekday in 0..7 {
+      was_open[weekday]
+        == any earlier in 0..at { earlier % 7 == weekday and history[earlier] is :sold(_) }
+    }
+
+    invariant count + was_open.count(is_open => is_open)
+      == history[..at].count(each => each is :sold(_))
+
+    if day is :closed { continue }
+    if was_open[at % week] { count += 1 } else { was_open[at % week] = true }
   }
 
   count
