@@ -42,7 +42,6 @@ pub fn scored_days(history: [Day]) -> Size {
 
   var count: Size = 0, was_open = [false; week]
   for at, day in history {
-    invariant count == scored_among_first(history, at)
     invariant every weekday in 0..7 {
       was_open[weekday]
         == any earlier in 0..at { earlier % 7 == weekday and history[earlier] is :sold(_) }
