@@ -20,7 +20,7 @@ fn advice(outcome: Outcome) -> Text {
       amount = "bake {forecast.units.round()}, give or take {forecast.typical_error.round()}"
       "{amount} (level {s.level}, trend {s.trend}, season {s.season})"
     }
-    :too_short(days) => "too new to forecast, needs {days.with_noun("more day", "more days")}"
+    :too_short(days) => "too new, needs at least {days.with_noun("more day", "more days")}"
     :unseen_weekday => "never sold on this weekday"
     :unstable => "none of the settings fit"
   }

@@ -7,7 +7,7 @@ test "the demo prints a baking list" {
     "Sourdough     bake 83, give or take 3 (level 0.02, trend 0.2, season 0.2)",
     "Croissant     bake 156, give or take 8 (level 0.5, trend 0.2, season 0.5)",
     "Stollen       bake 4, give or take 3 (level 0.7, trend 0.2, season 0.5)",
-    "Cardamom bun  too new to forecast, needs 4 more days",
+    "Cardamom bun  too new, needs at least 4 more days",
     "Lunch roll    never sold on this weekday",
   ]
 }
