@@ -15,3 +15,10 @@
 5. A day when the shop was closed doesn't count as a day when nobody wanted bread, and doesn't
    shift my weekdays.
 6. Two thousand products, two years and a few hundred settings take seconds at most.
+
+## Other rules
+- A history is never too old: after a long closure, the forecast carries on from the last open day.
+- Misses are scored before a negative forecast is raised to 0, so a dying product's typical error
+  can be a little high.
+- An unusually large order counts like any other day's sales.
+- Ties are exact ties of the F32 sum of squared errors, with no tolerance.
