@@ -4,6 +4,7 @@
 import random
 import ../bakery
 import ../plain
+import ./chain
 import ./made_up
 
 // Returns whether the two versions agree.
@@ -50,5 +51,8 @@ fn main() -> u8 {
     made_up.history(edit rng, size)
   })
 
-  if compare("full histories", full) and compare("mixed lengths", mixed) { 0 } else { 1 }
+  agree = compare("full histories", full)
+    and compare("mixed lengths", mixed)
+    and compare("a chain's shop", chain.shop(edit rng, products))
+  if agree { 0 } else { 1 }
 }
