@@ -42,15 +42,15 @@ pub fn forecast_all(
 ) -> List<Outcome> {
   require not candidates.is_empty()
   tested claim same as plain.forecast_all
-  claim result.size == histories.size
+  tested claim result.size == histories.size
 
   // Nobody is told to bake a negative amount, or one that isn't a number.
-  claim every each in result {
+  tested claim every each in result {
     if each is :fitted(forecast) { forecast.units >= 0.0 and forecast.units.is_finite() }
   }
 
   // A history is flagged as too short exactly when it has fewer than seven days to be scored on.
-  claim every at, history in histories {
+  tested claim every at, history in histories {
     scored = sales.scored_among_first(history, history.size)
     if result[at] is :too_short(missing) {
       scored < 7 and missing == 7 - scored
@@ -60,12 +60,12 @@ pub fn forecast_all(
   }
 
   // Fourteen open days are always enough, however they're spread.
-  claim every at, history in histories {
+  tested claim every at, history in histories {
     if history.count(day => day is :sold(_)) >= 14 { result[at] is not :too_short(_) }
   }
 
   // A forecast is only given for a weekday that the product has been on sale on.
-  claim every at, history in histories {
+  tested claim every at, history in histories {
     if result[at] is :fitted(_) {
       any day in 0..history.size { day % 7 == history.size % 7 and history[day] is :sold(_) }
     }
@@ -76,15 +76,15 @@ pub fn forecast_all(
 }
 
 fn outcome(history: [Day], fit: lanes.Fit, candidates: [Settings]) -> Outcome {
-  scored_days = sales.scored_days(history)
-  if scored_days < sales.min_scored_days { return :too_short(sales.min_scored_days - scored_days) }
+  missing = sales.missing_days(history)
+  if missing > 0 { return :too_short(missing) }
   if not sales.was_open_on(history, history.size % sales.week) { return :unseen_weekday }
   if not (fit.squared_error.is_finite() and fit.tomorrow.is_finite()) { return :unstable }
 
   :fitted(Forecast {
     // A falling trend can carry the model below zero.
     units: if fit.tomorrow > 0.0 { fit.tomorrow } else { 0.0 },
-    typical_error: (fit.squared_error / F32(scored_days)).sqrt(),
+    typical_error: (fit.squared_error / F32(fit.scored_days)).sqrt(),
     settings: candidates[fit.candidate],
   })
 }

@@ -1,5 +1,7 @@
 // Lays out several products' histories side by side, one in each lane of a vector.
-import ./history { Day, week }
+import hint
+import masks
+import ./history { Day, Weekday, week }
 
 // One AVX-512 vector, or two of AVX2's.
 pub const width = 16
@@ -9,38 +11,152 @@ pub type Row = [F32; width]
 // Marks a lane that has nothing in a row, as on a closed day. Real sales are never negative.
 pub const no_sales: F32 = -1.0
 
-// The histories all end on the last day. A shorter one is padded at its start with closed days,
-// which change nothing in a fit, and so is a lane that has no product.
-pub data Batch {
-  // For each day, the sales that settings are scored on.
-  sales: List<Row>,
+// The first sales of a weekday, in the lanes that have already been scored on other weekdays. Their
+// season starts from the level of its time, which depends on the settings.
+pub data LateStart { row: Size, sales: Row }
 
-  // The sales of products that are open on that weekday for the first time. Most days have none.
-  first_sales: List<Row?>,
-} where first_sales.size == sales.size
+// The histories all end on the last day. A shorter one is padded at its start with closed days,
+// which change nothing in a fit, and so is a lane that has no product. A day has no row if nothing
+// happens on it in any lane, as on the shop's holidays.
+pub data Batch {
+  // For each row, the sales that settings are scored on, and their weekday.
+  sales: List<Row>,
+  weekdays: List<Weekday>,
+
+  // Until a day is scored the level is 0, so a weekday's season starts as its first sales.
+  first_seasons: [Row; week] = [[0.0; width]; week],
+
+  // In the order of their rows.
+  late_starts: List<LateStart> = [],
+
+  tomorrow: Weekday,
+  scored_days: [Int; width] = [0; width],
+}
 
 // Lane k gets the product whose position in `histories` is products[k].
 pub fn Batch.new(histories: [List<Day>], products: [Size]) -> Batch {
   require products.size <= width
 
   days = products.map(product => histories[product].size).max() else 0
-  var sales = List.filled(days, [no_sales; width]), first_sales = List<Row?>.filled(days, none)
-  for lane, product in products {
-    history = histories[product]
-    var was_open = [false; week]
-    for at, day in history {
-      :sold(units) = day else continue
-      row = days - history.size + at
-      if was_open[at % week] {
-        sales[row][lane] = F32(units)
-      } else {
-        var firsts = first_sales[row] else [no_sales; width]
-        firsts[lane] = F32(units)
-        first_sales[row] = firsts
-        was_open[at % week] = true
+  var batch = Batch {
+    sales: List.filled(days, [0.0; width]),
+    weekdays: List.filled(days, 0),
+    tomorrow: days % week,
+  }
+
+  var block: Block = [[closed; width]; block_days], progress = Progress {}
+  for first_day in 0..days by block_days {
+    read_block(edit block, histories, products, days - first_day)
+    batch.add(block, min(block_days, days - first_day), edit progress)
+  }
+
+  batch.sales.truncate(progress.rows)
+  batch.weekdays.truncate(progress.rows)
+  batch
+}
+
+const block_days = 32
+
+// Some days of every lane, on their way from the histories to the rows. Vector instructions can't
+// read a Day, so as little as possible is done to each before it's here.
+type Block = [[Int; width]; block_days]
+
+const closed = -1
+
+inline fn units_or_closed(day: Day) -> Int {
+  if day is :sold(units) { Int(units) } else { closed }
+}
+
+// Fills the block with the days from `days_left` before the end. The days outside a history are
+// left as they are.
+fn read_block(edit block: Block, histories: [List<Day>], products: [Size], days_left: Size) {
+  require products.size <= width
+
+  hint.no_inline()
+  var has_edge = days_left < block_days
+  if not has_edge {
+    for lane, product in products {
+      history = histories[product]
+      from = history.size - days_left
+      for ahead in 0..3 { history.prefetch(from + 2 * block_days + 12 * ahead) }
+      if from < 0 {
+        has_edge = true
+        continue
       }
+
+      days = history[from..from + block_days]
+      for day in 0..block_days { block[day][lane] = units_or_closed(days[day]) }
     }
   }
 
-  Batch { sales, first_sales }
+  if not has_edge { return }
+  for lane, product in products {
+    history = histories[product]
+    from = history.size - days_left
+    if from >= 0 and days_left >= block_days { continue }
+    for day in max(0, -from)..min(block_days, days_left) {
+      block[day][lane] = units_or_closed(history[from + day])
+    }
+  }
+}
+
+// How far a batch has been laid out. The masks have a bit for each lane.
+type Progress {
+  rows: Size = 0,
+  weekday: Weekday = 0,
+  was_open: [u16; week] = [0; week],
+  was_scored: u16 = 0,
+}
+
+// Adds the rows for a block's first few days.
+simd fn Batch.add(edit self, block: Block, days: Size, edit progress: Progress) {
+  require days <= block_days
+
+  var rows = progress.rows, weekday = progress.weekday, counts = [u32(0); width]
+  for day in 0..days {
+    var row = [F32(0); width]
+    for k in 0..width {
+      units = F32(u32.wrap(block[day][k]))
+      row[k] = if block[day][k] == closed { no_sales } else { units }
+      counts[k] += if row[k] == no_sales { 0 } else { 1 }
+    }
+
+    @sales[rows] = row
+    @weekdays[rows] = weekday
+    open = masks.bitmask_x16(k => row[k] != no_sales)
+    if open & ~progress.was_open[weekday] != 0 {
+      hint.cold_path()
+      if @start_weekday(rows, open, edit progress) { rows += 1 }
+    } else if open != 0 {
+      progress.was_scored |= open
+      rows += 1
+    }
+
+    weekday = if weekday == week - 1 { 0 } else { weekday + 1 }
+  }
+
+  (progress.rows, progress.weekday) = (rows, weekday)
+  for k in 0..width { @scored_days[k] += counts[k] }
+}
+
+// Takes the first sales of its weekday out of a row. Returns whether the row is still needed.
+fn Batch.start_weekday(edit self, row: Size, open: u16, edit progress: Progress) -> Bool {
+  hint.no_inline()
+  weekday = @weekdays[row]
+  scored = open & progress.was_open[weekday]
+  late = open & ~scored & progress.was_scored
+  progress.was_open[weekday] |= open
+  progress.was_scored |= scored
+
+  var late_sales = [no_sales; width], left = u64(open & ~scored)
+  while left != 0 {
+    k = masks.first_set_bit(left)
+    left = masks.clear_first_set_bit(left)
+    units = replace(edit @sales[row][k], no_sales)
+    if (late >> k) & 1 == 1 { late_sales[k] = units } else { @first_seasons[weekday][k] = units }
+    @scored_days[k] -= 1
+  }
+
+  if late != 0 { @late_starts.push(LateStart { row, sales: late_sales }) }
+  scored | late != 0
 }

@@ -34,11 +34,12 @@ pub spec fn scored_among_first(history: [Day], count: Int) -> Int {
   scored_among_first(history, last) + if history[last] is :sold(_) and is_repeat { 1 } else { 0 }
 }
 
-pub fn scored_days(history: [Day]) -> Size {
-  claim result == scored_among_first(history, history.size)
+// How many more days have to be scored before there are enough. It stops reading once there are.
+pub fn missing_days(history: [Day]) -> Size {
+  tested claim result == max(0, 7 - scored_among_first(history, history.size))
 
   // Only one day of each weekday goes unscored.
-  claim result >= history.count(day => day is :sold(_)) - 7
+  tested claim result <= max(0, 14 - history.count(day => day is :sold(_)))
 
   var count: Size = 0, was_open = [false; week]
   for at, day in history {
@@ -52,7 +53,8 @@ pub fn scored_days(history: [Day]) -> Size {
 
     if day is :closed { continue }
     if was_open[at % week] { count += 1 } else { was_open[at % week] = true }
+    if count == min_scored_days { return 0 }
   }
 
-  count
+  min_scored_days - count
 }

@@ -4,7 +4,7 @@
 // operations in the same order. Don't regroup a sum here or fuse a multiply with an add.
 import parallel
 import ./batch { Batch, Row, no_sales, width }
-import ./history { Day, Weekday, week }
+import ./history { Day, week }
 import ./smoothing { Settings }
 
 // How many settings go through the days together. Each day depends on the one before, so with
@@ -12,9 +12,9 @@ import ./smoothing { Settings }
 const tile = 4
 
 // A product's best settings. If they all overflowed, squared_error is infinite.
-pub data Fit { candidate: Size, squared_error: F32, tomorrow: F32 }
+pub data Fit { candidate: Size, squared_error: F32, tomorrow: F32, scored_days: Size }
 
-const no_fit = Fit { candidate: 0, squared_error: F32.infinity(), tomorrow: 0.0 }
+const no_fit = Fit { candidate: 0, squared_error: F32.infinity(), tomorrow: 0.0, scored_days: 0 }
 
 // What a tile of settings made of a batch.
 type Trials { squared_error: [Row; tile], tomorrow: [Row; tile] }
@@ -51,7 +51,12 @@ fn fit_batch(batch: Batch, candidates: [Settings]) -> [Fit; width] {
         // A tie keeps the earlier settings, and a NaN never wins.
         squared_error = trials.squared_error[j][k]
         if squared_error < best[k].squared_error {
-          best[k] = Fit { candidate: first + j, squared_error, tomorrow: trials.tomorrow[j][k] }
+          best[k] = Fit {
+            candidate: first + j,
+            squared_error,
+            tomorrow: trials.tomorrow[j][k],
+            scored_days: batch.scored_days[k],
+          }
         }
       }
     }
@@ -71,14 +76,22 @@ simd fn smooth(batch: Batch, settings: [Settings; tile]) -> Trials {
   }
 
   zeros = [[F32(0); width]; tile]
-  var level = copy zeros, trend = copy zeros, squared_error = copy zeros, seasons = [zeros; week]
-  var weekday: Weekday = 0
-  for day, sales in batch.sales {
+  var level = copy zeros, trend = copy zeros, squared_error = copy zeros
+  var seasons = [zeros; week], late: Size = 0
+  for weekday in 0..week {
+    for j in 0..tile { seasons[weekday][j] = batch.first_seasons[weekday] }
+  }
+
+  for row, sales in batch.sales {
+    weekday = batch.weekdays[row]
+
     // Indexing by the weekday inside the loops below would keep their rows out of registers.
     var season = seasons[weekday]
 
     // A weekday's first sales only set its season.
-    if batch.first_sales[day] is some(firsts) {
+    if late < batch.late_starts.size and batch.late_starts[late].row == row {
+      firsts = batch.late_starts[late].sales
+      late += 1
       for j in 0..tile {
         for k in 0..width {
           (start, kept) = (firsts[k] - level[j][k], season[j][k])
@@ -102,13 +115,12 @@ simd fn smooth(batch: Batch, settings: [Settings; tile]) -> Trials {
     }
 
     seasons[weekday] = season
-    weekday = if weekday == week - 1 { 0 } else { weekday + 1 }
   }
 
   var tomorrow = zeros
   for j in 0..tile {
     for k in 0..width {
-      tomorrow[j][k] = (level[j][k] + trend[j][k]) + seasons[weekday][j][k]
+      tomorrow[j][k] = (level[j][k] + trend[j][k]) + seasons[batch.tomorrow][j][k]
     }
   }
 
