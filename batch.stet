@@ -55,6 +55,23 @@ pub fn Batch.new(histories: [List<Day>], products: [Size]) -> Batch {
   batch
 }
 
+// The late starts cut the rows into stretches, so that a hot loop needn't look for them. Returns
+// where the stretch starts and ends. Each but stretch 0 starts with late_starts[stretch - 1].
+pub fn Batch.rows_of(self, stretch: Size) -> (Size, Size) {
+  require stretch <= @late_starts.size
+
+  start = if stretch == 0 { 0 } else { @late_starts[stretch - 1].row }
+  (start, @late_starts.get(stretch)?.row else @sales.size)
+}
+
+// Sets a season to the sales less the level, in the lanes that start late.
+pub inline fn LateStart.set_season(self, level: Row, edit season: Row) {
+  for k in 0..width {
+    (start, kept) = (@sales[k] - level[k], season[k])
+    season[k] = if @sales[k] != no_sales { start } else { kept }
+  }
+}
+
 const block_days = 32
 
 // Some days of every lane, on their way from the histories to the rows. Vector instructions can't

@@ -6,6 +6,17 @@ pub type Weight = F32 where 0.0 <= it <= 1.0
 // The weights that Holt-Winters calls alpha, beta and gamma.
 pub data Settings { level: Weight, trend: Weight, season: Weight }
 
+// The share of a day's miss that goes into each estimate. Each is from 0 to 1.
+pub data Gains { level: F32, trend: F32, season: F32 }
+
+pub fn gains(settings: Settings) -> Gains {
+  Gains {
+    level: settings.level,
+    trend: settings.level * settings.trend,
+    season: (1.0 - settings.level) * settings.season,
+  }
+}
+
 // 300 settings. Each list starts with its smallest weight, so a tie goes to the steadiest settings.
 pub const default_grid: List<Settings> = grid(
   [0.02, 0.05, 0.1, 0.15, 0.2, 0.3, 0.4, 0.5, 0.7, 0.9],
