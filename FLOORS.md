@@ -38,3 +38,45 @@ w, a, b and c. Six sums over the days give all ten, because some telescope. Thes
     S(w, a) = Ea - G(w)                  S(a, b) = Eb + G(a) + Ea - Eab
     S(w, b) = Eab - 2 (G(a) + Ea)        S(a, c) = G(a + c) - G(a) - G(c)
     S(w, c) = Ec - G(w)                  S(b, c) = G(b + c) - G(b) - G(c)
+
+## Rounding
+An F32 operation is off by at most u = 2⁻²⁴ of its result. Below, |x| is the root of the sum of x² over
+the scored days, and R is |miss|. D is the batch's days, K its weeks, Y the product's largest sales
+and f its number of late starts. Second-order terms are at most D u of the first-order ones, so they're
+covered by taking u a sixteenth larger, and by giving no floors beyond 65,536 days. Underflow is far
+too small to matter, since the first miss that isn't 0 is a whole number. The sizes are
+
+    W² = |w|²    A² = |a|² + W² + Ec    B² = |b|² + A²    C² = |c|² + W² + Ec
+
+**In a run.** The sum for r holds for the computed values too, if each rounding is added to it as a
+term. One in an estimate is multiplied by its influence a, b or c, and one in an influence by its
+estimate. So it's enough to know how large the estimates are, and the run needn't be stable:
+- The trend is a sum of β · miss, so its norm is at most β D R.
+- A season moves from its start by a sum of γ · miss. That's at most γ √K R, with a norm of γ K R.
+- The level is the sales, less the season and part of the miss.
+- So the seasons start below Y + f (2 Y + R + γ √K R), since each late start builds on the last.
+
+The norms of the level and the seasons are then below V, which has room for the misses and the late
+starts' own roundings:
+
+    V = (√D + 2 f) (2 Y + f (2 Y + R + γ √K R)) + γ K R + 4 R
+    r is off by at most  u V (3 A + 2 C + 4 W) + 2 u β (D + 4) R (A + B)
+
+That's a fixed part plus p R, where p = p0 + β pβ + γ pγ. It applies once to the settings that the floor
+is for, and once to the probe's own run. Let x be both fixed parts, plus the probe's own p R and the
+rounding of its sum of squares. For a blend κ of the probes, and any positive s, t and E,
+
+    (κ · r)² ≤ (|v| R + Σ |κᵢ| pᵢ R + Σ |κᵢ| xᵢ)²
+             ≤ (|v|² + Σ κᵢ² pᵢ² / s + Σ κᵢ² xᵢ² / (t E)) · ((1 + 4 s) R² + 4 t E)
+
+So `allow_for_runs` adds pᵢ² / s and xᵢ² / (t E) to Q's diagonal, takes 4 t E off the result and
+divides it by 1 + 4 s. It takes off a share of (D + 16) u more for the plain version's sum of squares.
+
+**In Q.** The sums are made a block at a time, so each is off by at most ε = (rows in a block + blocks) u
+of the product of its two norms. Each step of a telescoping sum adds a few u more. An error of at most
+ε yᵢ yⱼ in every entry is covered by adding 4 ε yᵢ² to the diagonal, and no gain is negative, so
+`allow_for_sums` does that for each coefficient. Another 64 u in ε covers the edges, evaluating Q and
+the elimination, and keeps its pivots positive.
+
+For two years of ordinary sales, all of this lowers a floor by about a part in a thousand. Where
+rounding is a large part of the misses, the floors fall toward 0, and more settings are tried.

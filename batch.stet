@@ -29,8 +29,11 @@ pub data Batch {
   // In the order of their rows.
   late_starts: List<LateStart> = [],
 
-  tomorrow: Weekday,
+  // The size of the longest history. Weekday 0 is that of its first day.
+  days: Size,
+
   scored_days: [Int; width] = [0; width],
+  most_sales: Row = [0.0; width],
 }
 
 // Lane k gets the product whose position in `histories` is products[k].
@@ -38,11 +41,7 @@ pub fn Batch.new(histories: [List<Day>], products: [Size]) -> Batch {
   require products.size <= width
 
   days = products.map(product => histories[product].size).max() else 0
-  var batch = Batch {
-    sales: List.filled(days, [0.0; width]),
-    weekdays: List.filled(days, 0),
-    tomorrow: days % week,
-  }
+  var batch = Batch { sales: List.filled(days, [0.0; width]), weekdays: List.filled(days, 0), days }
 
   var block: Block = [[closed; width]; block_days], progress = Progress {}
   for first_day in 0..days by block_days {
@@ -130,12 +129,14 @@ simd fn Batch.add(edit self, block: Block, days: Size, edit progress: Progress) 
   require days <= block_days
 
   var rows = progress.rows, weekday = progress.weekday, counts = [u32(0); width]
+  var most = [F32(0); width]
   for day in 0..days {
     var row = [F32(0); width]
     for k in 0..width {
       units = F32(u32.wrap(block[day][k]))
       row[k] = if block[day][k] == closed { no_sales } else { units }
       counts[k] += if row[k] == no_sales { 0 } else { 1 }
+      most[k] = if row[k] > most[k] { row[k] } else { most[k] }
     }
 
     @sales[rows] = row
@@ -154,6 +155,7 @@ simd fn Batch.add(edit self, block: Block, days: Size, edit progress: Progress) 
 
   (progress.rows, progress.weekday) = (rows, weekday)
   for k in 0..width { @scored_days[k] += counts[k] }
+  for k in 0..width { @most_sales[k] = max(@most_sales[k], most[k]) }
 }
 
 // Takes the first sales of its weekday out of a row. Returns whether the row is still needed.

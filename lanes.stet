@@ -120,7 +120,7 @@ simd fn smooth(batch: Batch, settings: [Settings; tile]) -> Trials {
   var tomorrow = zeros
   for j in 0..tile {
     for k in 0..width {
-      tomorrow[j][k] = (level[j][k] + trend[j][k]) + seasons[batch.tomorrow][j][k]
+      tomorrow[j][k] = (level[j][k] + trend[j][k]) + seasons[batch.days % week][j][k]
     }
   }
 

@@ -38,6 +38,11 @@ fn smooth(history: [Day], settings: Settings) -> Model {
   model
 }
 
+// What the settings are judged by, which the tests hold the floors against.
+pub fn squared_error(history: [Day], settings: Settings) -> F32 {
+  smooth(history, settings).squared_error
+}
+
 pub fn forecast(history: [Day], candidates: [Settings]) -> Outcome {
   require not candidates.is_empty()
 

@@ -32,8 +32,8 @@ pub inline fn pair(i: Int, j: Int) -> Int {
   i * (i + 1) / 2 + j
 }
 
-const no_rows: Rows = [[0.0; width]; count]
-const no_pairs: Pairs = [[0.0; width]; count * (count + 1) / 2]
+pub const no_rows: Rows = [[0.0; width]; count]
+pub const no_pairs: Pairs = [[0.0; width]; count * (count + 1) / 2]
 
 // The sums are made this many rows at a time, which keeps their terms in the first-level cache.
 pub const block_rows = 32

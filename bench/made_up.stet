@@ -22,3 +22,22 @@ pub fn history(edit rng: random.Rng, days: Size) -> List<Day> {
     Day.sold(u32(demand.round().to_int_clamped(0, u32.max_value())))
   })
 }
+
+// Sales that are hard on arithmetic: a level of any size, with noise and a slope that may be lost
+// in its rounding, long closures, and weekdays that each start at a time of their own.
+pub fn odd_history(edit rng: random.Rng, days: Size) -> List<Day> {
+  pattern = List.filled_by(7, _ => if rng.chance(0.2) { rng.float() } else { 1.0 })
+  starts = List.filled_by(7, _ => if rng.chance(0.3) { rng.below(days + 1) } else { 0 })
+  level = F64(2).pow(32.0 * rng.float())
+  noise = level.pow(rng.float() * rng.float())
+  slope = if rng.chance(0.3) { noise * rng.normal() } else { 0.0 }
+  (closing, opening) = (rng.float().powi(6), rng.float())
+
+  var is_open = true
+  List.filled_by(days, at => {
+    is_open = if is_open { not rng.chance(closing) } else { rng.chance(opening) }
+    if not is_open or at < starts[at % 7] { return Day.closed }
+    demand = level * pattern[at % 7] + slope * F64(at) + noise * rng.normal()
+    Day.sold(u32(demand.round().to_int_clamped(0, u32.max_value())))
+  })
+}
