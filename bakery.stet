@@ -4,9 +4,9 @@
 pub module
 
 import ./history as sales
-import ./lanes
 import ./outcome as outcomes
 import ./plain
+import ./search
 import ./smoothing
 
 // One calendar day of a product's history: `:sold(units)` or `:closed`.
@@ -71,11 +71,11 @@ pub fn forecast_all(
     }
   }
 
-  fits = lanes.best_fits(histories, candidates)
+  fits = search.best_fits(histories, candidates)
   List.filled_by(histories.size, product => outcome(histories[product], fits[product], candidates))
 }
 
-fn outcome(history: [Day], fit: lanes.Fit, candidates: [Settings]) -> Outcome {
+fn outcome(history: [Day], fit: search.Fit, candidates: [Settings]) -> Outcome {
   missing = sales.missing_days(history)
   if missing > 0 { return :too_short(missing) }
   if not sales.was_open_on(history, history.size % sales.week) { return :unseen_weekday }

@@ -51,8 +51,11 @@ fn main() -> u8 {
     made_up.history(edit rng, size)
   })
 
+  odd = List.filled_by(products, _ => made_up.odd_history(edit rng, rng.below(days + 1)))
+
   agree = compare("full histories", full)
     and compare("mixed lengths", mixed)
     and compare("a chain's shop", chain.shop(edit rng, products))
+    and compare("odd sales", odd)
   if agree { 0 } else { 1 }
 }

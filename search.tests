@@ -1,0 +1,79 @@
+import random
+import sim
+import ./bakery
+import ./bench/chain
+import ./bench/made_up
+import ./plain
+import ./samples { days }
+import ./smoothing { Weight, default_grid, grid }
+
+fn expect_plain_outcomes(histories: [List<Day>], candidates: [Settings]) {
+  expect bakery.forecast_all(histories, candidates) == plain.forecast_all(histories, candidates)
+}
+
+// Enough candidates to need floors, in no order. There are repeats and near repeats, so ties are
+// common.
+fn many_candidates(edit rng: random.Rng) -> List<Settings> {
+  weights: List<Weight> = [0.0, 1e-7, 0.03, 0.1, 0.1000001, 0.3, 1.0]
+  List.filled_by(few_candidates + 1 + rng.below(20), _ => {
+    if rng.chance(0.5) { return default_grid[rng.below(default_grid.size)] }
+    Settings { level: sim.one_of(weights), trend: sim.one_of(weights), season: sim.one_of(weights) }
+  })
+}
+
+test "ruling candidates out changes no product's outcome" (seed: u32) {
+  var rng = random.new(seed)
+  histories = List.filled_by(rng.below(20), _ => {
+    size = rng.below(70)
+    if rng.chance(0.5) {
+      made_up.history(edit rng, size)
+    } else {
+      made_up.odd_history(edit rng, size)
+    }
+  })
+
+  expect_plain_outcomes(histories, many_candidates(edit rng))
+}
+
+test "nor with any sales and closures at all" (a: List<Day>, b: List<Day>, seed: u32) {
+  var rng = random.new(seed)
+  expect_plain_outcomes([a + b + a, b + a + a + b + b, b], many_candidates(edit rng))
+}
+
+test "nor for a chain's shop, with the default settings" {
+  var rng = random.new(3)
+  expect_plain_outcomes(chain.shop(edit rng, 6), default_grid)
+}
+
+test "when all the candidates tie, the first wins" {
+  steady = days("5 5 5 5 5 9 9  5 5 5 5 5 9 9")
+  last_day_differs = days("5 5 5 5 5 9 9  5 5 5 5 5 9 30")
+  fits = best_fits([steady, last_day_differs], default_grid)
+  expect fits.map(fit => (fit.candidate, fit.squared_error)) == [(0, 0.0), (0, 441.0)]
+}
+
+test "the best candidate is found in any group, and beats its later copies" {
+  jump = days("10 10 10 10 10 10 10  10 50 50 50 50 50 50")
+  first_best = each(0, group_size - 1, group_size, 2 * group_size)
+  candidates = List.filled_by(2 * group_size + 2, at => {
+    Settings { level: if at < first_best { 0.5 } else { 1.0 }, trend: 0.0, season: 0.0 }
+  })
+
+  expect best_fits([jump], candidates)[0].candidate == first_best
+}
+
+test "a product is unstable only if all of many candidates overflow" {
+  long = List.filled_by(4000, at => Day.sold(u32(at * at % 11)))
+  wild = List.filled(few_candidates + 1, Settings { level: 0.3, trend: 1.0, season: 1.0 })
+  expect bakery.forecast_all([long], wild) == [:unstable]
+  expect best_fits([long], wild + grid([0.5], [0.5], [0.5]))[0].candidate == wild.size
+}
+
+test "the lowest keys come out in order, from where a lane left off" {
+  keys: List<Keys> = [7, 2, 9, 4, 5, 1].map(key => [u32(key); width])
+  var from = [u32(0); width]
+  from[1] = 5
+  lowest = lowest_keys(keys, from)
+  expect lowest.map(row => row[0]) == [1, 2, 4, 5]
+  expect lowest.map(row => row[1]) == [5, 7, 9, no_key]
+}
