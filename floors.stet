@@ -1,5 +1,6 @@
 // Puts a floor under the squared error that the plain version would get with any gains, without
 // trying them. FLOORS.md has the argument, and the reason for each allowance for rounding.
+import hint
 import ./batch { Batch, Row, width }
 import ./history { week }
 import ./probes { Pairs, Rows, Sums, block_rows, count, no_pairs, no_rows, pair }
@@ -165,8 +166,12 @@ simd fn Floors.allow_for_runs(edit self, sizes: Sizes, batch: Batch) {
   }
 }
 
-// Calls `found` with each position in `candidates` and its floors, which are never negative or NaN.
-pub inline fn Floors.each(self, candidates: [Gains], found: fn(Size, Row)) {
+// Sets each candidate's floors. None is negative or NaN.
+pub simd fn Floors.find(self, candidates: [Gains], edit floors: [Row]) {
+  require floors.size == candidates.size
+
+  hint.no_inline()
+
   // The parts of Q that don't depend on the season's gain, which a grid changes most often.
   var fixed = no_pairs, slope = no_pairs
   for position, gains in candidates {
@@ -177,16 +182,12 @@ pub inline fn Floors.each(self, candidates: [Gains], found: fn(Size, Row)) {
     if not is_same {
       for at in 0..no_pairs.size {
         for k in 0..width {
-          by_level = @q.level_level[at][k].mul_add(
-            alpha,
-            @q.level_trend[at][k].mul_add(beta, @q.level[at][k]),
-          )
+          by_both = @q.level_trend[at][k].mul_add(beta, @q.level[at][k])
+          by_level = @q.level_level[at][k].mul_add(alpha, by_both)
           by_trend = @q.trend_trend[at][k].mul_add(beta, @q.trend[at][k])
+          by_season = @q.trend_season[at][k].mul_add(beta, @q.season[at][k])
           fixed[at][k] = by_level.mul_add(alpha, by_trend.mul_add(beta, @q.constant[at][k]))
-          slope[at][k] = @q.level_season[at][k].mul_add(
-            alpha,
-            @q.trend_season[at][k].mul_add(beta, @q.season[at][k]),
-          )
+          slope[at][k] = @q.level_season[at][k].mul_add(alpha, by_season)
         }
       }
     }
@@ -204,7 +205,7 @@ pub inline fn Floors.each(self, candidates: [Gains], found: fn(Size, Row)) {
       floor[k] = if allowed > 0.0 { allowed } else { 0.0 }
     }
 
-    found(position, floor)
+    floors[position] = floor
   }
 }
 

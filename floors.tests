@@ -10,8 +10,8 @@ import ./smoothing { Settings, Weight, default_grid, gains }
 // Returns the floors for each candidate, with a lane for each history.
 fn floors_of(histories: [List<Day>], candidates: [Settings]) -> List<Row> {
   batch = Batch(histories, List<Size>.filled_by(histories.size, lane => lane))
-  var all = List<Row>()
-  Floors(batch).each(candidates.map(gains), (_, floors) => all.push(floors))
+  var all = List.filled(candidates.size, zeros)
+  Floors(batch).find(candidates.map(gains), edit all)
   all
 }
 

@@ -3,7 +3,7 @@
 import hint
 import masks
 import parallel
-import ./batch { Batch, width }
+import ./batch { Batch, Row, width }
 import ./floors { Floors }
 import ./history { Day, min_scored_days }
 import ./lanes { Results, Trials, tile }
@@ -45,78 +45,126 @@ const position_bits: u32 = group_size - 1
 const no_key = u32.max_value()
 
 simd fn fit_batch(batch: Batch, candidates: [Gains]) -> [Fit; width] {
-  var best = [no_fit; width], keys = List<Keys>.filled(min(candidates.size, group_size), [0; width])
-  for k in 0..width { best[k].scored_days = batch.scored_days[k] }
+  var fits = [no_fit; width]
+  for k in 0..width { fits[k].scored_days = batch.scored_days[k] }
 
-  if candidates.size <= few_candidates {
-    for position in 0..keys.size { keys[position] = [u32(position); width] }
-    search(batch, candidates, 0, keys, edit best)
-    return best
-  }
-
-  floors = Floors(batch)
+  bounds: Floors? = if candidates.size > few_candidates { Floors(batch) } else { none }
   for first in 0..candidates.size by group_size {
     group = candidates[first..min(first + group_size, candidates.size)]
-    make_keys(floors, group, edit keys)
-    search(batch, group, first, keys[..group.size], edit best)
+    var floors = List<Row>.filled(group.size, [0.0; width])
+    if bounds is some(each) { each.find(group, edit floors) }
+
+    var best = Best {}
+    for k in 0..width {
+      // Nothing beats an error of 0, so a lane that's too short has nothing to try.
+      is_wanted = fits[k].scored_days >= min_scored_days
+      best.squared_error[k] = if is_wanted { fits[k].squared_error } else { 0.0 }
+    }
+
+    before = copy best.squared_error
+    best.search(batch, group, floors)
+    for k in 0..width {
+      if best.squared_error[k] == before[k] { continue }
+      fits[k].candidate = first + best.position[k]
+      (fits[k].squared_error, fits[k].tomorrow) = (best.squared_error[k], best.tomorrow[k])
+    }
   }
 
-  best
+  fits
 }
 
-simd fn make_keys(floors: Floors, group: [Gains], edit keys: [Keys]) {
+// Each lane's best settings so far, in a group.
+type Best {
+  squared_error: Row = [0.0; width],
+  tomorrow: Row = [0.0; width],
+  position: [u32; width] = [0; width],
+}
+
+// Tries each candidate in a group that could beat or tie a lane's best.
+simd fn Best.search(edit self, batch: Batch, group: [Gains], floors: [Row]) {
+  require 0 < floors.size <= group_size
+
   hint.no_inline()
-  floors.each(group, (position, floor) => {
+  var keys = List<Keys>.filled(floors.size, [0; width])
+  for position, floor in floors {
     var row = [u32(0); width]
     for k in 0..width { row[k] = (floor[k].bits() & ~position_bits) | u32(position) }
     keys[position] = row
-  })
-}
+  }
 
-// Tries each candidate in a group that could improve on a lane's best. The group starts at `first`.
-simd fn search(batch: Batch, group: [Gains], first: Size, keys: [Keys], edit best: [Fit; width]) {
-  var untried = [u32(0); width], trials = Trials {}, results = Results {}
-  for _ in 0..group.size by tile {
-    next = lowest_keys(keys, untried)
-    if masks.bitmask_x16(k => best[k].could_improve(next[0][k])) == 0 { return }
+  var from = [u32(0); width], trials = Trials {}, results = Results {}
+  var next = [[no_key; width]; tile], positions = [[u32(0); width]; tile]
+  for _ in 0..floors.size by tile {
+    keys.truncate(select(edit keys, from, @key_limits(), edit next))
+    if keys.is_empty() { return }
 
-    // A lane that has run out of keys tries the group's last candidate again, which does no harm.
-    var positions = [[0; width]; tile]
+    // A lane that has run out of keys tries the group's last candidate, which does no harm.
     for j in 0..tile {
       for k in 0..width {
-        positions[j][k] = min(Int(next[j][k] & position_bits), group.size - 1)
-        gains = group[positions[j][k]]
-        trials.level[j][k] = gains.level
-        trials.trend[j][k] = gains.trend
-        trials.season[j][k] = gains.season
+        positions[j][k] = min(next[j][k] & position_bits, u32(floors.size - 1))
       }
     }
 
+    load_trials(group, positions, edit trials)
     lanes.smooth(batch, trials, edit results)
-    for k in 0..width {
-      for j in 0..tile {
-        best[k].consider(
-          first + positions[j][k],
-          results.squared_error[j][k],
-          results.tomorrow[j][k],
-        )
-      }
+    for j in 0..tile {
+      @consider(positions[j], results.squared_error[j], results.tomorrow[j])
+    }
 
-      untried[k] = next[tile - 1][k].saturating_add(1)
+    for k in 0..width { from[k] = min(next[tile - 1][k], no_key - 1) + 1 }
+  }
+}
+
+// Only keys below these can improve on the best. Candidates with floors of 0 are tried in the
+// list's order, so the first perfect fit is final.
+inline fn Best.key_limits(self) -> Keys {
+  var limits = [u32(0); width]
+  for k in 0..width {
+    above = (@squared_error[k].bits() | position_bits) +% 1
+    limits[k] = if @squared_error[k] == 0.0 { 0 } else { above }
+  }
+
+  limits
+}
+
+// A tie goes to the earlier candidate, and a NaN never wins.
+inline fn Best.consider(edit self, position: [u32; width], squared_error: Row, tomorrow: Row) {
+  for k in 0..width {
+    (error, at, units) = (@squared_error[k], @position[k], @tomorrow[k])
+    is_better = (squared_error[k] < error) | ((squared_error[k] == error) & (position[k] < at))
+    (new_error, new_at, new_units) = (squared_error[k], position[k], tomorrow[k])
+    @squared_error[k] = if is_better { new_error } else { error }
+    @position[k] = if is_better { new_at } else { at }
+    @tomorrow[k] = if is_better { new_units } else { units }
+  }
+}
+
+fn load_trials(group: [Gains], positions: [[u32; width]; tile], edit trials: Trials) {
+  hint.no_inline()
+  for j in 0..tile {
+    for k in 0..width {
+      gains = group[positions[j][k]]
+      trials.level[j][k] = gains.level
+      trials.trend[j][k] = gains.trend
+      trials.season[j][k] = gains.season
     }
   }
 }
 
-// Returns each lane's lowest keys from `from` up, in order, and then no_key if it has too few.
-simd fn lowest_keys(keys: [Keys], from: Keys) -> [Keys; tile] {
+// Sets `next` to each lane's lowest keys in from..limit, in order, and then no_key if it has too
+// few. Moves the rows that have a key in range to the front, and returns how many there are.
+simd fn select(edit keys: [Keys], from: Keys, limits: Keys, edit next: [Keys; tile]) -> Size {
   hint.no_inline()
-  var lowest = [[no_key; width]; tile]
-  for row in keys {
+  var lowest = [[no_key; width]; tile], kept: Size = 0
+  for at in 0..keys.size {
     var key = [u32(0); width]
     for k in 0..width {
-      key[k] = if row[k] >= from[k] { row[k] } else { no_key }
+      each = keys[at][k]
+      key[k] = if (each >= from[k]) & (each < limits[k]) { each } else { no_key }
     }
 
+    keys[kept] = key
+    kept += Int(masks.bitmask_x16(k => key[k] != no_key) != 0)
     for j in 0..tile {
       for k in 0..width {
         (lowest[j][k], key[k]) = (min(lowest[j][k], key[k]), max(lowest[j][k], key[k]))
@@ -124,23 +172,6 @@ simd fn lowest_keys(keys: [Keys], from: Keys) -> [Keys; tile] {
     }
   }
 
-  var result = [[no_key; width]; tile]
-  for j in 0..tile { result[j] = lowest[j] }
-  result
-}
-
-// Whether a candidate with this key, or a higher one, might beat or tie this fit and take its
-// place. Candidates with floors of 0 are tried in the list's order, so the first perfect fit is
-// final.
-fn Fit.could_improve(self, key: u32) -> Bool {
-  is_wanted = (@scored_days >= min_scored_days) & (@squared_error != 0.0)
-  is_wanted & (key & ~position_bits <= @squared_error.bits())
-}
-
-// A tie goes to the earlier candidate, and a NaN never wins.
-fn Fit.consider(edit self, candidate: Size, squared_error: F32, tomorrow: F32) {
-  is_earlier_tie = squared_error == @squared_error and candidate < @candidate
-  if squared_error < @squared_error or is_earlier_tie {
-    (@candidate, @squared_error, @tomorrow) = (candidate, squared_error, tomorrow)
-  }
+  for j in 0..tile { next[j] = lowest[j] }
+  kept
 }

@@ -69,11 +69,13 @@ test "a product is unstable only if all of many candidates overflow" {
   expect best_fits([long], wild + grid([0.5], [0.5], [0.5]))[0].candidate == wild.size
 }
 
-test "the lowest keys come out in order, from where a lane left off" {
-  keys: List<Keys> = [7, 2, 9, 4, 5, 1].map(key => [u32(key); width])
-  var from = [u32(0); width]
-  from[1] = 5
-  lowest = lowest_keys(keys, from)
-  expect lowest.map(row => row[0]) == [1, 2, 4, 5]
-  expect lowest.map(row => row[1]) == [5, 7, 9, no_key]
+test "the lowest keys come out in order, from where a lane left off and up to its limit" {
+  var keys: List<Keys> = [7, 2, 9, 4, 5, 1].map(key => [u32(key); width])
+  var from = [u32(0); width], limits = [u32(0); width], next = [[no_key; width]; tile]
+  limits[0] = 6
+  (from[1], limits[1]) = (5, 9)
+  expect select(edit keys, from, limits, edit next) == 5
+  expect next.map(row => row[0]) == [1, 2, 4, 5]
+  expect next.map(row => row[1]) == [5, 7, no_key, no_key]
+  expect keys[..5].map(row => row[1]) == [7, no_key, no_key, 5, no_key]
 }
