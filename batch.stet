@@ -43,6 +43,11 @@ pub fn Batch.new(histories: [List<Day>], products: [Size]) -> Batch {
   days = products.map(product => histories[product].size).max() else 0
   var batch = Batch { sales: List.filled(days, [0.0; width]), weekdays: List.filled(days, 0), days }
 
+  // Asking for every history's first days at once is quicker than waiting for each in turn.
+  for product in products {
+    for ahead in 0..6 { histories[product].prefetch(12 * ahead) }
+  }
+
   var block: Block = [[closed; width]; block_days], progress = Progress {}
   for first_day in 0..days by block_days {
     read_block(edit block, histories, products, days - first_day)

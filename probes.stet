@@ -71,7 +71,8 @@ type Block {
 }
 
 pub simd fn run(batch: Batch) -> Sums {
-  var misses = List.filled(batch.sales.size, no_rows)
+  var misses = List<Row>()
+  misses.reserve_exact(count * batch.sales.size)
   var sums = Sums { squared_error: go_forward(batch, edit misses) }
 
   var influence = Influence {}, block = Block {}
@@ -101,9 +102,7 @@ pub simd fn run(batch: Batch) -> Sums {
 }
 
 // Saves each row's misses, and returns the sums of their squares.
-simd fn go_forward(batch: Batch, edit misses: [Rows]) -> Rows {
-  require misses.size == batch.sales.size
-
+simd fn go_forward(batch: Batch, edit misses: List<Row>) -> Rows {
   hint.no_inline()
   var level = no_rows, trend = no_rows, squares = no_rows, seasons = [no_rows; week]
   for weekday in 0..week {
@@ -133,7 +132,7 @@ simd fn go_forward(batch: Batch, edit misses: [Rows]) -> Rows {
         }
 
         seasons[weekday][i] = season
-        misses[row][i] = miss
+        misses.push(miss)
       }
     }
   }
@@ -146,7 +145,7 @@ simd fn go_forward(batch: Batch, edit misses: [Rows]) -> Rows {
 // Takes the influence from the end of a block to its start, and adds the block's G(w) to `sum`.
 simd fn go_back(
   batch: Batch,
-  misses: [Rows],
+  misses: [Row],
   start: Size,
   end: Size,
   edit influence: Influence,
@@ -154,7 +153,7 @@ simd fn go_back(
   edit sum: Pairs,
 ) {
   require start <= end <= batch.sales.size, end - start <= block_rows
-  require misses.size == batch.sales.size
+  require misses.size == count * batch.sales.size
 
   hint.no_inline()
   var level = no_rows, trend = no_rows, squares = no_pairs
@@ -166,7 +165,7 @@ simd fn go_back(
     (sales, weekday) = (batch.sales[row], batch.weekdays[row])
     var weight = no_rows
     for i in 0..count {
-      var season = influence.seasons[weekday][i], miss = misses[row][i]
+      var season = influence.seasons[weekday][i], miss = misses[count * row + i]
       var a = no_rows[0], b = no_rows[0], c = no_rows[0]
       for k in 0..width {
         is_open = sales[k] != no_sales
