@@ -3,6 +3,8 @@
 
 pub module
 
+import parallel
+import ./batch { Batch, width }
 import ./history as sales
 import ./outcome as outcomes
 import ./plain
@@ -71,8 +73,38 @@ pub fn forecast_all(
     }
   }
 
-  fits = search.best_fits(histories, candidates)
-  List.filled_by(histories.size, product => outcome(histories[product], fits[product], candidates))
+  // A batch takes as long as its longest history, so those of like length go together. The longest
+  // go first, so that the cores finish at about the same time.
+  var order = List<Size>.filled_by(histories.size, product => product)
+  order.sort_by_int(product => -histories[product].size)
+
+  gains = candidates.map(smoothing.gains)
+  batches = parallel.filled_by(order.size.ceil_div(width), at => {
+    products = order[at * width..min(at * width + width, order.size)]
+    batch_outcomes(histories, products, candidates, gains)
+  })
+
+  var all = List<Outcome>.filled(histories.size, :unstable)
+  for place, product in order { all[product] = batches[place / width][place % width] }
+  all
+}
+
+// The outcomes are made while the batch's histories are still in this core's cache.
+fn batch_outcomes(
+  histories: [List<Day>],
+  products: [Size],
+  candidates: [Settings],
+  gains: [smoothing.Gains],
+) -> [Outcome; width] {
+  require products.size <= width
+
+  fits = search.best_fits(Batch(histories, products), gains)
+  var all = [Outcome.unstable; width]
+  for lane, product in products {
+    all[lane] = outcome(histories[product], fits[lane], candidates)
+  }
+
+  all
 }
 
 fn outcome(history: [Day], fit: search.Fit, candidates: [Settings]) -> Outcome {

@@ -2,34 +2,17 @@
 // stops when the next floor is above the least error that it has found.
 import hint
 import masks
-import parallel
 import ./batch { Batch, Row, width }
 import ./floors { Floors }
-import ./history { Day, min_scored_days }
+import ./history { min_scored_days }
 import ./lanes { Results, Trials, tile }
-import ./smoothing { Gains, Settings }
+import ./smoothing { Gains }
 
 // A product's best settings. If they all overflowed, squared_error is infinite. It means nothing
 // for a product that's too short.
 pub data Fit { candidate: Size, squared_error: F32, tomorrow: F32, scored_days: Size }
 
 const no_fit = Fit { candidate: 0, squared_error: F32.infinity(), tomorrow: 0.0, scored_days: 0 }
-
-// Returns each product's best fit, in the order of `histories`.
-pub fn best_fits(histories: [List<Day>], candidates: [Settings]) -> List<Fit> {
-  gains = candidates.map(smoothing.gains)
-
-  // A batch takes as long as its longest history, so those of like length go together.
-  var order = List<Size>.filled_by(histories.size, product => product)
-  order.sort_by_int(product => -histories[product].size)
-  batch_fits = parallel.map(order.chunks(width).list(), products => {
-    fit_batch(Batch(histories, products), gains)
-  })
-
-  var fits = List.filled(histories.size, no_fit)
-  for place, product in order { fits[product] = batch_fits[place / width][place % width] }
-  fits
-}
 
 // Up to this many candidates, trying them all takes less time than working out their floors.
 const few_candidates = 28
@@ -44,7 +27,8 @@ type Keys = [u32; width]
 const position_bits: u32 = group_size - 1
 const no_key = u32.max_value()
 
-simd fn fit_batch(batch: Batch, candidates: [Gains]) -> [Fit; width] {
+// Returns each lane's best fit.
+pub simd fn best_fits(batch: Batch, candidates: [Gains]) -> [Fit; width] {
   var fits = [no_fit; width]
   for k in 0..width { fits[k].scored_days = batch.scored_days[k] }
 

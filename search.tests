@@ -3,12 +3,18 @@ import sim
 import ./bakery
 import ./bench/chain
 import ./bench/made_up
+import ./history { Day }
 import ./plain
 import ./samples { days }
-import ./smoothing { Weight, default_grid, grid }
+import ./smoothing { Settings, Weight, default_grid, gains, grid }
 
 fn expect_plain_outcomes(histories: [List<Day>], candidates: [Settings]) {
   expect bakery.forecast_all(histories, candidates) == plain.forecast_all(histories, candidates)
+}
+
+fn fits_of(histories: [List<Day>], candidates: [Settings]) -> List<Fit> {
+  batch = Batch(histories, List<Size>.filled_by(histories.size, lane => lane))
+  copy best_fits(batch, candidates.map(gains))[..histories.size]
 }
 
 // Enough candidates to need floors, in no order. There are repeats and near repeats, so ties are
@@ -48,7 +54,7 @@ test "nor for a chain's shop, with the default settings" {
 test "when all the candidates tie, the first wins" {
   steady = days("5 5 5 5 5 9 9  5 5 5 5 5 9 9")
   last_day_differs = days("5 5 5 5 5 9 9  5 5 5 5 5 9 30")
-  fits = best_fits([steady, last_day_differs], default_grid)
+  fits = fits_of([steady, last_day_differs], default_grid)
   expect fits.map(fit => (fit.candidate, fit.squared_error)) == [(0, 0.0), (0, 441.0)]
 }
 
@@ -59,14 +65,14 @@ test "the best candidate is found in any group, and beats its later copies" {
     Settings { level: if at < first_best { 0.5 } else { 1.0 }, trend: 0.0, season: 0.0 }
   })
 
-  expect best_fits([jump], candidates)[0].candidate == first_best
+  expect fits_of([jump], candidates)[0].candidate == first_best
 }
 
 test "a product is unstable only if all of many candidates overflow" {
   long = List.filled_by(4000, at => Day.sold(u32(at * at % 11)))
   wild = List.filled(few_candidates + 1, Settings { level: 0.3, trend: 1.0, season: 1.0 })
   expect bakery.forecast_all([long], wild) == [:unstable]
-  expect best_fits([long], wild + grid([0.5], [0.5], [0.5]))[0].candidate == wild.size
+  expect fits_of([long], wild + grid([0.5], [0.5], [0.5]))[0].candidate == wild.size
 }
 
 test "the lowest keys come out in order, from where a lane left off and up to its limit" {
