@@ -61,6 +61,12 @@ test "nor is it when the sales are so large that rounding makes up much of the e
   expect_true_floors(histories, any_candidates(edit rng))
 }
 
+test "nor over years of such sales" (seed: u32) {
+  var rng = random.new(seed)
+  histories = List.filled_by(3, _ => made_up.odd_history(edit rng, rng.below(1500)))
+  expect_true_floors(histories, probe_settings())
+}
+
 test "nor with any sales and closures at all" (a: List<Day>, b: List<Day>, seed: u32) {
   var rng = random.new(seed)
   expect_true_floors([a + b + a, b + a + a + b + b, b], any_candidates(edit rng))
@@ -97,4 +103,15 @@ test "they rule out nearly all of the default grid for a shop's products" {
 test "a history that every setting fits perfectly has floors of 0" {
   steady = days("5 5 5 5 5 9 9  5 5 5 5 5 9 9")
   expect floors_of([steady], default_grid).all(row => row == zeros)
+}
+
+test "so has one that's too long for the allowances" {
+  long = List.filled_by(max_days + 1, at => if at < 30 {
+    Day.sold(u32(at * at % 11))
+  } else {
+    Day.closed
+  })
+
+  expect floors_of([long], probe_settings()).all(row => row == zeros)
+  expect floors_of([copy long[..max_days]], probe_settings()).all(row => row[0] > 0.0)
 }

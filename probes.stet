@@ -65,9 +65,9 @@ type Influence {
 
 // The influence after each of a block's rows, which is 0 in the lanes that aren't scored.
 type Block {
-  level: [Rows; block_rows] = [no_rows; block_rows],
-  trend: [Rows; block_rows] = [no_rows; block_rows],
-  season: [Rows; block_rows] = [no_rows; block_rows],
+  level: [Rows; block_rows] = [[[0.0; width]; count]; block_rows],
+  trend: [Rows; block_rows] = [[[0.0; width]; count]; block_rows],
+  season: [Rows; block_rows] = [[[0.0; width]; count]; block_rows],
 }
 
 pub simd fn run(batch: Batch) -> Sums {

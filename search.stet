@@ -15,7 +15,7 @@ pub data Fit { candidate: Size, squared_error: F32, tomorrow: F32, scored_days: 
 const no_fit = Fit { candidate: 0, squared_error: F32.infinity(), tomorrow: 0.0, scored_days: 0 }
 
 // Up to this many candidates, trying them all takes less time than working out their floors.
-const few_candidates = 28
+const few_candidates = 24
 
 // Candidates are searched this many at a time, so that a position among them fits in a key.
 const group_size = 512
@@ -31,6 +31,7 @@ const no_key = u32.max_value()
 pub simd fn best_fits(batch: Batch, candidates: [Gains]) -> [Fit; width] {
   var fits = [no_fit; width]
   for k in 0..width { fits[k].scored_days = batch.scored_days[k] }
+  if batch.scored_days.all(days => days < min_scored_days) { return fits }
 
   bounds: Floors? = if candidates.size > few_candidates { Floors(batch) } else { none }
   for first in 0..candidates.size by group_size {
