@@ -44,15 +44,15 @@ pub fn forecast_all(
 ) -> List<Outcome> {
   require not candidates.is_empty()
   tested claim same as plain.forecast_all
-  tested claim result.size == histories.size
+  claim result.size == histories.size
 
   // Nobody is told to bake a negative amount, or one that isn't a number.
-  tested claim every each in result {
+  claim every each in result {
     if each is :fitted(forecast) { forecast.units >= 0.0 and forecast.units.is_finite() }
   }
 
   // A history is flagged as too short exactly when it has fewer than seven days to be scored on.
-  tested claim every at, history in histories {
+  claim every at, history in histories {
     scored = sales.scored_among_first(history, history.size)
     if result[at] is :too_short(missing) {
       scored < 7 and missing == 7 - scored
@@ -62,12 +62,12 @@ pub fn forecast_all(
   }
 
   // Fourteen open days are always enough, however they're spread.
-  tested claim every at, history in histories {
+  claim every at, history in histories {
     if history.count(day => day is :sold(_)) >= 14 { result[at] is not :too_short(_) }
   }
 
   // A forecast is only given for a weekday that the product has been on sale on.
-  tested claim every at, history in histories {
+  claim every at, history in histories {
     if result[at] is :fitted(_) {
       any day in 0..history.size { day % 7 == history.size % 7 and history[day] is :sold(_) }
     }
@@ -76,7 +76,12 @@ pub fn forecast_all(
   // A batch takes as long as its longest history, so those of like length go together. The longest
   // go first, so that the cores finish at about the same time.
   var order = List<Size>.filled_by(histories.size, product => product)
+  spec unsorted = order
   order.sort_by_int(product => -histories[product].size)
+  prove every product in 0..histories.size { order.has(product) } by {
+    prove unsorted[product] == product
+    prove unsorted.has(product)
+  }
 
   gains = candidates.map(smoothing.gains)
   batches = parallel.filled_by(order.size.ceil_div(width), at => {
@@ -85,8 +90,31 @@ pub fn forecast_all(
   })
 
   var all = List<Outcome>.filled(histories.size, :unstable)
-  for place, product in order { all[product] = batches[place / width][place % width] }
+  for place, product in order {
+    invariant all.size == histories.size
+    invariant every done in order[..place] { keeps_rules(histories[done], all[done]) }
+
+    all[product] = batches[place / width][place % width]
+  }
+
+  prove every at in 0..histories.size { keeps_rules(histories[at], all[at]) } by {
+    prove order.has(at)
+  }
+
   all
+}
+
+// What forecast_all claims of each outcome.
+spec fn keeps_rules(history: [Day], answer: Outcome) -> Bool {
+  missing = max(0, 7 - sales.scored_among_first(history, history.size))
+  match answer {
+    :too_short(days) => days == missing and days > 0 and history.count(day => day is :sold(_)) < 14
+    :fitted(forecast) => missing == 0
+      and forecast.units >= 0.0
+      and forecast.units.is_finite()
+      and any day in 0..history.size { day % 7 == history.size % 7 and history[day] is :sold(_) }
+    :unseen_weekday | :unstable => missing == 0
+  }
 }
 
 // The outcomes are made while the batch's histories are still in this core's cache.
@@ -97,6 +125,7 @@ fn batch_outcomes(
   gains: [smoothing.Gains],
 ) -> [Outcome; width] {
   require products.size <= width
+  claim every lane, product in products { keeps_rules(histories[product], result[lane]) }
 
   fits = search.best_fits(Batch(histories, products), gains)
   var all = [Outcome.unstable; width]
@@ -108,6 +137,8 @@ fn batch_outcomes(
 }
 
 fn outcome(history: [Day], fit: search.Fit, candidates: [Settings]) -> Outcome {
+  claim keeps_rules(history, result)
+
   missing = sales.missing_days(history)
   if missing > 0 { return :too_short(missing) }
   if not sales.was_open_on(history, history.size % sales.week) { return :unseen_weekday }

@@ -36,10 +36,10 @@ pub spec fn scored_among_first(history: [Day], count: Int) -> Int {
 
 // How many more days have to be scored before there are enough. It stops reading once there are.
 pub fn missing_days(history: [Day]) -> Size {
-  tested claim result == max(0, 7 - scored_among_first(history, history.size))
+  claim result == max(0, 7 - scored_among_first(history, history.size))
 
   // Only one day of each weekday goes unscored.
-  tested claim result <= max(0, 14 - history.count(day => day is :sold(_)))
+  claim result <= max(0, 14 - history.count(day => day is :sold(_)))
 
   var count: Size = 0, was_open = [false; week]
   for at, day in history {
