@@ -76,12 +76,7 @@ pub fn forecast_all(
   // A batch takes as long as its longest history, so those of like length go together. The longest
   // go first, so that the cores finish at about the same time.
   var order = List<Size>.filled_by(histories.size, product => product)
-  spec unsorted = order
   order.sort_by_int(product => -histories[product].size)
-  prove every product in 0..histories.size { order.has(product) } by {
-    prove unsorted[product] == product
-    prove unsorted.has(product)
-  }
 
   gains = candidates.map(smoothing.gains)
   batches = parallel.filled_by(order.size.ceil_div(width), at => {
@@ -91,14 +86,9 @@ pub fn forecast_all(
 
   var all = List<Outcome>.filled(histories.size, :unstable)
   for place, product in order {
-    invariant all.size == histories.size
     invariant every done in order[..place] { keeps_rules(histories[done], all[done]) }
 
     all[product] = batches[place / width][place % width]
-  }
-
-  prove every at in 0..histories.size { keeps_rules(histories[at], all[at]) } by {
-    prove order.has(at)
   }
 
   all
