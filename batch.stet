@@ -1,5 +1,4 @@
 // Lays out several products' histories side by side, one in each lane of a vector.
-import hint
 import masks
 import ./history { Day, Weekday, week }
 
@@ -89,11 +88,10 @@ inline fn units_or_closed(day: Day) -> Int {
 }
 
 // Fills the block with the days from `days_left` before the end. The days outside a history are
-// left as they are.
-fn read_block(edit block: Block, histories: [List<Day>], products: [Size], days_left: Size) {
+// left as they are. It has no vector code, but `simd` keeps it from being inlined, which is slower.
+simd fn read_block(edit block: Block, histories: [List<Day>], products: [Size], days_left: Size) {
   require products.size <= width
 
-  hint.no_inline()
   var has_edge = days_left < block_days
   if not has_edge {
     for lane, product in products {
@@ -130,16 +128,31 @@ type Progress {
 }
 
 // Adds the rows for a block's first few days.
-simd fn Batch.add(edit self, block: Block, days: Size, edit progress: Progress) {
+fn Batch.add(edit self, block: Block, days: Size, edit progress: Progress) {
   require days <= block_days
 
-  var rows = progress.rows, weekday = progress.weekday, counts = [u32(0); width]
-  var most = [F32(0); width]
-  for day in 0..days {
+  var done: Size = 0
+  while done < days {
+    (count, open) = @add_usual(block[done..days], edit progress) else return
+    if @start_weekday(progress.rows, open, edit progress) { progress.rows += 1 }
+    progress.weekday = (progress.weekday + 1) % week
+    done += count + 1
+  }
+}
+
+// Adds a row for each day until one has a lane's first sales for its weekday. That day's row is
+// written but left unfinished, and the result is its position in `days` and its open lanes.
+simd fn Batch.add_usual(edit self, days: [[Int; width]], edit progress: Progress) -> (Size, u16)? {
+  require days.size <= block_days
+
+  var rows = progress.rows, weekday = progress.weekday, was_scored = progress.was_scored
+  var counts = [u32(0); width], most = [F32(0); width], unusual: (Size, u16)? = none
+  for at, day in days {
     var row = [F32(0); width]
     for k in 0..width {
-      units = F32(u32.wrap(block[day][k]))
-      row[k] = if block[day][k] == closed { no_sales } else { units }
+      // Only `closed` wraps, and it isn't used. AVX2 can convert a u32, but not an Int.
+      units = F32(u32.wrap(day[k]))
+      row[k] = if day[k] == closed { no_sales } else { units }
       counts[k] += if row[k] == no_sales { 0 } else { 1 }
       most[k] = if row[k] > most[k] { row[k] } else { most[k] }
     }
@@ -148,24 +161,23 @@ simd fn Batch.add(edit self, block: Block, days: Size, edit progress: Progress) 
     @weekdays[rows] = weekday
     open = masks.bitmask_x16(k => row[k] != no_sales)
     if open & ~progress.was_open[weekday] != 0 {
-      hint.cold_path()
-      if @start_weekday(rows, open, edit progress) { rows += 1 }
-    } else if open != 0 {
-      progress.was_scored |= open
-      rows += 1
+      unusual = (at, open)
+      break
     }
 
+    was_scored |= open
+    rows += Int(open != 0)
     weekday = if weekday == week - 1 { 0 } else { weekday + 1 }
   }
 
-  (progress.rows, progress.weekday) = (rows, weekday)
+  (progress.rows, progress.weekday, progress.was_scored) = (rows, weekday, was_scored)
   for k in 0..width { @scored_days[k] += counts[k] }
   for k in 0..width { @most_sales[k] = max(@most_sales[k], most[k]) }
+  unusual
 }
 
 // Takes the first sales of its weekday out of a row. Returns whether the row is still needed.
 fn Batch.start_weekday(edit self, row: Size, open: u16, edit progress: Progress) -> Bool {
-  hint.no_inline()
   weekday = @weekdays[row]
   scored = open & progress.was_open[weekday]
   late = open & ~scored & progress.was_scored

@@ -1,6 +1,5 @@
 // Puts a floor under the squared error that the plain version would get with any gains, without
 // trying them. FLOORS.md has the argument, and the reason for each allowance for rounding.
-import hint
 import ./batch { Batch, Row, width }
 import ./history { week }
 import ./probes { Pairs, Rows, Sums, block_rows, count, no_pairs, no_rows, pair }
@@ -169,8 +168,6 @@ simd fn Floors.allow_for_runs(edit self, sizes: Sizes, batch: Batch) {
 // Sets each candidate's floors. None is negative or NaN.
 pub simd fn Floors.find(self, candidates: [Gains], edit floors: [Row]) {
   require floors.size == candidates.size
-
-  hint.no_inline()
 
   // The parts of Q that don't depend on the season's gain, which a grid changes most often.
   var fixed = no_pairs, slope = no_pairs

@@ -2,7 +2,6 @@
 //
 // A lane has to give the plain version's answer to the last bit, so it does the same float
 // operations in the same order. Don't regroup a sum here or fuse a multiply with an add.
-import hint
 import ./batch { Batch, Row, no_sales, width }
 import ./history { week }
 
@@ -21,7 +20,6 @@ pub data Trials { level: Tile = zeros, trend: Tile = zeros, season: Tile = zeros
 pub data Results { squared_error: Tile = zeros, tomorrow: Tile = zeros }
 
 pub simd fn smooth(batch: Batch, gains: Trials, edit results: Results) {
-  hint.no_inline()
   var level = zeros, trend = zeros, squared_error = zeros, seasons = [zeros; week]
   for weekday in 0..week {
     for j in 0..tile { seasons[weekday][j] = batch.first_seasons[weekday] }

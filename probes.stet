@@ -4,7 +4,6 @@
 //
 // No answer is taken from a probe, so this code may round differently from the plain version. But
 // the floors allow for just the roundings that are here, so check FLOORS.md after any change.
-import hint
 import ./batch { Batch, Row, no_sales, width }
 import ./history { week }
 import ./smoothing { Gains }
@@ -70,7 +69,7 @@ type Block {
   season: [Rows; block_rows] = [[[0.0; width]; count]; block_rows],
 }
 
-pub simd fn run(batch: Batch) -> Sums {
+pub fn run(batch: Batch) -> Sums {
   var misses = List<Row>()
   misses.reserve_exact(count * batch.sales.size)
   var sums = Sums { squared_error: go_forward(batch, edit misses) }
@@ -103,7 +102,6 @@ pub simd fn run(batch: Batch) -> Sums {
 
 // Saves each row's misses, and returns the sums of their squares.
 simd fn go_forward(batch: Batch, edit misses: List<Row>) -> Rows {
-  hint.no_inline()
   var level = no_rows, trend = no_rows, squares = no_rows, seasons = [no_rows; week]
   for weekday in 0..week {
     for i in 0..count { seasons[weekday][i] = batch.first_seasons[weekday] }
@@ -155,7 +153,6 @@ simd fn go_back(
   require start <= end <= batch.sales.size, end - start <= block_rows
   require misses.size == count * batch.sales.size
 
-  hint.no_inline()
   var level = no_rows, trend = no_rows, squares = no_pairs
   for i in 0..count {
     (level[i], trend[i]) = (influence.level[i], influence.trend[i])
@@ -225,7 +222,6 @@ simd fn add_level_edge(influence: Influence, drop: Rows, edit sums: Sums) {
 
 // Adds G(x) to `sum`.
 simd fn add_squares(xs: [Rows], edit sum: Pairs) {
-  hint.no_inline()
   var squares = no_pairs
   for x in xs { add_products(x, x, edit squares) }
   add_pairs(squares, edit sum)
@@ -233,7 +229,6 @@ simd fn add_squares(xs: [Rows], edit sum: Pairs) {
 
 // Adds G(x) to `sum`, and G(x + y) to `sum_of_both`.
 simd fn add_squares_and_sum(xs: [Rows], ys: [Rows], edit sum: Pairs, edit sum_of_both: Pairs) {
-  hint.no_inline()
   var squares = no_pairs, squares_of_both = no_pairs
   for row in 0..xs.size {
     (x, y) = (xs[row], ys[row])

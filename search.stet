@@ -1,6 +1,5 @@
 // Finds each product's best settings. A lane tries its candidates from the lowest floor up, and
 // stops when the next floor is above the least error that it has found.
-import hint
 import masks
 import ./batch { Batch, Row, width }
 import ./floors { Floors }
@@ -69,7 +68,6 @@ type Best {
 simd fn Best.search(edit self, batch: Batch, group: [Gains], floors: [Row]) {
   require 0 < floors.size <= group_size
 
-  hint.no_inline()
   var keys = List<Keys>.filled(floors.size, [0; width])
   for position, floor in floors {
     var row = [u32(0); width]
@@ -105,7 +103,7 @@ simd fn Best.search(edit self, batch: Batch, group: [Gains], floors: [Row]) {
 inline fn Best.key_limits(self) -> Keys {
   var limits = [u32(0); width]
   for k in 0..width {
-    above = (@squared_error[k].bits() | position_bits) +% 1
+    above = (@squared_error[k].bits() | position_bits) + 1
     limits[k] = if @squared_error[k] == 0.0 { 0 } else { above }
   }
 
@@ -125,7 +123,6 @@ inline fn Best.consider(edit self, position: [u32; width], squared_error: Row, t
 }
 
 fn load_trials(group: [Gains], positions: [[u32; width]; tile], edit trials: Trials) {
-  hint.no_inline()
   for j in 0..tile {
     for k in 0..width {
       gains = group[positions[j][k]]
@@ -139,7 +136,6 @@ fn load_trials(group: [Gains], positions: [[u32; width]; tile], edit trials: Tri
 // Sets `next` to each lane's lowest keys in from..limit, in order, and then no_key if it has too
 // few. Moves the rows that have a key in range to the front, and returns how many there are.
 simd fn select(edit keys: [Keys], from: Keys, limits: Keys, edit next: [Keys; tile]) -> Size {
-  hint.no_inline()
   var lowest = [[no_key; width]; tile], kept: Size = 0
   for at in 0..keys.size {
     var key = [u32(0); width]
