@@ -35,12 +35,20 @@ pub data Batch {
   most_sales: Row = [0.0; width],
 }
 
+// How many rows to reserve. The allocator keeps freed blocks of each size, so it takes less memory
+// if batches ask for few sizes. The spare room is never touched.
+pub fn room_for(rows: Size) -> Int { rows.round_up(1024) }
+
 // Lane k gets the product whose position in `histories` is products[k].
 pub fn Batch.new(histories: [List<Day>], products: [Size]) -> Batch {
   require products.size <= width
 
   days = products.map(product => histories[product].size).max() else 0
-  var batch = Batch { sales: List.filled(days, [0.0; width]), weekdays: List.filled(days, 0), days }
+  var batch = Batch { sales: [], weekdays: [], days }
+  batch.sales.reserve_exact(room_for(days))
+  batch.weekdays.reserve_exact(room_for(days))
+  batch.sales.grow_by(days, [0.0; width])
+  batch.weekdays.grow_by(days, 0)
 
   // Asking for every history's first days at once is quicker than waiting for each in turn.
   for product in products {

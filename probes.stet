@@ -4,7 +4,7 @@
 //
 // No answer is taken from a probe, so this code may round differently from the plain version. But
 // the floors allow for just the roundings that are here, so check FLOORS.md after any change.
-import ./batch { Batch, Row, no_sales, width }
+import ./batch { Batch, Row, no_sales, room_for, width }
 import ./history { week }
 import ./smoothing { Gains }
 
@@ -71,7 +71,7 @@ type Block {
 
 pub fn run(batch: Batch) -> Sums {
   var misses = List<Row>()
-  misses.reserve_exact(count * batch.sales.size)
+  misses.reserve_exact(count * room_for(batch.sales.size))
   var sums = Sums { squared_error: go_forward(batch, edit misses) }
 
   var influence = Influence {}, block = Block {}
