@@ -7,8 +7,8 @@
 ## Rules that must always hold
 1. My product gets exactly the settings, forecast and typical error that the plain version gives it
    alone, whatever else is in the batch and wherever it stands in it.
-2. No settings that were tried fit my sales better than the ones I get, and of those that tie, I get
-   the first in the list.
+2. No settings in the list fit my sales better than the ones I get, and of those that tie, I get
+   the first.
 3. I'm never told to bake a negative amount, or one that isn't a number.
 4. A history that's too short is flagged and gets no forecast, and one that's long enough is never
    flagged as too short.

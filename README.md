@@ -1,7 +1,7 @@
 # bakery
 A Stet package that forecasts tomorrow's demand for each of a bakery's products, by Holt-Winters
-smoothing with a weekly season. It tries 300 smoothing settings against each product's past sales,
-and returns the best, with their forecast and typical error.
+smoothing with a weekly season. Of 300 smoothing settings, it finds those that best fit each
+product's past sales, and returns them with their forecast and typical error.
 
 ## Using it
 Add this folder to your project with `stet add DIR shop/bakery`, and then:
@@ -53,15 +53,29 @@ demo/main.stet prints a small shop's baking list: `stet build demo/main.stet -o 
 | `:unstable` | The errors overflowed with every setting. It takes a long history and a list of settings that all overreact. |
 
 ## Speed
-Each vector lane carries one product, sixteen to a batch. Four settings go through the days together,
-and batches are spread over the cores. For 2,000 products, 730 days and 300 settings, on a Xeon with
-AVX-512:
+Each vector lane carries one product, sixteen to a batch, and batches are spread over the cores.
+Most settings are never run. Four fixed ones go through the days forward and backward, and their sums
+put a floor under the error of every other ([FLOORS.md](FLOORS.md)). Each lane then runs its own
+settings, lowest floor first, until the next floor is above its best error. For ordinary sales that
+takes about a dozen of the 300, and the answers are those of trying them all.
 
-| Plain version | One core | Four cores |
+A chain's nightly run has 300 shops, each with 2,000 products and up to two years of sales. On a
+shared AMD EPYC, its calls take this long in all:
+
+| | One core | Four cores |
 |-|-|-|
-| 1.8 s | 0.08 s | 0.02 s |
+| With AVX-512 | 1.6 s | 0.7 s |
+| With AVX2 | 3.5 s | 1.2 s |
 
-To measure it yourself: `stet build bench/main.stet -o tmp/bench && tmp/bench`.
+The plain version takes 1.3 s for each shop. A call needs about 300 KB for each core, which grows
+with the longest history.
+
+A batch is slower if its floors can't tell the settings apart, as when they all tie, or when sales
+are so large and steady that F32's rounding is much of the error. At worst every setting is run,
+which takes about eight times as long.
+
+To measure it yourself: `stet build bench/nightly.stet -o tmp/nightly && tmp/nightly`.
+bench/main.stet times other sales, beside the plain version.
 
 ## What's proved
 For every call of `forecast_all` that returns:
@@ -75,7 +89,9 @@ For every call of `forecast_all` that returns:
 - Each product gets exactly the outcome that the plain version (plain.stet) gives it alone, ties
   included, whatever shares its batch. That's tested on generated batches, and by test/full_size.sh
   on the built vector code at full size, with and without AVX-512. That script also checks the time.
-- The settings are the best of those tried, and the forecast and the error agree with the textbook's
+- A floor is never above the plain version's error, so the best settings are never ruled out.
+  FLOORS.md argues that by hand, rounding included, and floors.tests tries it on generated sales.
+- The settings are the best in the list, and the forecast and the error agree with the textbook's
   equations in F64.
 - Closed days don't lower a forecast or shift its weekdays.
 - `:unseen_weekday` and `:unstable` are only given for the reasons above.

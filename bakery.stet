@@ -27,7 +27,7 @@ pub type Outcome = outcomes.Outcome
 // Tomorrow's `units`, their `typical_error` and the `settings` that gave them.
 pub type Forecast = outcomes.Forecast
 
-// The 300 settings that are tried unless the caller gives others.
+// The 300 settings that are chosen among unless the caller gives others.
 pub const default_grid: List<Settings> = smoothing.default_grid
 
 // Returns every combination of the weights, ordered by level, then by trend and then by season.

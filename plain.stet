@@ -1,5 +1,7 @@
 // The plain version, which defines the answers: one product, one setting and one day at a time.
 // Only tests and the benchmark run it. It shares no functions with the code that it checks.
+//
+// The floors rest on these equations, so a change to them has to be carried into FLOORS.md.
 import ./history { Day }
 import ./outcome { Forecast, Outcome }
 import ./smoothing { Settings }
