@@ -22,11 +22,19 @@ pub fn was_open_on(history: [Day], weekday: Weekday) -> Bool {
   false
 }
 
+// Whether the product was on sale on a weekday in the history's first days.
+pub spec fn was_open_before(history: [Day], weekday: Int, count: Int) -> Bool {
+  require 0 <= count <= history.size
+
+  any at in 0..count { at % 7 == weekday and history[at] is :sold(_) }
+}
+
 // Settings are judged on the open days, apart from each weekday's first, which only gives that
 // weekday its starting value.
 pub spec fn scored_among_first(history: [Day], count: Int) -> Int {
   require 0 <= count <= history.size
   decreases count
+  claim 0 <= result <= count
 
   if count == 0 { return 0 }
   last = count - 1

@@ -2,9 +2,10 @@
 // Only tests and the benchmark run it. It shares no functions with the code that it checks.
 //
 // The floors rest on these equations, so a change to them has to be carried into FLOORS.md.
-import ./history { Day }
+import ./history { Day, Weekday, scored_among_first }
+import ./model as right
 import ./outcome { Forecast, Outcome }
-import ./smoothing { Settings }
+import ./smoothing { Settings, gains }
 
 // Additive Holt-Winters, partway through a history. A day's forecast is level + trend + season.
 // The level starts at 0, and each weekday's season starts at whatever explains its first sales.
@@ -16,7 +17,13 @@ type Model {
   scored_days: Int = 0,
 }
 
-fn Model.observe(edit self, weekday: Int, sales: F32, settings: Settings) {
+spec fn Model.state(self) -> right.State {
+  right.State { level: @level, trend: @trend, seasons: @season, squared_error: @squared_error }
+}
+
+fn Model.observe(edit self, weekday: Weekday, sales: F32, settings: Settings) {
+  claim identical(@state(), right.step((old self).state(), weekday, sales, gains(settings)))
+
   season = @season[weekday] else {
     @season[weekday] = sales - @level
     return
@@ -32,8 +39,15 @@ fn Model.observe(edit self, weekday: Int, sales: F32, settings: Settings) {
 }
 
 fn smooth(history: [Day], settings: Settings) -> Model {
+  claim identical(result.state(), right.after(history, gains(settings), history.size))
+  claim result.scored_days == scored_among_first(history, history.size)
+
   var model = Model {}
   for at, day in history {
+    invariant identical(model.state(), right.after(history, gains(settings), at))
+    invariant model.scored_days == scored_among_first(history, at)
+
+    proof right.seasons_start_when_open(history, gains(settings), at)
     if day is :sold(units) { model.observe(at % 7, F32(units), settings) }
   }
 
@@ -42,16 +56,42 @@ fn smooth(history: [Day], settings: Settings) -> Model {
 
 // What the settings are judged by, which the tests hold the floors against.
 pub fn squared_error(history: [Day], settings: Settings) -> F32 {
+  claim identical(result, right.squared_error(history, gains(settings)))
+
   smooth(history, settings).squared_error
 }
 
 pub fn forecast(history: [Day], candidates: [Settings]) -> Outcome {
   require not candidates.is_empty()
+  claim right.explains(history, candidates, result)
+  claim right.has_best_settings(history, candidates, result)
 
   var settings = candidates[0], best = smooth(history, settings)
-  for candidate in candidates[1..] {
+  spec var chosen = 0
+  for done, candidate in candidates[1..] {
+    invariant 0 <= chosen <= done and identical(settings, candidates[chosen])
+    invariant identical(best.state(), right.after(history, gains(settings), history.size))
+    invariant best.scored_days == scored_among_first(history, history.size)
+    invariant every at in 0..done + 1 {
+      error = right.squared_error(history, gains(candidates[at]))
+      error.is_nan()
+        or if at < chosen { error > best.squared_error } else { error >= best.squared_error }
+    }
+
     model = smooth(history, candidate)
-    if is_better(model.squared_error, best.squared_error) { (settings, best) = (candidate, model) }
+    if is_better(model.squared_error, best.squared_error) {
+      (settings, best) = (candidate, model)
+      spec chosen = done + 1
+    }
+  }
+
+  proof right.seasons_start_when_open(history, gains(settings), history.size)
+  proof right.error_is_not_negative(history, gains(settings), history.size)
+  prove right.is_first_best(history, candidates, chosen)
+  prove if best.squared_error.is_finite() {
+    if right.tomorrow(history, gains(settings)) is some(units) { units.is_finite() }
+  } by {
+    right.forecast_is_finite(history, gains(settings))
   }
 
   if best.scored_days < 7 { return :too_short(7 - best.scored_days) }

@@ -9,7 +9,13 @@ pub data Settings { level: Weight, trend: Weight, season: Weight }
 // The share of a day's miss that goes into each estimate. Each is from 0 to 1.
 pub data Gains { level: F32, trend: F32, season: F32 }
 
+pub spec fn Gains.are_shares(self) -> Bool {
+  0.0 <= @level <= 1.0 and 0.0 <= @trend <= 1.0 and 0.0 <= @season <= 1.0
+}
+
 pub fn gains(settings: Settings) -> Gains {
+  claim result.are_shares()
+
   Gains {
     level: settings.level,
     trend: settings.level * settings.trend,

@@ -1,0 +1,95 @@
+// What the right answer is, for claims to use. None of this is built. The plain version and the
+// fast one are each proved against it, so neither proof has to mention the other.
+part proofs/model
+
+import ./history { Day, scored_among_first, was_open_before }
+import ./outcome { Outcome }
+import ./smoothing { Gains, Settings, gains }
+
+// A weekday has no season until its first open day.
+pub spec data State { level: F32, trend: F32, seasons: [F32?; 7], squared_error: F32 }
+
+pub spec fn step(state: State, weekday: Int, sales: F32, shares: Gains) -> State {
+  require 0 <= weekday < 7
+
+  var next = state
+  season = state.seasons[weekday] else {
+    next.seasons[weekday] = sales - state.level
+    return next
+  }
+
+  base = state.level + state.trend
+  miss = (sales - season) - base
+  next.level = base + shares.level * miss
+  next.trend = state.trend + shares.trend * miss
+  next.seasons[weekday] = season + shares.season * miss
+  next.squared_error = state.squared_error + miss * miss
+  next
+}
+
+// The state after a history's first days.
+pub spec fn after(history: [Day], shares: Gains, count: Int) -> State {
+  require 0 <= count <= history.size
+  decreases count
+
+  if count == 0 {
+    return State { level: 0.0, trend: 0.0, seasons: [none; 7], squared_error: 0.0 }
+  }
+
+  before = after(history, shares, count - 1)
+  :sold(units) = history[count - 1] else return before
+  step(before, (count - 1) % 7, F32(units), shares)
+}
+
+pub spec fn squared_error(history: [Day], shares: Gains) -> F32 {
+  after(history, shares, history.size).squared_error
+}
+
+// The forecast, before it's raised to 0. There's none for a weekday that has no season.
+pub spec fn tomorrow(history: [Day], shares: Gains) -> F32? {
+  end = after(history, shares, history.size)
+  season = end.seasons[history.size % 7] else return none
+  (end.level + end.trend) + season
+}
+
+// A flag is given for its own reason alone, and a forecast is the model's for some settings in the
+// list. This leaves open which settings.
+pub spec fn explains(history: [Day], candidates: [Settings], answer: Outcome) -> Bool {
+  scored = scored_among_first(history, history.size)
+  is_seen = was_open_before(history, history.size % 7, history.size)
+  match answer {
+    :too_short(days) => scored < 7 and days == 7 - scored
+    :unseen_weekday => scored >= 7 and not is_seen
+    :unstable => scored >= 7
+      and is_seen
+      and every settings in candidates { not squared_error(history, gains(settings)).is_finite() }
+    :fitted(forecast) => {
+      error = squared_error(history, gains(forecast.settings))
+      scored >= 7
+        and is_seen
+        and (any settings in candidates { identical(settings, forecast.settings) })
+        and error.is_finite()
+        and identical(forecast.typical_error, (error / F32(scored)).sqrt())
+        and tomorrow(history, gains(forecast.settings)) is some(units)
+        and identical(forecast.units, if units > 0.0 { units } else { 0.0 })
+    }
+  }
+}
+
+// No candidate has less error than the chosen one, and none before it has as little.
+pub spec fn is_first_best(history: [Day], candidates: [Settings], chosen: Int) -> Bool {
+  require 0 <= chosen < candidates.size
+
+  least = squared_error(history, gains(candidates[chosen]))
+  every at, settings in candidates {
+    error = squared_error(history, gains(settings))
+    if at < chosen { not (error <= least) } else { not (error < least) }
+  }
+}
+
+pub spec fn has_best_settings(history: [Day], candidates: [Settings], answer: Outcome) -> Bool {
+  :fitted(forecast) = answer else return true
+  any at, settings in candidates {
+    identical(settings, forecast.settings) and is_first_best(history, candidates, at)
+  }
+}

@@ -1,0 +1,65 @@
+// What holds of the model for any history.
+part of model
+
+pub proof fn seasons_start_when_open(history: [Day], shares: Gains, count: Int) {
+  require 0 <= count <= history.size
+  decreases count
+  claim every weekday in 0..7 {
+    (after(history, shares, count).seasons[weekday] is not none)
+      == was_open_before(history, weekday, count)
+  }
+
+  if count > 0 { seasons_start_when_open(history, shares, count - 1) }
+}
+
+pub proof fn error_is_not_negative(history: [Day], shares: Gains, count: Int) {
+  require 0 <= count <= history.size
+  decreases count
+  claim not (after(history, shares, count).squared_error < 0.0)
+
+  if count > 0 { error_is_not_negative(history, shares, count - 1) }
+}
+
+// While the error is finite, no miss is above 1e20. An estimate can't then pass its limit here,
+// since what's added to it is lost in its rounding.
+spec fn is_bounded(state: State) -> Bool {
+  state.trend.abs() <= 1e28 and state.level.abs() <= 1e36 and every season in state.seasons {
+    if season is some(value) { value.abs() <= 1e36 }
+  }
+}
+
+proof fn step_stays_bounded(state: State, weekday: Int, units: u32, shares: Gains) {
+  require 0 <= weekday < 7, shares.are_shares()
+  require if state.squared_error.is_finite() { is_bounded(state) }
+
+  spec next = step(state, weekday, F32(units), shares)
+  claim if next.squared_error.is_finite() { is_bounded(next) }
+}
+
+proof fn stays_bounded(history: [Day], shares: Gains, count: Int) {
+  require 0 <= count <= history.size, shares.are_shares()
+  decreases count
+
+  spec state = after(history, shares, count)
+  claim if state.squared_error.is_finite() { is_bounded(state) }
+
+  if count == 0 { return }
+  stays_bounded(history, shares, count - 1)
+  if history[count - 1] is :sold(units) {
+    step_stays_bounded(after(history, shares, count - 1), (count - 1) % 7, units, shares)
+  }
+}
+
+// A forecast can't overflow unless the error has.
+pub proof fn forecast_is_finite(history: [Day], shares: Gains) {
+  require shares.are_shares(), squared_error(history, shares).is_finite()
+  claim if tomorrow(history, shares) is some(units) { units.is_finite() }
+
+  stays_bounded(history, shares, history.size)
+}
+
+pub proof fn has_one_answer(history: [Day], candidates: [Settings], a: Outcome, b: Outcome) {
+  require explains(history, candidates, a), has_best_settings(history, candidates, a)
+  require explains(history, candidates, b), has_best_settings(history, candidates, b)
+  claim identical(a, b)
+}
