@@ -84,6 +84,12 @@ pub fn forecast_all(
     batch_outcomes(histories, products, candidates, gains)
   })
 
+  prove every at, batch in batches {
+    every lane in 0..min(width, order.size - at * width) {
+      keeps_rules(histories[order[at * width + lane]], batch[lane])
+    }
+  }
+
   var all = List<Outcome>.filled(histories.size, :unstable)
   for place, product in order {
     invariant every done in order[..place] { keeps_rules(histories[done], all[done]) }
@@ -115,6 +121,7 @@ fn batch_outcomes(
   gains: [smoothing.Gains],
 ) -> [Outcome; width] {
   require products.size <= width
+  proved require every product in products { product < histories.size }
   claim every lane, product in products { keeps_rules(histories[product], result[lane]) }
 
   fits = search.best_fits(Batch(histories, products), gains)

@@ -1,6 +1,9 @@
 // Lays out several products' histories side by side, one in each lane of a vector.
+part proofs/batch
+
 import masks
-import ./history { Day, Weekday, week }
+import ./history { Day, Weekday, scored_among_first, week }
+import ./layout { Lanes }
 
 // One AVX-512 vector, or two of AVX2's.
 pub const width = 16
@@ -42,6 +45,14 @@ pub fn room_for(rows: Size) -> Int { rows.round_up(1024) }
 // Lane k gets the product whose position in `histories` is products[k].
 pub fn Batch.new(histories: [List<Day>], products: [Size]) -> Batch {
   require products.size <= width
+  proved require every product in products { product < histories.size }
+  spec lanes = Lanes { histories, products, days: result.days }
+  claim lanes.is_valid() and lanes.are_in(result)
+
+  // The whole count of each product's scored days is right.
+  claim every k, product in products {
+    result.scored_days[k] == scored_among_first(histories[product], histories[product].size)
+  }
 
   days = products.map(product => histories[product].size).max() else 0
   var batch = Batch { sales: [], weekdays: [], days }
@@ -56,13 +67,40 @@ pub fn Batch.new(histories: [List<Day>], products: [Size]) -> Batch {
   }
 
   var block: Block = [[closed; width]; block_days], progress = Progress {}
+  spec all = Lanes { histories, products, days }
+  spec var done = 0
   for first_day in 0..days by block_days {
-    read_block(edit block, histories, products, days - first_day)
-    batch.add(block, min(block_days, days - first_day), edit progress)
+    invariant done == min(first_day, days)
+    invariant batch.is_done_to(all, done, progress) and are_counts(batch.scored_days, all, done)
+    invariant every k in 0..width {
+      every day in 0..min(block_days, all.start(k) - done) { block[day][k] == closed }
+    }
+
+    read_block(edit block, histories, products, days - first_day, proof_only(all))
+    prove every day in 0..min(block_days, days - first_day) {
+      is_day(block[day], all, first_day + day)
+    }
+
+    batch.add(
+      block,
+      min(block_days, days - first_day),
+      edit progress,
+      proof_only(all),
+      proof_only(first_day),
+    )
+    spec done = min(first_day + block_days, days)
   }
 
+  spec whole = batch
   batch.sales.truncate(progress.rows)
   batch.weekdays.truncate(progress.rows)
+  proof rows_stay(all, days, whole.sales, whole.weekdays, batch.sales, batch.weekdays)
+  prove every k, product in products {
+    batch.scored_days[k] == scored_among_first(histories[product], histories[product].size)
+  } by {
+    layout.counts_scored_days(all, batch, k)
+  }
+
   batch
 }
 
@@ -97,12 +135,36 @@ inline fn units_or_closed(day: Day) -> Int {
 
 // Fills the block with the days from `days_left` before the end. The days outside a history are
 // left as they are. It has no vector code, but `simd` keeps it from being inlined, which is slower.
-simd fn read_block(edit block: Block, histories: [List<Day>], products: [Size], days_left: Size) {
+simd fn read_block(
+  edit block: Block,
+  histories: [List<Day>],
+  products: [Size],
+  days_left: Size,
+  lanes: ProofOnly<Lanes>,
+) {
   require products.size <= width
+  spec first = lanes.days - days_left
+  spec count = min(block_days, days_left)
+  proved require lanes.is_valid() and lanes.histories == histories and lanes.products == products
+  proved require every k in 0..width {
+    every day in 0..min(block_days, lanes.start(k) - first) { block[day][k] == closed }
+  }
+
+  claim every k in 0..width { has_lane(block, lanes, k, first, count) }
 
   var has_edge = days_left < block_days
   if not has_edge {
     for lane, product in products {
+      invariant every k in 0..width {
+        if k < lane and lanes.start(k) <= first {
+          has_lane(block, lanes, k, first, count)
+        } else {
+          every day in 0..block_days { block[day][k] == (old block)[day][k] }
+        }
+      }
+
+      invariant has_edge or every k in 0..lane { lanes.start(k) <= first }
+
       history = histories[product]
       from = history.size - days_left
       for ahead in 0..3 { history.prefetch(from + 2 * block_days + 12 * ahead) }
@@ -118,6 +180,14 @@ simd fn read_block(edit block: Block, histories: [List<Day>], products: [Size], 
 
   if not has_edge { return }
   for lane, product in products {
+    invariant every k in 0..width {
+      if k < lane or (lanes.start(k) <= first and days_left >= block_days) {
+        has_lane(block, lanes, k, first, count)
+      } else {
+        every day in 0..block_days { block[day][k] == (old block)[day][k] }
+      }
+    }
+
     history = histories[product]
     from = history.size - days_left
     if from >= 0 and days_left >= block_days { continue }
@@ -136,13 +206,31 @@ type Progress {
 }
 
 // Adds the rows for a block's first few days.
-fn Batch.add(edit self, block: Block, days: Size, edit progress: Progress) {
+fn Batch.add(
+  edit self,
+  block: Block,
+  days: Size,
+  edit progress: Progress,
+  lanes: ProofOnly<Lanes>,
+  first: ProofOnly<Int>,
+) {
   require days <= block_days
+  proved require first + days <= lanes.days
+  proved require every day in 0..days { is_day(block[day], lanes, first + day) }
+  proved require @is_done_to(lanes, first, progress) and are_counts(@scored_days, lanes, first)
+  claim @is_done_to(lanes, first + days, progress) and are_counts(@scored_days, lanes, first + days)
 
   var done: Size = 0
   while done < days {
-    (count, open) = @add_usual(block[done..days], edit progress) else return
-    if @start_weekday(progress.rows, open, edit progress) { progress.rows += 1 }
+    invariant done <= days and @is_done_to(lanes, first + done, progress)
+    invariant are_counts(@scored_days, lanes, first + done)
+
+    (count, open) =
+      @add_usual(block[done..days], edit progress, lanes, proof_only(first + done)) else return
+    if @start_weekday(progress.rows, open, edit progress, lanes, proof_only(first + done + count)) {
+      progress.rows += 1
+    }
+
     progress.weekday = (progress.weekday + 1) % week
     done += count + 1
   }
@@ -150,14 +238,53 @@ fn Batch.add(edit self, block: Block, days: Size, edit progress: Progress) {
 
 // Adds a row for each day until one has a lane's first sales for its weekday. That day's row is
 // written but left unfinished, and the result is its position in `days` and its open lanes.
-simd fn Batch.add_usual(edit self, days: [[Int; width]], edit progress: Progress) -> (Size, u16)? {
+simd fn Batch.add_usual(
+  edit self,
+  days: [[Int; width]],
+  edit progress: Progress,
+  lanes: ProofOnly<Lanes>,
+  first: ProofOnly<Int>,
+) -> (Size, u16)? {
   require days.size <= block_days
+  proved require first + days.size <= lanes.days
+  proved require every at, day in days { is_day(day, lanes, first + at) }
+  proved require @is_done_to(lanes, first, progress) and are_counts(@scored_days, lanes, first)
+  claim if result is some((count, open)) {
+    count < days.size
+      and @is_done_to(lanes, first + count, progress)
+      and are_counts_with_open(@scored_days, lanes, first + count)
+      and is_whole_row(@sales[progress.rows], open, lanes, first + count)
+      and @weekdays[progress.rows] == progress.weekday
+  } else {
+    @is_done_to(lanes, first + days.size, progress)
+      and are_counts(@scored_days, lanes, first + days.size)
+  }
 
   var rows = progress.rows, weekday = progress.weekday, was_scored = progress.was_scored
   var counts = [u32(0); width], most = [F32(0); width], unusual: (Size, u16)? = none
   for at, day in days {
+    invariant unusual is none and @sales.size == lanes.days and @weekdays.size == lanes.days
+    invariant rows == lanes.rows_before(first + at) and weekday == (first + at) % 7
+    invariant are_open_masks(progress.was_open, lanes, first + at)
+    invariant is_scored_mask(was_scored, lanes, first + at)
+    invariant lanes.are_rows(first + at, @sales, @weekdays)
+    invariant lanes.are_late_starts(first + at, @late_starts)
+    invariant lanes.are_first_seasons(first + at, @first_seasons)
+    invariant every k in 0..width {
+      counts[k] <= at and @scored_days[k] + counts[k] == lanes.scored_before(k, first + at)
+    }
+
+    spec today = first + at
+    spec before = self
+    spec counted = counts
+    proof reads_day(day, lanes, today)
     var row = [F32(0); width]
     for k in 0..width {
+      invariant every i in 0..k { identical(row[i], lanes.sales(i, today)) }
+      invariant every i in 0..width {
+        counts[i] == counted[i] + Int(i < k and lanes.is_open(i, today))
+      }
+
       // Only `closed` wraps, and it isn't used. AVX2 can convert a u32, but not an Int.
       units = F32(u32.wrap(day[k]))
       row[k] = if day[k] == closed { no_sales } else { units }
@@ -168,11 +295,17 @@ simd fn Batch.add_usual(edit self, days: [[Int; width]], edit progress: Progress
     @sales[rows] = row
     @weekdays[rows] = weekday
     open = masks.bitmask_x16(k => row[k] != no_sales)
+    prove is_whole_row(row, open, lanes, today)
+    proof rows_stay(lanes, today, before.sales, before.weekdays, @sales, @weekdays)
     if open & ~progress.was_open[weekday] != 0 {
       unusual = (at, open)
       break
     }
 
+    proof usual_day(lanes, today, row, open, progress.was_open, was_scored)
+    proof one_more_row(lanes, today, @sales, @weekdays)
+    proof no_late_start(lanes, today, @late_starts)
+    proof no_early_start(lanes, today, @first_seasons)
     was_scored |= open
     rows += Int(open != 0)
     weekday = if weekday == week - 1 { 0 } else { weekday + 1 }
@@ -185,7 +318,26 @@ simd fn Batch.add_usual(edit self, days: [[Int; width]], edit progress: Progress
 }
 
 // Takes the first sales of its weekday out of a row. Returns whether the row is still needed.
-fn Batch.start_weekday(edit self, row: Size, open: u16, edit progress: Progress) -> Bool {
+fn Batch.start_weekday(
+  edit self,
+  row: Size,
+  open: u16,
+  edit progress: Progress,
+  lanes: ProofOnly<Lanes>,
+  day: ProofOnly<Int>,
+) -> Bool {
+  proved require day < lanes.days and @is_done_to(lanes, day, progress) and row == progress.rows
+  proved require are_counts_with_open(@scored_days, lanes, day)
+  proved require is_whole_row(@sales[row], open, lanes, day) and @weekdays[row] == day % 7
+  claim progress.rows == old progress.rows and progress.weekday == old progress.weekday
+  claim are_counts(@scored_days, lanes, day + 1)
+  claim @is_done_to(lanes, day + 1, Progress {
+    ..progress,
+    rows: row + Int(result),
+    weekday: (day + 1) % 7,
+  })
+
+  proof day_masks(lanes, day, @sales[row], open, progress.was_open, progress.was_scored)
   weekday = @weekdays[row]
   scored = open & progress.was_open[weekday]
   late = open & ~scored & progress.was_scored
@@ -193,12 +345,56 @@ fn Batch.start_weekday(edit self, row: Size, open: u16, edit progress: Progress)
   progress.was_scored |= scored
 
   var late_sales = [no_sales; width], left = u64(open & ~scored)
+  spec var from = 0
   while left != 0 {
+    invariant left < 65_536 and @sales.size == lanes.days
+    invariant every k in 0..width {
+      has_bit(left, k) == (k >= from and has_bit(open & ~scored, k))
+    }
+
+    invariant every other in 0..row { identical(@sales[other], (old @sales)[other]) }
+    invariant every k in 0..width {
+      is_moved = k < from and has_bit(open & ~scored, k)
+      identical(@sales[row][k], if is_moved { no_sales } else { lanes.sales(k, day) })
+        and @scored_days[k] == (old @scored_days)[k] - Int(is_moved)
+    }
+
+    invariant every k in 0..width {
+      is_moved = k < from and lanes.is_late(k, day)
+      identical(late_sales[k], if is_moved { lanes.sales(k, day) } else { no_sales })
+    }
+
+    invariant every other in 0..week {
+      every k in 0..width {
+        is_moved = other == weekday and k < from and lanes.is_early(k, day)
+        kept = (old @first_seasons)[other][k]
+        identical(@first_seasons[other][k], if is_moved { lanes.sales(k, day) } else { kept })
+      }
+    }
+
     k = masks.first_set_bit(left)
+    spec from = k + 1
     left = masks.clear_first_set_bit(left)
     units = replace(edit @sales[row][k], no_sales)
     if (late >> k) & 1 == 1 { late_sales[k] = units } else { @first_seasons[weekday][k] = units }
     @scored_days[k] -= 1
+  }
+
+  proof next_open_masks(
+    lanes,
+    day,
+    (old @sales)[row],
+    open,
+    old progress.was_open,
+    progress.was_open,
+  )
+  proof early_starts(lanes, day, old @first_seasons, @first_seasons)
+  proof rows_stay(lanes, day, old @sales, @weekdays, @sales, @weekdays)
+  proof one_more_row(lanes, day, @sales, @weekdays)
+  proof if late != 0 {
+    one_more_late_start(lanes, day, @late_starts, LateStart { row, sales: late_sales })
+  } else {
+    no_late_start(lanes, day, @late_starts)
   }
 
   if late != 0 { @late_starts.push(LateStart { row, sales: late_sales }) }

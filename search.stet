@@ -28,6 +28,8 @@ const no_key = u32.max_value()
 
 // Returns each lane's best fit.
 pub simd fn best_fits(batch: Batch, candidates: [Gains]) -> [Fit; width] {
+  claim every k, fit in result { fit.scored_days == batch.scored_days[k] }
+
   var fits = [no_fit; width]
   for k in 0..width { fits[k].scored_days = batch.scored_days[k] }
   if batch.scored_days.all(days => days < min_scored_days) { return fits }
