@@ -3,6 +3,9 @@
 
 pub module
 
+// One panic would lose a whole shop's forecasts.
+must not panic
+
 import parallel
 import ./batch { Batch, width }
 import ./history as sales
@@ -122,6 +125,7 @@ fn batch_outcomes(
 ) -> [Outcome; width] {
   require products.size <= width
   proved require every product in products { product < histories.size }
+  proved require gains.size == candidates.size > 0
   claim every lane, product in products { keeps_rules(histories[product], result[lane]) }
 
   fits = search.best_fits(Batch(histories, products), gains)
@@ -134,6 +138,7 @@ fn batch_outcomes(
 }
 
 fn outcome(history: [Day], fit: search.Fit, candidates: [Settings]) -> Outcome {
+  proved require fit.candidate < candidates.size
   claim keeps_rules(history, result)
 
   missing = sales.missing_days(history)

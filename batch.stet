@@ -20,23 +20,26 @@ pub data LateStart { row: Size, sales: Row }
 // The histories all end on the last day. A shorter one is padded at its start with closed days,
 // which change nothing in a fit, and so is a lane that has no product. A day has no row if nothing
 // happens on it in any lane, as on the shop's holidays.
-pub data Batch {
+pub type Batch {
   // For each row, the sales that settings are scored on, and their weekday.
-  sales: List<Row>,
-  weekdays: List<Weekday>,
+  pub readonly sales: List<Row>,
+  pub readonly weekdays: List<Weekday>,
 
   // Until a day is scored the level is 0, so a weekday's season starts as its first sales.
-  first_seasons: [Row; week] = [[0.0; width]; week],
+  pub readonly first_seasons: [Row; week] = [[0.0; width]; week],
 
   // In the order of their rows.
-  late_starts: List<LateStart> = [],
+  pub readonly late_starts: List<LateStart> = [],
 
   // The size of the longest history. Weekday 0 is that of its first day.
-  days: Size,
+  pub readonly days: Size,
 
-  scored_days: [Int; width] = [0; width],
-  most_sales: Row = [0.0; width],
+  pub readonly scored_days: [Int; width] = [0; width],
+  pub readonly most_sales: Row = [0.0; width],
 }
+  claim @weekdays.size == @sales.size <= @days
+  claim every start in @late_starts { start.row < @sales.size }
+  claim every at in 1..@late_starts.size { @late_starts[at - 1].row < @late_starts[at].row }
 
 // How many rows to reserve. The allocator keeps freed blocks of each size, so it takes less memory
 // if batches ask for few sizes. The spare room is never touched.
@@ -108,6 +111,8 @@ pub fn Batch.new(histories: [List<Day>], products: [Size]) -> Batch {
 // where the stretch starts and ends. Each but stretch 0 starts with late_starts[stretch - 1].
 pub fn Batch.rows_of(self, stretch: Size) -> (Size, Size) {
   require stretch <= @late_starts.size
+  claim result.0 <= result.1 <= @sales.size
+  claim if stretch > 0 { result.0 < result.1 }
 
   start = if stretch == 0 { 0 } else { @late_starts[stretch - 1].row }
   (start, @late_starts.get(stretch)?.row else @sales.size)
@@ -265,6 +270,7 @@ simd fn Batch.add_usual(
   for at, day in days {
     invariant unusual is none and @sales.size == lanes.days and @weekdays.size == lanes.days
     invariant rows == lanes.rows_before(first + at) and weekday == (first + at) % 7
+    invariant rows >= progress.rows
     invariant are_open_masks(progress.was_open, lanes, first + at)
     invariant is_scored_mask(was_scored, lanes, first + at)
     invariant lanes.are_rows(first + at, @sales, @weekdays)

@@ -22,6 +22,7 @@ spec fn Model.state(self) -> right.State {
 }
 
 fn Model.observe(edit self, weekday: Weekday, sales: F32, settings: Settings) {
+  proved require @scored_days < 1 << 56
   claim identical(@state(), right.step((old self).state(), weekday, sales, gains(settings)))
 
   season = @season[weekday] else {

@@ -5,7 +5,7 @@
 // No answer is taken from a probe, so this code may round differently from the plain version. But
 // the floors allow for just the roundings that are here, so check FLOORS.md after any change.
 import ./batch { Batch, Row, no_sales, room_for, width }
-import ./history { week }
+import ./history { Weekday, week }
 import ./smoothing { Gains }
 
 pub const count = 4
@@ -102,19 +102,27 @@ pub fn run(batch: Batch) -> Sums {
 
 // Saves each row's misses, and returns the sums of their squares.
 simd fn go_forward(batch: Batch, edit misses: List<Row>) -> Rows {
+  claim misses.size == old misses.size + count * batch.sales.size
+
   var level = no_rows, trend = no_rows, squares = no_rows, seasons = [no_rows; week]
   for weekday in 0..week {
     for i in 0..count { seasons[weekday][i] = batch.first_seasons[weekday] }
   }
 
+  spec var done = 0
   for stretch in 0..=batch.late_starts.size {
+    invariant done == batch.rows_of(stretch).0 and misses.size == old misses.size + count * done
+
     (start, end) = batch.rows_of(stretch)
+    spec done = end
     if stretch > 0 {
       (late, weekday) = (batch.late_starts[stretch - 1], batch.weekdays[start])
       for i in 0..count { late.set_season(level[i], edit seasons[weekday][i]) }
     }
 
     for row in start..end {
+      invariant misses.size == old misses.size + count * row
+
       (sales, weekday) = (batch.sales[row], batch.weekdays[row])
       for i in 0..count {
         var season = seasons[weekday][i], miss = no_rows[0]
@@ -193,7 +201,7 @@ simd fn go_back(
 }
 
 // A season that starts late is its first sales less the level, so the level loses its influence.
-simd fn undo_late_start(sales: Row, weekday: Int, edit influence: Influence, edit sums: Sums) {
+simd fn undo_late_start(sales: Row, weekday: Weekday, edit influence: Influence, edit sums: Sums) {
   var drop = copy influence.seasons[weekday]
   for i in 0..count {
     for k in 0..width {
@@ -229,6 +237,8 @@ simd fn add_squares(xs: [Rows], edit sum: Pairs) {
 
 // Adds G(x) to `sum`, and G(x + y) to `sum_of_both`.
 simd fn add_squares_and_sum(xs: [Rows], ys: [Rows], edit sum: Pairs, edit sum_of_both: Pairs) {
+  require xs.size == ys.size
+
   var squares = no_pairs, squares_of_both = no_pairs
   for row in 0..xs.size {
     (x, y) = (xs[row], ys[row])

@@ -28,7 +28,11 @@ const no_key = u32.max_value()
 
 // Returns each lane's best fit.
 pub simd fn best_fits(batch: Batch, candidates: [Gains]) -> [Fit; width] {
-  claim every k, fit in result { fit.scored_days == batch.scored_days[k] }
+  proved require not candidates.is_empty()
+  proved require every days in batch.scored_days { 0 <= days <= batch.days }
+  claim every k, fit in result {
+    fit.candidate < candidates.size and fit.scored_days == batch.scored_days[k]
+  }
 
   var fits = [no_fit; width]
   for k in 0..width { fits[k].scored_days = batch.scored_days[k] }
@@ -68,7 +72,9 @@ type Best {
 
 // Tries each candidate in a group that could beat or tie a lane's best.
 simd fn Best.search(edit self, batch: Batch, group: [Gains], floors: [Row]) {
-  require 0 < floors.size <= group_size
+  require 0 < floors.size <= group_size, group.size == floors.size
+  proved require every position in @position { position < group.size }
+  claim every position in @position { position < group.size }
 
   var keys = List<Keys>.filled(floors.size, [0; width])
   for position, floor in floors {
@@ -125,6 +131,10 @@ inline fn Best.consider(edit self, position: [u32; width], squared_error: Row, t
 }
 
 fn load_trials(group: [Gains], positions: [[u32; width]; tile], edit trials: Trials) {
+  proved require every row in positions {
+    every position in row { position < group.size }
+  }
+
   for j in 0..tile {
     for k in 0..width {
       gains = group[positions[j][k]]

@@ -47,6 +47,7 @@ spec fn Batch.is_done_to(self, lanes: Lanes, day: Int, progress: Progress) -> Bo
     and @days == lanes.days
     and progress.rows == lanes.rows_before(day)
     and progress.weekday == day % 7
+    and (every start in @late_starts { start.row < progress.rows })
     and are_open_masks(progress.was_open, lanes, day)
     and is_scored_mask(progress.was_scored, lanes, day)
     and lanes.are_rows(day, @sales, @weekdays)
