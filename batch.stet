@@ -120,6 +120,10 @@ pub fn Batch.rows_of(self, stretch: Size) -> (Size, Size) {
 
 // Sets a season to the sales less the level, in the lanes that start late.
 pub inline fn LateStart.set_season(self, level: Row, edit season: Row) {
+  claim every k in 0..width {
+    identical(season[k], if @sales[k] != no_sales { @sales[k] - level[k] } else { (old season)[k] })
+  }
+
   for k in 0..width {
     (start, kept) = (@sales[k] - level[k], season[k])
     season[k] = if @sales[k] != no_sales { start } else { kept }

@@ -2,8 +2,12 @@
 //
 // A lane has to give the plain version's answer to the last bit, so it does the same float
 // operations in the same order. Don't regroup a sum here or fuse a multiply with an add.
+part proofs/lanes
+
+import arrays
 import ./batch { Batch, Row, no_sales, width }
-import ./history { week }
+import ./history { Weekday, week }
+import ./smoothing { Gains }
 
 // How many settings go through the days together. Each day depends on the one before, so with
 // fewer the processor would wait for its own results, and with more it runs out of registers.
@@ -20,25 +24,86 @@ pub data Trials { level: Tile = zeros, trend: Tile = zeros, season: Tile = zeros
 pub data Results { squared_error: Tile = zeros, tomorrow: Tile = zeros }
 
 pub simd fn smooth(batch: Batch, gains: Trials, edit results: Results) {
+  claim every j in 0..tile {
+    every k in 0..width {
+      identical(results.squared_error[j][k], error_of(batch, k, gains.at(j, k)))
+        and identical(results.tomorrow[j][k], tomorrow_of(batch, k, gains.at(j, k)))
+    }
+  }
+
   var level = zeros, trend = zeros, squared_error = zeros, seasons = [zeros; week]
   for weekday in 0..week {
     for j in 0..tile { seasons[weekday][j] = batch.first_seasons[weekday] }
   }
 
+  proof starts_right(Tiles { level, trend, seasons, squared_error }, batch, gains)
   for stretch in 0..=batch.late_starts.size {
+    invariant Tiles { level, trend, seasons, squared_error }.are_at(
+      0,
+      tile,
+      batch,
+      gains,
+      max(0, stretch - 1),
+      batch.rows_of(stretch).0,
+    )
+
     (start, end) = batch.rows_of(stretch)
     if stretch > 0 {
       (late, weekday) = (batch.late_starts[stretch - 1], batch.weekdays[start])
-      for j in 0..tile { late.set_season(level[j], edit seasons[weekday][j]) }
+      for j in 0..tile {
+        spec now = Tiles { level, trend, seasons, squared_error }
+
+        invariant now.are_at(0, j, batch, gains, stretch, start)
+        invariant now.are_at(j, tile, batch, gains, stretch - 1, start)
+
+        late.set_season(level[j], edit seasons[weekday][j])
+        proof takes_late_start(
+          now,
+          Tiles { level, trend, seasons, squared_error },
+          j,
+          batch,
+          gains,
+          stretch,
+          start,
+        )
+      }
     }
 
     // In a lane with no sales the trend isn't applied and the miss is 0, so nothing changes.
     for row in start..end {
+      invariant Tiles { level, trend, seasons, squared_error }.are_at(
+        0,
+        tile,
+        batch,
+        gains,
+        stretch,
+        row,
+      )
+
       (sales, weekday) = (batch.sales[row], batch.weekdays[row])
       for j in 0..tile {
+        spec now = Tiles { level, trend, seasons, squared_error }
+
+        invariant now.are_at(0, j, batch, gains, stretch, row + 1)
+        invariant now.are_at(j, tile, batch, gains, stretch, row)
+
         // Indexing by the weekday inside the loop below would keep its rows out of registers.
         var season = seasons[weekday][j]
         for k in 0..width {
+          spec part = Tiles { level, trend, seasons, squared_error }
+
+          invariant part.keeps_rest(now, j, weekday)
+          invariant every i in 0..k {
+            part.row_follows(now, season, j, i, weekday, sales[i], gains.at(j, i))
+          }
+
+          invariant every i in k..width {
+            identical(level[j][i], now.level[j][i])
+              and identical(trend[j][i], now.trend[j][i])
+              and identical(season[i], seasons[weekday][j][i])
+              and identical(squared_error[j][i], now.squared_error[j][i])
+          }
+
           is_open = sales[k] != no_sales
           base = if is_open { level[j][k] + trend[j][k] } else { level[j][k] }
           difference = (sales[k] - season[k]) - base
@@ -50,10 +115,20 @@ pub simd fn smooth(batch: Batch, gains: Trials, edit results: Results) {
         }
 
         seasons[weekday][j] = season
+        proof takes_row(
+          now,
+          Tiles { level, trend, seasons, squared_error },
+          j,
+          batch,
+          gains,
+          stretch,
+          row,
+        )
       }
     }
   }
 
+  proof ends_right(Tiles { level, trend, seasons, squared_error }, batch, gains)
   for j in 0..tile {
     season = seasons[batch.days % week][j]
     for k in 0..width {
