@@ -2,11 +2,13 @@
 //
 // A lane has to give the plain version's answer to the last bit, so it does the same float
 // operations in the same order. Don't regroup a sum here or fuse a multiply with an add.
-part proofs/lanes
+part proofs/lanes, proofs/lane_model
 
 import arrays
 import ./batch { Batch, Row, no_sales, width }
 import ./history { Weekday, week }
+import ./layout { Lanes }
+import ./model { State }
 import ./smoothing { Gains }
 
 // How many settings go through the days together. Each day depends on the one before, so with
