@@ -165,13 +165,26 @@ simd fn Floors.allow_for_runs(edit self, sizes: Sizes, batch: Batch) {
   }
 }
 
-// Sets each candidate's floors. None is negative or NaN.
-pub simd fn Floors.find(self, candidates: [Gains], edit floors: [Row]) {
-  require floors.size == candidates.size
+// A floor isn't negative, -0 or NaN, so floors are in the same order as their bits.
+pub spec fn is_floor(floor: F32) -> Bool { floor > 0.0 or identical(floor, 0.0) }
+
+pub spec fn are_floors(rows: [Row]) -> Bool {
+  every row in rows {
+    every floor in row { is_floor(floor) }
+  }
+}
+
+// Returns each candidate's floors.
+pub simd fn Floors.find(self, candidates: [Gains]) -> List<Row> {
+  claim result.size == candidates.size and are_floors(result)
+
+  var floors = List<Row>.filled(candidates.size, [0.0; width])
 
   // The parts of Q that don't depend on the season's gain, which a grid changes most often.
   var fixed = no_pairs, slope = no_pairs
   for position, gains in candidates {
+    invariant floors.size == candidates.size and are_floors(floors)
+
     (alpha, beta, gamma) = (gains.level, gains.trend, gains.season)
     is_same = position > 0
       and alpha == candidates[position - 1].level
@@ -198,12 +211,16 @@ pub simd fn Floors.find(self, candidates: [Gains], edit floors: [Row]) {
 
     var floor = inverse_form(edit q, @r)
     for k in 0..width {
+      invariant every i in 0..k { is_floor(floor[i]) }
+
       allowed = (floor[k] - @margin[k]) * @share[k]
       floor[k] = if allowed > 0.0 { allowed } else { 0.0 }
     }
 
     floors[position] = floor
   }
+
+  floors
 }
 
 // Returns rᵀ q⁻¹ r, by Gaussian elimination.

@@ -10,9 +10,7 @@ import ./smoothing { Settings, Weight, default_grid, gains }
 // Returns the floors for each candidate, with a lane for each history.
 fn floors_of(histories: [List<Day>], candidates: [Settings]) -> List<Row> {
   batch = Batch(histories, List<Size>.filled_by(histories.size, lane => lane))
-  var all = List.filled(candidates.size, zeros)
-  Floors(batch).find(candidates.map(gains), edit all)
-  all
+  Floors(batch).find(candidates.map(gains))
 }
 
 fn expect_true_floors(histories: [List<Day>], candidates: [Settings]) {

@@ -250,3 +250,19 @@ proof fn ends_right(tiles: Tiles, batch: Batch, gains: Trials) {
     }
   }
 }
+
+proof fn stays_not_negative(batch: Batch, k: Int, gains: Gains, starts: Int, rows: Int) {
+  require 0 <= k < width, 0 <= starts <= batch.late_starts.size, 0 <= rows <= batch.sales.size
+  decreases starts + rows
+  claim not (lane(batch, k, gains, starts, rows).squared_error < 0.0)
+
+  if starts > 0 { stays_not_negative(batch, k, gains, starts - 1, rows) }
+  if rows > 0 { stays_not_negative(batch, k, gains, starts, rows - 1) }
+}
+
+pub proof fn error_is_not_negative(batch: Batch, k: Int, gains: Gains) {
+  require 0 <= k < width
+  claim not (error_of(batch, k, gains) < 0.0)
+
+  stays_not_negative(batch, k, gains, batch.late_starts.size, batch.sales.size)
+}

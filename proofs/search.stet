@@ -1,0 +1,326 @@
+// The terms and the steps of the proof that the search misses nothing but what a floor hides.
+part of search
+
+// The search has no need to try this candidate, or to try it again. Either it doesn't beat the best
+// so far, or its floor was too high. No floor hides a candidate until some error is finite.
+pub spec fn is_settled(error: F32, floor: F32, at: Int, least: F32, chosen: Int) -> Bool {
+  if not least.is_finite() { return not (error < least) }
+  error < floor or not (error < least or (error == least and at < chosen))
+}
+
+spec fn key_of(floor: F32, position: Int) -> u32 {
+  opaque
+
+  require 0 <= position < group_size
+
+  (floor.bits() & ~position_bits) | u32(position)
+}
+
+spec fn limit_of(least: F32) -> Int {
+  opaque
+  if least == 0.0 { 0 } else { (least.bits() | position_bits) + 1 }
+}
+
+spec fn has_key(keys: [Keys], count: Int, k: Int, key: u32) -> Bool {
+  opaque
+
+  require count <= keys.size, 0 <= k < width
+
+  any at in 0..count { keys[at][k] == key }
+}
+
+spec fn are_in_order(lowest: [Keys; tile], from: Keys) -> Bool {
+  every k in 0..width {
+    from[k] <= lowest[0][k] <= lowest[1][k] <= lowest[2][k] <= lowest[3][k]
+  }
+}
+
+// A key is among a lane's lowest, or is above them all.
+spec fn accounts_for(lowest: [Keys; tile], k: Int, key: u32) -> Bool {
+  require 0 <= k < width
+
+  key >= lowest[3][k] or key == lowest[0][k] or key == lowest[1][k] or key == lowest[2][k]
+}
+
+// Lane k's best is still `start`, or it's a better result that a candidate really has.
+spec fn Best.is_real(self, k: Int, start: F32, batch: Batch, group: [Gains]) -> Bool {
+  opaque
+
+  require 0 <= k < width
+
+  (error, at) = (@squared_error[k], @position[k])
+  error >= 0.0
+    and at < group.size
+    and if error < start {
+      identical(error, error_of(batch, k, group[at]))
+        and identical(@tomorrow[k], tomorrow_of(batch, k, group[at]))
+    } else {
+      error == start and at == 0
+    }
+}
+
+spec fn Best.settles(self, k: Int, at: Int, batch: Batch, group: [Gains], floors: [Row]) -> Bool {
+  opaque
+
+  require 0 <= k < width, 0 <= at < group.size, group.size == floors.size
+
+  is_settled(error_of(batch, k, group[at]), floors[at][k], at, @squared_error[k], @position[k])
+}
+
+// Lane k's best is no worse than this error at this position.
+spec fn Best.matches(self, k: Int, error: F32, at: Int) -> Bool {
+  require 0 <= k < width
+
+  not @squared_error[k].is_nan()
+    and not (error < @squared_error[k] or (error == @squared_error[k] and at < @position[k]))
+}
+
+// Each candidate is settled, or its key is still to come.
+spec fn Best.has_lost_none(
+  self,
+  k: Int,
+  keys: [Keys],
+  from: u32,
+  batch: Batch,
+  group: [Gains],
+  floors: [Row],
+) -> Bool {
+  opaque
+
+  require 0 <= k < width, group.size == floors.size <= group_size
+
+  every at in 0..group.size {
+    key = key_of(floors[at][k], at)
+    @settles(k, at, batch, group, floors) or (key >= from and has_key(keys, keys.size, k, key))
+  }
+}
+
+// What `select` does in one lane.
+spec fn selects(
+  was: [Keys],
+  keys: [Keys],
+  count: Int,
+  k: Int,
+  from: u32,
+  limit: u32,
+  next: [Keys; tile],
+) -> Bool {
+  opaque
+
+  require 0 <= k < width, count <= keys.size
+
+  every row in was {
+    if from <= row[k] < limit {
+      has_key(keys, count, k, row[k]) and accounts_for(next, k, row[k])
+    }
+  }
+}
+
+proof fn key_has_position(floor: F32, at: Int) {
+  require 0 <= at < group_size
+  claim key_of(floor, at) & position_bits == at
+}
+
+proof fn key_above_limit(floor: F32, at: Int, least: F32) {
+  require 0 <= at < group_size, is_floor(floor), least > 0.0, key_of(floor, at) >= limit_of(least)
+  claim floor > least
+
+  prove floor.bits() > least.bits()
+}
+
+// A key is only dropped if its candidate is settled.
+proof fn dropped_is_settled(error: F32, floor: F32, at: Int, least: F32, chosen: Int) {
+  require 0 <= at < group_size, is_floor(floor), least >= 0.0, not (error < 0.0)
+  require key_of(floor, at) >= limit_of(least), key_of(floor, at) >= chosen
+  claim is_settled(error, floor, at, least, chosen)
+
+  if least > 0.0 {
+    key_above_limit(floor, at, least)
+  } else if identical(floor, 0.0) {
+    prove floor.bits() == 0
+    prove key_of(floor, at) == at
+  }
+}
+
+proof fn stays_settled(
+  error: F32,
+  floor: F32,
+  at: Int,
+  was: F32,
+  was_at: Int,
+  now: F32,
+  now_at: Int,
+) {
+  require is_settled(error, floor, at, was, was_at), now >= 0.0
+  require now < was or (now == was and now_at <= was_at)
+  claim is_settled(error, floor, at, now, now_at)
+}
+
+// One round of one lane: after `select`, each unsettled candidate is still to come or is next.
+proof fn one_round(
+  was: Best,
+  now: Best,
+  k: Int,
+  start: F32,
+  old_keys: [Keys],
+  keys: [Keys],
+  from: u32,
+  limit: u32,
+  next: [Keys; tile],
+  batch: Batch,
+  group: [Gains],
+  floors: [Row],
+) {
+  require 0 <= k < width,
+    0 < group.size,
+    group.size == floors.size <= group_size,
+    are_floors(floors)
+  require was.is_real(k, start, batch, group), now.is_real(k, start, batch, group)
+  require was.has_lost_none(k, old_keys, from, batch, group, floors), was.position[k] <= from
+  require limit == limit_of(was.squared_error[k]),
+    selects(old_keys, keys, keys.size, k, from, limit, next)
+  require now.matches(k, was.squared_error[k], was.position[k])
+  require keys.is_empty() or every j in 0..tile {
+    at = min(next[j][k] & position_bits, group.size - 1)
+    now.matches(k, error_of(batch, k, group[at]), at)
+  }
+
+  claim now.has_lost_none(k, keys, min(next[3][k], no_key - 1) + 1, batch, group, floors)
+
+  prove every at in 0..group.size {
+    key = key_of(floors[at][k], at)
+    now.settles(k, at, batch, group, floors)
+      or (key > next[3][k] and has_key(keys, keys.size, k, key))
+  } by {
+    spec error = error_of(batch, k, group[at])
+    spec floor = floors[at][k]
+    spec own = key_of(floor, at)
+    prove was.squared_error[k] >= 0.0 and now.squared_error[k] >= 0.0
+    if not was.settles(k, at, batch, group, floors) {
+      prove own >= from and has_key(old_keys, old_keys.size, k, own)
+      lanes.error_is_not_negative(batch, k, group[at])
+      if own >= limit {
+        dropped_is_settled(error, floor, at, was.squared_error[k], was.position[k])
+      }
+
+      prove own < limit
+      prove has_key(keys, keys.size, k, own) and accounts_for(next, k, own)
+      prove not keys.is_empty()
+      key_has_position(floor, at)
+      prove own > next[3][k] or now.matches(k, error, at)
+    } else {
+      stays_settled(
+        error,
+        floor,
+        at,
+        was.squared_error[k],
+        was.position[k],
+        now.squared_error[k],
+        now.position[k],
+      )
+    }
+  }
+}
+
+proof fn has_all_keys(
+  best: Best,
+  k: Int,
+  keys: [Keys],
+  batch: Batch,
+  group: [Gains],
+  floors: [Row],
+) {
+  require 0 <= k < width, keys.size == group.size, group.size == floors.size <= group_size
+  require every at in 0..keys.size { keys[at][k] == key_of(floors[at][k], at) }
+  claim best.has_lost_none(k, keys, 0, batch, group, floors)
+
+  prove every at in 0..keys.size { has_key(keys, keys.size, k, keys[at][k]) }
+}
+
+proof fn ends_settled(
+  best: Best,
+  k: Int,
+  keys: [Keys],
+  from: u32,
+  batch: Batch,
+  group: [Gains],
+  floors: [Row],
+) {
+  require 0 <= k < width, keys.is_empty(), group.size == floors.size <= group_size
+  require best.has_lost_none(k, keys, from, batch, group, floors)
+  claim every at in 0..group.size { best.settles(k, at, batch, group, floors) }
+}
+
+proof fn keeps_keys(was: [Keys], count: Int, now: [Keys], more: Int) {
+  require 0 <= count <= more <= now.size, count <= was.size
+  require every at in 0..count { now[at] == was[at] }
+  claim every k in 0..width {
+    every key: u32 {
+      if has_key(was, count, k, key) { has_key(now, more, k, key) }
+    }
+  }
+}
+
+// The fit is a group's best if that improved on it.
+spec fn Fit.takes(self, was: Fit, best: Best, k: Int, before: F32, first: Int) -> Bool {
+  require 0 <= k < width
+
+  if best.squared_error[k] == before { return identical(self, was) }
+  @candidate == first + best.position[k]
+    and identical(@squared_error, best.squared_error[k])
+    and identical(@tomorrow, best.tomorrow[k])
+    and @scored_days == was.scored_days
+}
+
+proof fn one_more_group(
+  was: Fit,
+  now: Fit,
+  best: Best,
+  k: Int,
+  first: Int,
+  batch: Batch,
+  candidates: [Gains],
+  group: [Gains],
+  floors: [Row],
+) {
+  require 0 <= k < width,
+    0 <= first,
+    first + group.size <= candidates.size,
+    group.size == floors.size
+  require every at in 0..group.size {
+    identical(group[at], candidates[first + at])
+      and identical(floors[at], floor_of(batch, candidates, first + at))
+  }
+
+  require was.is_best(batch, k, candidates, first), was.candidate <= first
+  require best.is_real(k, was.squared_error, batch, group)
+  require every at in 0..group.size { best.settles(k, at, batch, group, floors) }
+  require now.takes(was, best, k, was.squared_error, first)
+  claim now.is_best(batch, k, candidates, first + group.size)
+
+  prove every at in 0..first + group.size {
+    is_settled(
+      error_of(batch, k, candidates[at]),
+      floor_of(batch, candidates, at)[k],
+      at,
+      now.squared_error,
+      now.candidate,
+    )
+  } by {
+    if at >= first {
+      prove best.settles(k, at - first, batch, group, floors)
+      prove identical(group[at - first], candidates[at])
+        and identical(floors[at - first], floor_of(batch, candidates, at))
+    } else {
+      stays_settled(
+        error_of(batch, k, candidates[at]),
+        floor_of(batch, candidates, at)[k],
+        at,
+        was.squared_error,
+        was.candidate,
+        now.squared_error,
+        now.candidate,
+      )
+    }
+  }
+}
