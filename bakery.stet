@@ -6,13 +6,18 @@ pub module
 // One panic would lose a whole shop's forecasts.
 must not panic
 
+part proofs/bakery
+
 import parallel
 import ./batch { Batch, width }
 import ./history as sales
+import ./lanes
+import ./layout { Lanes }
+import ./model
 import ./outcome as outcomes
 import ./plain
 import ./search
-import ./smoothing
+import ./smoothing { Gains }
 
 // One calendar day of a product's history: `:sold(units)` or `:closed`.
 pub type Day = sales.Day
@@ -47,11 +52,19 @@ pub fn forecast_all(
 ) -> List<Outcome> {
   require not candidates.is_empty()
   tested claim same as plain.forecast_all
+  claim terminates
   claim result.size == histories.size
 
   // Nobody is told to bake a negative amount, or one that isn't a number.
   claim every each in result {
     if each is :fitted(forecast) { forecast.units >= 0.0 and forecast.units.is_finite() }
+  }
+
+  // The same goes for the typical error.
+  claim every each in result {
+    if each is :fitted(forecast) {
+      forecast.typical_error >= 0.0 and forecast.typical_error.is_finite()
+    }
   }
 
   // A history is flagged as too short exactly when it has fewer than seven days to be scored on.
@@ -76,6 +89,36 @@ pub fn forecast_all(
     }
   }
 
+  // The other flags are only given for their reasons too.
+  claim every at, history in histories {
+    is_long = sales.scored_among_first(history, history.size) >= 7
+    is_seen = sales.was_open_before(history, history.size % 7, history.size)
+    overflows = every settings in candidates {
+      not model.squared_error(history, smoothing.gains(settings)).is_finite()
+    }
+
+    (result[at] is :unseen_weekday) == (is_long and not is_seen)
+      and (result[at] is :unstable) == (is_long and is_seen and overflows)
+  }
+
+  // A forecast's settings are from the list, and its units and typical error are the plain
+  // version's for those settings, to the last bit.
+  claim every at, history in histories {
+    if result[at] is :fitted(forecast) {
+      (any settings in candidates { identical(settings, forecast.settings) })
+        and identical(result[at], plain.forecast(history, [forecast.settings]))
+    }
+  }
+
+  // If a product's floors hold, no settings fit it better than its own, a tie goes to the first,
+  // and its outcome is just what the plain version gives it alone. A short list has no floors.
+  claim every at, history in histories {
+    if candidates.size <= 24 or floors_hold(histories, at, candidates) {
+      model.has_best_settings(history, candidates, result[at])
+        and identical(result[at], plain.forecast(history, candidates))
+    }
+  }
+
   // A batch takes as long as its longest history, so those of like length go together. The longest
   // go first, so that the cores finish at about the same time.
   var order = List<Size>.filled_by(histories.size, product => product)
@@ -89,30 +132,48 @@ pub fn forecast_all(
 
   prove every at, batch in batches {
     every lane in 0..min(width, order.size - at * width) {
-      keeps_rules(histories[order[at * width + lane]], batch[lane])
+      keeps_rules(histories, order[at * width + lane], candidates, batch[lane])
     }
   }
 
   var all = List<Outcome>.filled(histories.size, :unstable)
   for place, product in order {
-    invariant every done in order[..place] { keeps_rules(histories[done], all[done]) }
+    invariant every done in order[..place] { keeps_rules(histories, done, candidates, all[done]) }
 
     all[product] = batches[place / width][place % width]
   }
 
+  prove every at in 0..histories.size { keeps_rules(histories, at, candidates, all[at]) }
+  proof rules_give_claims(histories, candidates, all)
   all
 }
 
-// What forecast_all claims of each outcome.
-spec fn keeps_rules(history: [Day], answer: Outcome) -> Bool {
-  missing = max(0, 7 - sales.scored_among_first(history, history.size))
-  match answer {
-    :too_short(days) => days == missing and days > 0 and history.count(day => day is :sold(_)) < 14
-    :fitted(forecast) => missing == 0
-      and forecast.units >= 0.0
-      and forecast.units.is_finite()
-      and any day in 0..history.size { day % 7 == history.size % 7 and history[day] is :sold(_) }
-    :unseen_weekday | :unstable => missing == 0
+// No floor of this product's is above the error that it stands for, in any batch that these
+// histories could make. FLOORS.md argues that this is always so, but it isn't proved.
+spec fn floors_hold(histories: [List<Day>], product: Int, candidates: [Settings]) -> Bool {
+  opaque
+
+  require 0 <= product < histories.size
+
+  gains = candidates.map(smoothing.gains)
+  every products: List<Size> {
+    if products.size <= width and products.all(each => each < histories.size) {
+      every lane in 0..products.size {
+        if products[lane] == product {
+          has_true_floors(Batch(histories, products), lane, histories[product], gains)
+        }
+      }
+    }
+  }
+}
+
+spec fn has_true_floors(batch: Batch, lane: Int, history: [Day], gains: [Gains]) -> Bool {
+  opaque
+
+  require 0 <= lane < width
+
+  every at, each in gains {
+    not (model.squared_error(history, each) < search.floor_of(batch, gains, at)[lane])
   }
 }
 
@@ -121,17 +182,34 @@ fn batch_outcomes(
   histories: [List<Day>],
   products: [Size],
   candidates: [Settings],
-  gains: [smoothing.Gains],
+  gains: [Gains],
 ) -> [Outcome; width] {
   require products.size <= width
   proved require every product in products { product < histories.size }
-  proved require gains.size == candidates.size > 0
-  claim every lane, product in products { keeps_rules(histories[product], result[lane]) }
+  proved require not candidates.is_empty() and identical(gains, candidates.map(smoothing.gains))
+  claim every lane, product in products {
+    keeps_rules(histories, product, candidates, result[lane])
+  }
 
-  fits = search.best_fits(Batch(histories, products), gains)
+  batch = Batch(histories, products)
+  fits = search.best_fits(batch, gains)
   var all = [Outcome.unstable; width]
   for lane, product in products {
+    invariant every done in 0..lane {
+      keeps_rules(histories, products[done], candidates, all[done])
+    }
+
     all[lane] = outcome(histories[product], fits[lane], candidates)
+    proof fit_keeps_rules(
+      histories,
+      products,
+      batch,
+      lane,
+      candidates,
+      gains,
+      fits[lane],
+      all[lane],
+    )
   }
 
   all
@@ -139,7 +217,7 @@ fn batch_outcomes(
 
 fn outcome(history: [Day], fit: search.Fit, candidates: [Settings]) -> Outcome {
   proved require fit.candidate < candidates.size
-  claim keeps_rules(history, result)
+  claim comes_from(history, fit, candidates, result)
 
   missing = sales.missing_days(history)
   if missing > 0 { return :too_short(missing) }

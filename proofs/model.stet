@@ -58,6 +58,21 @@ pub proof fn forecast_is_finite(history: [Day], shares: Gains) {
   stays_bounded(history, shares, history.size)
 }
 
+pub proof fn gives_sound_numbers(history: [Day], candidates: [Settings], answer: Outcome) {
+  require explains(history, candidates, answer)
+  claim if answer is :fitted(forecast) {
+    forecast.units >= 0.0
+      and forecast.units.is_finite()
+      and forecast.typical_error >= 0.0
+      and forecast.typical_error.is_finite()
+  }
+
+  if answer is :fitted(forecast) {
+    forecast_is_finite(history, gains(forecast.settings))
+    error_is_not_negative(history, gains(forecast.settings), history.size)
+  }
+}
+
 pub proof fn has_one_answer(history: [Day], candidates: [Settings], a: Outcome, b: Outcome) {
   require explains(history, candidates, a), has_best_settings(history, candidates, a)
   require explains(history, candidates, b), has_best_settings(history, candidates, b)

@@ -1,0 +1,164 @@
+// The steps from a lane's best fit to what `forecast_all` claims.
+part of bakery
+
+spec fn keeps_rules(
+  histories: [List<Day>],
+  product: Int,
+  candidates: [Settings],
+  answer: Outcome,
+) -> Bool {
+  opaque
+
+  require 0 <= product < histories.size
+
+  history = histories[product]
+  model.explains(history, candidates, answer)
+    and (answer is not :too_short(_) or history.count(day => day is :sold(_)) < 14)
+    and if candidates.size <= 24 or floors_hold(histories, product, candidates) {
+      model.has_best_settings(history, candidates, answer)
+    }
+}
+
+// What `outcome` makes of a fit.
+spec fn comes_from(
+  history: [Day],
+  fit: search.Fit,
+  candidates: [Settings],
+  answer: Outcome,
+) -> Bool {
+  require fit.candidate < candidates.size
+
+  scored = sales.scored_among_first(history, history.size)
+  is_seen = sales.was_open_before(history, history.size % 7, history.size)
+  is_finite = fit.squared_error.is_finite() and fit.tomorrow.is_finite()
+  match answer {
+    :too_short(days) =>
+      scored < 7 and days == 7 - scored and history.count(day => day is :sold(_)) < 14
+    :unseen_weekday => scored >= 7 and not is_seen
+    :unstable => scored >= 7 and is_seen and not is_finite
+    :fitted(forecast) => scored >= 7
+      and is_seen
+      and is_finite
+      and identical(forecast.units, if fit.tomorrow > 0.0 { fit.tomorrow } else { 0.0 })
+      and identical(forecast.typical_error, (fit.squared_error / F32(fit.scored_days)).sqrt())
+      and identical(forecast.settings, candidates[fit.candidate])
+  }
+}
+
+proof fn fit_keeps_rules(
+  histories: [List<Day>],
+  products: [Size],
+  batch: Batch,
+  lane: Int,
+  candidates: [Settings],
+  gains: [Gains],
+  fit: search.Fit,
+  answer: Outcome,
+) {
+  spec all = Lanes { histories, products, days: batch.days }
+
+  require 0 <= lane < products.size,
+    all.is_valid(),
+    all.are_in(batch),
+    fit.candidate < candidates.size
+  require identical(gains, candidates.map(smoothing.gains))
+
+  spec history = histories[products[lane]]
+
+  require if floors_hold(histories, products[lane], candidates) {
+    has_true_floors(batch, lane, history, gains)
+  }
+
+  require fit.scored_days == sales.scored_among_first(history, history.size)
+  require fit.scored_days < 7 or fit.is_best(batch, lane, gains, gains.size)
+  require comes_from(history, fit, candidates, answer)
+
+  claim keeps_rules(histories, products[lane], candidates, answer)
+
+  if answer is :too_short(_) or answer is :unseen_weekday { return }
+  prove every each in gains {
+    identical(lanes.error_of(batch, lane, each), model.squared_error(history, each))
+  } by {
+    lanes.gives_the_model(all, batch, lane, each)
+  }
+
+  prove every at, settings in candidates {
+    error = model.squared_error(history, smoothing.gains(settings))
+    not (error < 0.0)
+      and search.is_settled(
+        error,
+        search.floor_of(batch, gains, at)[lane],
+        at,
+        fit.squared_error,
+        fit.candidate,
+      )
+  } by {
+    model.error_is_not_negative(history, gains[at], history.size)
+  }
+
+  prove fit.squared_error >= 0.0
+  if not fit.squared_error.is_finite() { return }
+  spec chosen = gains[fit.candidate]
+  lanes.gives_the_model(all, batch, lane, chosen)
+  model.seasons_start_when_open(history, chosen, history.size)
+  model.forecast_is_finite(history, chosen)
+  prove model.tomorrow(history, chosen) is some(units) and identical(units, fit.tomorrow)
+  prove model.explains(history, candidates, answer)
+  prove if candidates.size <= 24 { has_true_floors(batch, lane, history, gains) }
+  prove if has_true_floors(batch, lane, history, gains) {
+    model.is_first_best(history, candidates, fit.candidate)
+  }
+}
+
+proof fn rules_give_claims(histories: [List<Day>], candidates: [Settings], all: [Outcome]) {
+  require not candidates.is_empty(), all.size == histories.size
+  require every at in 0..histories.size { keeps_rules(histories, at, candidates, all[at]) }
+  claim every each in all {
+    if each is :fitted(forecast) {
+      forecast.units >= 0.0
+        and forecast.units.is_finite()
+        and forecast.typical_error >= 0.0
+        and forecast.typical_error.is_finite()
+    }
+  }
+
+  claim every at, history in histories {
+    if all[at] is :fitted(forecast) {
+      identical(all[at], plain.forecast(history, [forecast.settings]))
+    }
+  }
+
+  claim every at, history in histories {
+    if candidates.size <= 24 or floors_hold(histories, at, candidates) {
+      identical(all[at], plain.forecast(history, candidates))
+    }
+  }
+
+  prove every at, each in all {
+    if each is :fitted(forecast) {
+      forecast.units >= 0.0
+        and forecast.units.is_finite()
+        and forecast.typical_error >= 0.0
+        and forecast.typical_error.is_finite()
+        and identical(each, plain.forecast(histories[at], [forecast.settings]))
+    }
+  } by {
+    if each is :fitted(forecast) {
+      spec history = histories[at]
+      prove keeps_rules(histories, at, candidates, each)
+      model.gives_sound_numbers(history, candidates, each)
+      model.has_one_answer(history, [forecast.settings], each, plain.forecast(history, [
+        forecast.settings,
+      ]))
+    }
+  }
+
+  prove every at, history in histories {
+    if candidates.size <= 24 or floors_hold(histories, at, candidates) {
+      identical(all[at], plain.forecast(history, candidates))
+    }
+  } by {
+    prove keeps_rules(histories, at, candidates, all[at])
+    model.has_one_answer(history, candidates, all[at], plain.forecast(history, candidates))
+  }
+}
