@@ -1,6 +1,7 @@
 import random
 import sim
 import ./bench/chain
+import ./bench/hunt { probe_settings }
 import ./bench/made_up
 import ./history { Day }
 import ./plain
@@ -21,15 +22,6 @@ fn expect_true_floors(histories: [List<Day>], candidates: [Settings]) {
       expect floors[lane] <= error or error.is_nan()
     }
   }
-}
-
-// The floors are tightest at the probes' own gains, so that's where a slip would show.
-fn probe_settings() -> List<Settings> {
-  probes.probes.map(probe => Settings {
-    level: Weight(probe.level),
-    trend: Weight(probe.trend / probe.level),
-    season: Weight(probe.season / (1.0 - probe.level)),
-  })
 }
 
 fn any_candidates(edit rng: random.Rng) -> List<Settings> {
@@ -68,6 +60,16 @@ test "nor over years of such sales" (seed: u32) {
 test "nor with any sales and closures at all" (a: List<Day>, b: List<Day>, seed: u32) {
   var rng = random.new(seed)
   expect_true_floors([a + b + a, b + a + a + b + b, b], any_candidates(edit rng))
+}
+
+test "nor with sales that bench/hunt.stet found when the allowances were cut" {
+  history = days(
+    "2617056 x 2617051 2617053 2617055 2617055 x 2617050 x 2617049 2617053 2617056 2617053 x "
+      + "2617055 x 2617049 2617053 2617054 2617058 x 2617055 x 2617050 2617053 2617049 2617064 x "
+      + "2617053 x 2617055 2617051"
+  )
+
+  expect_true_floors([history], probe_settings())
 }
 
 test "the floors are within 1% of the errors at the probes, late starts or not" {
