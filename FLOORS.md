@@ -71,12 +71,19 @@ rounding of its sum of squares. For a blend κ of the probes, and any positive s
 
 So `allow_for_runs` adds pᵢ² / s and xᵢ² / (t E) to Q's diagonal, takes 4 t E off the result and
 divides it by 1 + 4 s. It takes off a share of (D + 16) u more for the plain version's sum of squares.
+To keep Q a quadratic, it counts p² as 3 (p0² + β² pβ² + γ² pγ²), which is never less.
 
 **In Q.** The sums are made a block at a time, so each is off by at most ε = (rows in a block + blocks) u
 of the product of its two norms. Each step of a telescoping sum adds a few u more. An error of at most
 ε yᵢ yⱼ in every entry is covered by adding 4 ε yᵢ² to the diagonal, and no gain is negative, so
 `allow_for_sums` does that for each coefficient. Another 64 u in ε covers the edges, evaluating Q and
-the elimination, and keeps its pivots positive.
+the elimination, and keeps its pivots positive. These are the y² that it takes:
+
+| 1 | α | β | γ | α² | α β | α γ | β² | β γ | γ² |
+|-|-|-|-|-|-|-|-|-|-|
+| W² | 2 A² | 16 A² + B² / 16 | 2 C² | A² | 4 A² + B² | 3 (A² + C²) | B² | 3 (B² + C²) | C² |
+
+**Overflow.** A lane has no floors if its probes' R², B² and C² add up to 1e30 or more.
 
 For two years of ordinary sales, all of this lowers a floor by about a part in a thousand. Where
 rounding is a large part of the misses, the floors fall toward 0, and more settings are tried.
