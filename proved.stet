@@ -1,0 +1,91 @@
+// Rules about what a baker would expect, which don't restate the model's equations.
+import ./bakery { Day, Settings }
+import ./history { scored_among_first }
+import ./model
+import ./plain
+import ./smoothing { Gains, gains }
+
+// The product sold its weekday's usual amount on each day that it was on sale.
+spec fn follows(history: [Day], usual: [u32; 7]) -> Bool {
+  every at, day in history {
+    if day is :sold(units) { units == usual[at % 7] }
+  }
+}
+
+// Closed days don't lower a forecast or shift its weekdays. However they fall, a product with the
+// same sales each week is forecast at exactly tomorrow's usual amount, and is never unstable.
+pub proof fn closures_keep_the_pattern(
+  histories: [List<Day>],
+  candidates: [Settings],
+  at: Size,
+  usual: [u32; 7],
+) {
+  require not candidates.is_empty(), at < histories.size, follows(histories[at], usual)
+
+  spec answer = bakery.forecast_all(histories, candidates)[at]
+  claim answer is not :unstable
+  claim if answer is :fitted(forecast) {
+    forecast.units == F32(usual[histories[at].size % 7]) and forecast.typical_error == 0.0
+  }
+
+  spec history = histories[at]
+  never_misses(history, usual, gains(candidates[0]), history.size)
+  if answer is :fitted(forecast) {
+    prove identical(answer, plain.forecast(history, [forecast.settings]))
+    prove model.explains(history, [forecast.settings], answer)
+    spec end = model.after(history, gains(forecast.settings), history.size)
+    never_misses(history, usual, gains(forecast.settings), history.size)
+    spec scored = scored_among_first(history, history.size)
+    spec season = end.seasons[history.size % 7] else 0.0
+    prove season == F32(usual[history.size % 7])
+    ends_at_rest(end.level, end.trend, season, end.squared_error, usual[history.size % 7], scored)
+  }
+}
+
+spec fn is_at_rest(state: model.State, usual: [u32; 7]) -> Bool {
+  state.level == 0.0
+    and state.trend == 0.0
+    and state.squared_error == 0.0
+    and every weekday, season in state.seasons {
+      if season is some(units) { units == F32(usual[weekday]) }
+    }
+}
+
+proof fn stays_at_rest(state: model.State, usual: [u32; 7], weekday: Int, shares: Gains) {
+  require 0 <= weekday < 7, shares.are_shares(), is_at_rest(state, usual)
+  claim is_at_rest(model.step(state, weekday, F32(usual[weekday]), shares), usual)
+
+  spec sales = F32(usual[weekday])
+  prove sales.is_finite()
+  if state.seasons[weekday] is some(season) {
+    spec miss = (sales - season) - (state.level + state.trend)
+    prove season == sales
+    prove miss == 0.0
+    prove shares.season * miss == 0.0 and shares.level * miss == 0.0 and shares.trend * miss == 0.0
+    prove season + shares.season * miss == sales
+  } else {
+    prove sales - state.level == sales
+  }
+}
+
+proof fn ends_at_rest(level: F32, trend: F32, season: F32, error: F32, units: u32, scored: Size) {
+  require level == 0.0, trend == 0.0, season == F32(units), error == 0.0, scored >= 7
+
+  spec tomorrow = (level + trend) + season
+  claim (if tomorrow > 0.0 { tomorrow } else { 0.0 }) == F32(units)
+  claim (error / F32(scored)).sqrt() == 0.0
+
+  prove F32(units) >= 0.0 and tomorrow == season
+  prove F32(scored) >= 1.0
+  prove error / F32(scored) == 0.0
+}
+
+proof fn never_misses(history: [Day], usual: [u32; 7], shares: Gains, count: Int) {
+  require 0 <= count <= history.size, follows(history, usual), shares.are_shares()
+  decreases count
+  claim is_at_rest(model.after(history, shares, count), usual)
+
+  if count == 0 { return }
+  never_misses(history, usual, shares, count - 1)
+  stays_at_rest(model.after(history, shares, count - 1), usual, (count - 1) % 7, shares)
+}
