@@ -73,17 +73,17 @@ pub fn Batch.new(histories: [List<Day>], products: [Size]) -> Batch {
   spec all = Lanes { histories, products, days }
   spec var done = 0
   for first_day in 0..days by block_days {
+    // The days so far are laid out.
     invariant done == min(first_day, days)
-    invariant batch.is_done_to(all, done, progress) and are_counts(batch.scored_days, all, done)
+      and batch.is_done_to(all, done, progress)
+      and are_counts(batch.scored_days, all, done)
+
+    // The block is still closed wherever a history has yet to start, so that needn't be written.
     invariant every k in 0..width {
       every day in 0..min(block_days, all.start(k) - done) { block[day][k] == closed }
     }
 
     read_block(edit block, histories, products, days - first_day, proof_only(all))
-    prove every day in 0..min(block_days, days - first_day) {
-      is_day(block[day], all, first_day + day)
-    }
-
     batch.add(
       block,
       min(block_days, days - first_day),
@@ -231,9 +231,6 @@ fn Batch.add(
 
   var done: Size = 0
   while done < days {
-    invariant done <= days and @is_done_to(lanes, first + done, progress)
-    invariant are_counts(@scored_days, lanes, first + done)
-
     (count, open) =
       @add_usual(block[done..days], edit progress, lanes, proof_only(first + done)) else return
     if @start_weekday(progress.rows, open, edit progress, lanes, proof_only(first + done + count)) {
@@ -290,7 +287,6 @@ simd fn Batch.add_usual(
     proof reads_day(day, lanes, today)
     var row = [F32(0); width]
     for k in 0..width {
-      invariant every i in 0..k { identical(row[i], lanes.sales(i, today)) }
       invariant every i in 0..width {
         counts[i] == counted[i] + Int(i < k and lanes.is_open(i, today))
       }
@@ -313,9 +309,6 @@ simd fn Batch.add_usual(
     }
 
     proof usual_day(lanes, today, row, open, progress.was_open, was_scored)
-    proof one_more_row(lanes, today, @sales, @weekdays)
-    proof no_late_start(lanes, today, @late_starts)
-    proof no_early_start(lanes, today, @first_seasons)
     was_scored |= open
     rows += Int(open != 0)
     weekday = if weekday == week - 1 { 0 } else { weekday + 1 }
@@ -362,7 +355,6 @@ fn Batch.start_weekday(
       has_bit(left, k) == (k >= from and has_bit(open & ~scored, k))
     }
 
-    invariant every other in 0..row { identical(@sales[other], (old @sales)[other]) }
     invariant every k in 0..width {
       is_moved = k < from and has_bit(open & ~scored, k)
       identical(@sales[row][k], if is_moved { no_sales } else { lanes.sales(k, day) })
@@ -403,8 +395,6 @@ fn Batch.start_weekday(
   proof one_more_row(lanes, day, @sales, @weekdays)
   proof if late != 0 {
     one_more_late_start(lanes, day, @late_starts, LateStart { row, sales: late_sales })
-  } else {
-    no_late_start(lanes, day, @late_starts)
   }
 
   if late != 0 { @late_starts.push(LateStart { row, sales: late_sales }) }

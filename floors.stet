@@ -183,8 +183,6 @@ pub simd fn Floors.find(self, candidates: [Gains]) -> List<Row> {
   // The parts of Q that don't depend on the season's gain, which a grid changes most often.
   var fixed = no_pairs, slope = no_pairs
   for position, gains in candidates {
-    invariant floors.size == candidates.size and are_floors(floors)
-
     (alpha, beta, gamma) = (gains.level, gains.trend, gains.season)
     is_same = position > 0
       and alpha == candidates[position - 1].level
@@ -211,8 +209,6 @@ pub simd fn Floors.find(self, candidates: [Gains]) -> List<Row> {
 
     var floor = inverse_form(edit q, @r)
     for k in 0..width {
-      invariant every i in 0..k { is_floor(floor[i]) }
-
       allowed = (floor[k] - @margin[k]) * @share[k]
       floor[k] = if allowed > 0.0 { allowed } else { 0.0 }
     }

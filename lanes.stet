@@ -55,8 +55,9 @@ pub simd fn smooth(batch: Batch, gains: Trials, edit results: Results) {
       for j in 0..tile {
         spec now = Tiles { level, trend, seasons, squared_error }
 
+        // The tile's rows before j have had this late start, and the rest haven't.
         invariant now.are_at(0, j, batch, gains, stretch, start)
-        invariant now.are_at(j, tile, batch, gains, stretch - 1, start)
+          and now.are_at(j, tile, batch, gains, stretch - 1, start)
 
         late.set_season(level[j], edit seasons[weekday][j])
         proof takes_late_start(

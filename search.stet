@@ -108,14 +108,6 @@ pub simd fn best_fits(batch: Batch, candidates: [Gains]) -> [Fit; width] {
     best.search(batch, group, floors)
     spec was = fits
     for k in 0..width {
-      invariant every i in 0..width {
-        if i < k {
-          fits[i].takes(was[i], best, i, before[i], first)
-        } else {
-          identical(fits[i], was[i])
-        }
-      }
-
       if best.squared_error[k] == before[k] { continue }
       fits[k].candidate = first + best.position[k]
       (fits[k].squared_error, fits[k].tomorrow) = (best.squared_error[k], best.tomorrow[k])
@@ -180,7 +172,6 @@ simd fn Best.search(edit self, batch: Batch, group: [Gains], floors: [Row]) {
 
     spec was = self
     spec old_keys = keys
-    prove every k in 0..width { @squared_error[k] >= 0.0 }
     limits = @key_limits()
     count = select(edit keys, from, limits, edit next)
     spec moved = keys
@@ -225,10 +216,6 @@ simd fn Best.search(edit self, batch: Batch, group: [Gains], floors: [Row]) {
       every k in 0..width {
         positions[j][k] == min(next[j][k] & position_bits, group.size - 1)
       }
-    }
-
-    prove every j in 0..tile {
-      every k in 0..width { positions[j][k] <= next[3][k] }
     }
 
     load_trials(group, positions, edit trials)
@@ -346,7 +333,6 @@ simd fn select(edit keys: [Keys], from: Keys, limits: Keys, edit next: [Keys; ti
   for at in 0..keys.size {
     invariant kept <= at and are_in_order(lowest, from)
     invariant every later in at..keys.size { keys[later] == (old keys)[later] }
-    invariant kept == 0 or any k in 0..width { from[k] < limits[k] }
     invariant every k in 0..width {
       every done in 0..at {
         each = (old keys)[done][k]
@@ -356,8 +342,6 @@ simd fn select(edit keys: [Keys], from: Keys, limits: Keys, edit next: [Keys; ti
       }
     }
 
-    spec before = keys
-    spec was_kept = kept
     var key = [u32(0); width]
     for k in 0..width {
       each = keys[at][k]
@@ -366,14 +350,6 @@ simd fn select(edit keys: [Keys], from: Keys, limits: Keys, edit next: [Keys; ti
 
     keys[kept] = key
     kept += Int(masks.bitmask_x16(k => key[k] != no_key) != 0)
-    proof keeps_keys(before, was_kept, keys, kept)
-    prove every k in 0..width {
-      if key[k] != no_key { kept == was_kept + 1 }
-    }
-
-    prove every k in 0..width {
-      if key[k] != no_key { has_key(keys, kept, k, key[k]) }
-    }
 
     insert(key, edit lowest, proof_only(from))
   }

@@ -96,14 +96,12 @@ proof fn fit_keeps_rules(
     model.error_is_not_negative(history, gains[at], history.size)
   }
 
-  prove fit.squared_error >= 0.0
   if not fit.squared_error.is_finite() { return }
   spec chosen = gains[fit.candidate]
   lanes.gives_the_model(all, batch, lane, chosen)
   model.seasons_start_when_open(history, chosen, history.size)
   model.forecast_is_finite(history, chosen)
   prove model.tomorrow(history, chosen) is some(units) and identical(units, fit.tomorrow)
-  prove model.explains(history, candidates, answer)
   prove if candidates.size <= 24 { has_true_floors(batch, lane, history, gains) }
   prove if has_true_floors(batch, lane, history, gains) {
     model.is_first_best(history, candidates, fit.candidate)
@@ -145,20 +143,7 @@ proof fn rules_give_claims(histories: [List<Day>], candidates: [Settings], all: 
   } by {
     if each is :fitted(forecast) {
       spec history = histories[at]
-      prove keeps_rules(histories, at, candidates, each)
       model.gives_sound_numbers(history, candidates, each)
-      model.has_one_answer(history, [forecast.settings], each, plain.forecast(history, [
-        forecast.settings,
-      ]))
     }
-  }
-
-  prove every at, history in histories {
-    if candidates.size <= 24 or floors_hold(histories, at, candidates) {
-      identical(all[at], plain.forecast(history, candidates))
-    }
-  } by {
-    prove keeps_rules(histories, at, candidates, all[at])
-    model.has_one_answer(history, candidates, all[at], plain.forecast(history, candidates))
   }
 }

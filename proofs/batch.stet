@@ -66,22 +66,6 @@ spec fn are_counts_with_open(counts: [Int; width], lanes: Lanes, day: Int) -> Bo
   }
 }
 
-proof fn and_not_bits(a: u16, b: u16) {
-  claim every k in 0..width { has_bit(a & ~b, k) == (has_bit(a, k) and not has_bit(b, k)) }
-}
-
-proof fn and_bits(a: u16, b: u16) {
-  claim every k in 0..width { has_bit(a & b, k) == (has_bit(a, k) and has_bit(b, k)) }
-}
-
-proof fn or_bits(a: u16, b: u16) {
-  claim every k in 0..width { has_bit(a | b, k) == (has_bit(a, k) or has_bit(b, k)) }
-}
-
-proof fn some_bit(mask: u16) {
-  claim (mask != 0) == any k in 0..width { has_bit(mask, k) }
-}
-
 // Writing beyond the finished rows leaves them right.
 proof fn rows_stay(
   lanes: Lanes,
@@ -105,11 +89,6 @@ proof fn one_more_row(lanes: Lanes, day: Int, sales: [Row], weekdays: [Weekday])
   require weekdays[lanes.rows_before(day)] == day % 7
   require lanes.is_row(day, sales[lanes.rows_before(day)])
   claim lanes.are_rows(day + 1, sales, weekdays)
-}
-
-proof fn no_late_start(lanes: Lanes, day: Int, starts: [LateStart]) {
-  require day >= 0, lanes.are_late_starts(day, starts), not lanes.has_late_start(day)
-  claim lanes.are_late_starts(day + 1, starts)
 }
 
 proof fn one_more_late_start(lanes: Lanes, day: Int, starts: [LateStart], start: LateStart) {
@@ -141,14 +120,6 @@ proof fn day_masks(
   claim (late != 0) == lanes.has_late_start(day)
   claim (scored | late != 0) == lanes.has_row(day)
   claim is_scored_mask(was_scored | scored, lanes, day + 1)
-
-  and_bits(open, was_open[day % 7])
-  and_not_bits(open, scored)
-  and_bits(open & ~scored, was_scored)
-  or_bits(scored, late)
-  or_bits(was_scored, scored)
-  some_bit(late)
-  some_bit(scored | late)
 }
 
 proof fn next_open_masks(
@@ -165,8 +136,6 @@ proof fn next_open_masks(
   }
 
   claim are_open_masks(now, lanes, day + 1)
-
-  or_bits(was[day % 7], open)
 }
 
 // On a usual day, each open lane is scored.
@@ -190,17 +159,6 @@ proof fn usual_day(
   claim lanes.is_row(day, row)
   claim is_scored_mask(was_scored | open, lanes, day + 1)
   claim are_open_masks(was_open, lanes, day + 1)
-
-  prove open & was_open[day % 7] == open and was_open[day % 7] | open == was_open[day % 7]
-
-  day_masks(lanes, day, row, open, was_open, was_scored)
-  next_open_masks(lanes, day, row, open, was_open, was_open)
-}
-
-proof fn no_early_start(lanes: Lanes, day: Int, seasons: [Row; week]) {
-  require day >= 0, lanes.are_first_seasons(day, seasons)
-  require every k in 0..width { lanes.is_scored(k, day) == lanes.is_open(k, day) }
-  claim lanes.are_first_seasons(day + 1, seasons)
 }
 
 proof fn early_starts(lanes: Lanes, day: Int, was: [Row; week], now: [Row; week]) {

@@ -43,19 +43,6 @@ proof fn sum_is_not_minus_zero(a: F32, b: F32) {
   claim not identical(a + b, -0.0) and not identical(a - b, -0.0)
 }
 
-proof fn row_makes_no_minus_zero(each: Lane, weekday: Weekday, sales: F32, gains: Gains) {
-  require each.has_no_minus_zero()
-  claim each.after_row(weekday, sales, gains).has_no_minus_zero()
-
-  spec base = if sales != no_sales { each.level + each.trend } else { each.level }
-  spec miss = if sales != no_sales { (sales - each.seasons[weekday]) - base } else { 0.0 }
-  sum_is_not_minus_zero(each.level, each.trend)
-  sum_is_not_minus_zero(base, gains.level * miss)
-  sum_is_not_minus_zero(each.trend, gains.trend * miss)
-  sum_is_not_minus_zero(each.seasons[weekday], gains.season * miss)
-  sum_is_not_minus_zero(each.squared_error, miss * miss)
-}
-
 proof fn adds_nothing(estimate: F32, gain: F32) {
   require not identical(estimate, -0.0), 0.0 <= gain <= 1.0
   claim identical(estimate + gain * 0.0, estimate)
@@ -105,14 +92,9 @@ proof fn one_day(each: Lane, lanes: Lanes, batch: Batch, k: Int, gains: Gains, d
   state_so_far(lanes, k, gains, day)
   if not lanes.is_open(k, day) { return }
   layout.sales_are_plain(lanes, k, day)
-  prove identical(state(lanes, k, gains, day + 1), model.step(before, day % 7, sales, gains))
-  if lanes.is_scored(k, day) {
-    row_makes_no_minus_zero(each, day % 7, sales, gains)
-  } else if lanes.is_late(k, day) {
-    sum_is_not_minus_zero(sales, each.level)
-  } else {
+  if lanes.is_late(k, day) { sum_is_not_minus_zero(sales, each.level) }
+  if lanes.is_early(k, day) {
     layout.early_start_stays(lanes, k, day, lanes.days)
-    prove identical(batch.first_seasons[day % 7][k], sales)
     prove identical(sales - before.level, sales)
   }
 }
@@ -146,13 +128,7 @@ proof fn follows(lanes: Lanes, batch: Batch, k: Int, gains: Gains, day: Int) {
   layout.finds_day(lanes, batch, k, today)
   if not lanes.has_row(today) { return }
 
-  spec late_sales = if lanes.is_late(k, today) { lanes.sales(k, today) } else { no_sales }
   spec started = lane(batch, k, gains, starts, row)
-  prove identical(started, before.after_late_start(today % 7, late_sales))
-  prove identical(
-    lane(batch, k, gains, starts, rows),
-    started.after_row(today % 7, batch.sales[row][k], gains),
-  )
   if not lanes.is_scored(k, today) { closed_row_changes_nothing(started, today % 7, gains) }
 }
 
@@ -167,28 +143,6 @@ spec fn is_shifted(now: State, own: State, by_days: Int) -> Bool {
     }
 }
 
-proof fn step_stays_shifted(
-  now: State,
-  own: State,
-  by_days: Int,
-  at: Int,
-  sales: F32,
-  gains: Gains,
-) {
-  require by_days >= 0, at >= 0, is_shifted(now, own, by_days)
-  claim is_shifted(
-    model.step(now, (at + by_days) % 7, sales, gains),
-    model.step(own, at % 7, sales, gains),
-    by_days,
-  )
-
-  prove every weekday in 0..7 {
-    ((weekday + by_days) % 7 == (at + by_days) % 7) == (weekday == at % 7)
-  }
-
-  prove identical(now.seasons[(at + by_days) % 7], own.seasons[at % 7])
-}
-
 // The closed days before a history only change the numbers of its weekdays.
 proof fn ignores_padding(lanes: Lanes, k: Int, gains: Gains, day: Int) {
   require lanes.is_valid(), 0 <= k < lanes.products.size, 0 <= day <= lanes.days
@@ -200,19 +154,6 @@ proof fn ignores_padding(lanes: Lanes, k: Int, gains: Gains, day: Int) {
 
   if day == 0 { return }
   ignores_padding(lanes, k, gains, day - 1)
-  if count > 0 and history[count - 1] is :sold(units) {
-    prove lanes.is_open(k, day - 1) and identical(lanes.sales(k, day - 1), F32(units))
-    step_stays_shifted(
-      state(lanes, k, gains, day - 1),
-      model.after(history, gains, count - 1),
-      lanes.start(k),
-      count - 1,
-      F32(units),
-      gains,
-    )
-  } else {
-    prove not lanes.is_open(k, day - 1)
-  }
 }
 
 // A lane ends with its own history's error and forecast, whatever the other lanes hold.
@@ -225,8 +166,6 @@ pub proof fn gives_the_model(lanes: Lanes, batch: Batch, k: Int, gains: Gains) {
     identical(tomorrow_of(batch, k, gains), units)
   }
 
-  prove batch.late_starts.size == lanes.late_starts_before(lanes.days)
   follows(lanes, batch, k, gains, lanes.days)
   ignores_padding(lanes, k, gains, lanes.days)
-  prove (history.size % 7 + lanes.start(k)) % 7 == batch.days % 7
 }

@@ -146,12 +146,6 @@ proof fn starts_right(tiles: Tiles, batch: Batch, gains: Trials) {
   }
 
   claim tiles.are_at(0, tile, batch, gains, 0, 0)
-
-  prove every j in 0..tile {
-    every k in 0..width { tiles.has(j, k, lane(batch, k, gains.at(j, k), 0, 0)) }
-  } by {
-    unfold lane(batch, k, gains.at(j, k), 0, 0) 1
-  }
 }
 
 proof fn takes_late_start(
@@ -185,15 +179,6 @@ proof fn takes_late_start(
 
   claim now.are_at(0, j + 1, batch, gains, starts, row)
   claim now.are_at(j + 1, tile, batch, gains, starts - 1, row)
-
-  prove every k in 0..width { now.has(j, k, lane(batch, k, gains.at(j, k), starts, row)) } by {
-    spec before = lane(batch, k, gains.at(j, k), starts - 1, row)
-    prove was.has(j, k, before)
-    prove identical(
-      lane(batch, k, gains.at(j, k), starts, row),
-      before.after_late_start(weekday, sales[k]),
-    )
-  }
 }
 
 proof fn takes_row(
@@ -227,17 +212,6 @@ proof fn takes_row(
 
   claim now.are_at(0, j + 1, batch, gains, starts, row + 1)
   claim now.are_at(j + 1, tile, batch, gains, starts, row)
-
-  prove every k in 0..width {
-    now.has(j, k, lane(batch, k, gains.at(j, k), starts, row + 1))
-  } by {
-    spec before = lane(batch, k, gains.at(j, k), starts, row)
-    prove was.has(j, k, before)
-    prove identical(
-      lane(batch, k, gains.at(j, k), starts, row + 1),
-      before.after_row(weekday, batch.sales[row][k], gains.at(j, k)),
-    )
-  }
 }
 
 proof fn ends_right(tiles: Tiles, batch: Batch, gains: Trials) {

@@ -17,11 +17,6 @@ proof fn counts_match(lanes: Lanes, k: Int, day: Int) {
   counts_match(lanes, k, day - 1)
   if count > 0 {
     prove ((count - 1) % 7 + lanes.start(k)) % 7 == (day - 1) % 7
-    prove lanes.was_open(k, (day - 1) % 7, day - 1)
-      == was_open_before(history, (count - 1) % 7, count - 1)
-    prove every weekday in 0..7 {
-      ((weekday + lanes.start(k)) % 7 == (day - 1) % 7) == (weekday == (count - 1) % 7)
-    }
   }
 }
 

@@ -121,39 +121,11 @@ proof fn key_has_position(floor: F32, at: Int) {
   claim key_of(floor, at) & position_bits == at
 }
 
-proof fn key_above_limit(floor: F32, at: Int, least: F32) {
-  require 0 <= at < group_size, is_floor(floor), least > 0.0, key_of(floor, at) >= limit_of(least)
-  claim floor > least
-
-  prove floor.bits() > least.bits()
-}
-
 // A key is only dropped if its candidate is settled.
 proof fn dropped_is_settled(error: F32, floor: F32, at: Int, least: F32, chosen: Int) {
   require 0 <= at < group_size, is_floor(floor), least >= 0.0, not (error < 0.0)
   require key_of(floor, at) >= limit_of(least), key_of(floor, at) >= chosen
   claim is_settled(error, floor, at, least, chosen)
-
-  if least > 0.0 {
-    key_above_limit(floor, at, least)
-  } else if identical(floor, 0.0) {
-    prove floor.bits() == 0
-    prove key_of(floor, at) == at
-  }
-}
-
-proof fn stays_settled(
-  error: F32,
-  floor: F32,
-  at: Int,
-  was: F32,
-  was_at: Int,
-  now: F32,
-  now_at: Int,
-) {
-  require is_settled(error, floor, at, was, was_at), now >= 0.0
-  require now < was or (now == was and now_at <= was_at)
-  claim is_settled(error, floor, at, now, now_at)
 }
 
 // One round of one lane: after `select`, each unsettled candidate is still to come or is next.
@@ -207,17 +179,6 @@ proof fn one_round(
       prove has_key(keys, keys.size, k, own) and accounts_for(next, k, own)
       prove not keys.is_empty()
       key_has_position(floor, at)
-      prove own > next[3][k] or now.matches(k, error, at)
-    } else {
-      stays_settled(
-        error,
-        floor,
-        at,
-        was.squared_error[k],
-        was.position[k],
-        now.squared_error[k],
-        now.position[k],
-      )
     }
   }
 }
@@ -233,8 +194,6 @@ proof fn has_all_keys(
   require 0 <= k < width, keys.size == group.size, group.size == floors.size <= group_size
   require every at in 0..keys.size { keys[at][k] == key_of(floors[at][k], at) }
   claim best.has_lost_none(k, keys, 0, batch, group, floors)
-
-  prove every at in 0..keys.size { has_key(keys, keys.size, k, keys[at][k]) }
 }
 
 proof fn ends_settled(
@@ -306,21 +265,5 @@ proof fn one_more_group(
       now.squared_error,
       now.candidate,
     )
-  } by {
-    if at >= first {
-      prove best.settles(k, at - first, batch, group, floors)
-      prove identical(group[at - first], candidates[at])
-        and identical(floors[at - first], floor_of(batch, candidates, at))
-    } else {
-      stays_settled(
-        error_of(batch, k, candidates[at]),
-        floor_of(batch, candidates, at)[k],
-        at,
-        was.squared_error,
-        was.candidate,
-        now.squared_error,
-        now.candidate,
-      )
-    }
   }
 }
