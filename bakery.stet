@@ -200,16 +200,8 @@ fn batch_outcomes(
     }
 
     all[lane] = outcome(histories[product], fits[lane], candidates)
-    proof fit_keeps_rules(
-      histories,
-      products,
-      batch,
-      lane,
-      candidates,
-      gains,
-      fits[lane],
-      all[lane],
-    )
+    spec fit = fits[lane]
+    proof fit_keeps_rules(histories, products, batch, lane, candidates, gains, fit, all[lane])
   }
 
   all

@@ -40,14 +40,9 @@ pub simd fn smooth(batch: Batch, gains: Trials, edit results: Results) {
 
   proof starts_right(Tiles { level, trend, seasons, squared_error }, batch, gains)
   for stretch in 0..=batch.late_starts.size {
-    invariant Tiles { level, trend, seasons, squared_error }.are_at(
-      0,
-      tile,
-      batch,
-      gains,
-      max(0, stretch - 1),
-      batch.rows_of(stretch).0,
-    )
+    spec tiles = Tiles { level, trend, seasons, squared_error }
+
+    invariant tiles.are_at(0, tile, batch, gains, max(0, stretch - 1), batch.rows_of(stretch).0)
 
     (start, end) = batch.rows_of(stretch)
     if stretch > 0 {
@@ -60,28 +55,16 @@ pub simd fn smooth(batch: Batch, gains: Trials, edit results: Results) {
           and now.are_at(j, tile, batch, gains, stretch - 1, start)
 
         late.set_season(level[j], edit seasons[weekday][j])
-        proof takes_late_start(
-          now,
-          Tiles { level, trend, seasons, squared_error },
-          j,
-          batch,
-          gains,
-          stretch,
-          start,
-        )
+        spec next = Tiles { level, trend, seasons, squared_error }
+        proof takes_late_start(now, next, j, batch, gains, stretch, start)
       }
     }
 
     // In a lane with no sales the trend isn't applied and the miss is 0, so nothing changes.
     for row in start..end {
-      invariant Tiles { level, trend, seasons, squared_error }.are_at(
-        0,
-        tile,
-        batch,
-        gains,
-        stretch,
-        row,
-      )
+      spec at_row = Tiles { level, trend, seasons, squared_error }
+
+      invariant at_row.are_at(0, tile, batch, gains, stretch, row)
 
       (sales, weekday) = (batch.sales[row], batch.weekdays[row])
       for j in 0..tile {
@@ -118,15 +101,8 @@ pub simd fn smooth(batch: Batch, gains: Trials, edit results: Results) {
         }
 
         seasons[weekday][j] = season
-        proof takes_row(
-          now,
-          Tiles { level, trend, seasons, squared_error },
-          j,
-          batch,
-          gains,
-          stretch,
-          row,
-        )
+        spec next = Tiles { level, trend, seasons, squared_error }
+        proof takes_row(now, next, j, batch, gains, stretch, row)
       }
     }
   }

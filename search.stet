@@ -139,11 +139,13 @@ type Best {
 // Tries each candidate in a group that could beat or tie a lane's best.
 simd fn Best.search(edit self, batch: Batch, group: [Gains], floors: [Row]) {
   require 0 < floors.size <= group_size, group.size == floors.size
+  spec job = Job { batch, group, floors }
+  spec starts = old @squared_error
   proved require are_floors(floors)
   proved require every k in 0..width { @position[k] == 0 and @squared_error[k] >= 0.0 }
-  claim every k in 0..width { @is_real(k, (old @squared_error)[k], batch, group) }
+  claim every k in 0..width { @is_real(k, starts[k], batch, group) }
   claim every k in 0..width {
-    every at in 0..group.size { @settles(k, at, batch, group, floors) }
+    every at in 0..group.size { @settles(k, at, job) }
   }
 
   var keys = List<Keys>.filled(floors.size, [0; width])
@@ -157,16 +159,16 @@ simd fn Best.search(edit self, batch: Batch, group: [Gains], floors: [Row]) {
     keys[position] = row
   }
 
-  prove every k in 0..width { @has_lost_none(k, keys, 0, batch, group, floors) } by {
-    has_all_keys(self, k, keys, batch, group, floors)
+  prove every k in 0..width { @has_lost_none(k, keys, 0, job) } by {
+    has_all_keys(self, k, keys, job)
   }
 
   var from = [u32(0); width], trials = Trials {}, results = Results {}
   var next = [[no_key; width]; tile], positions = [[u32(0); width]; tile]
   spec var rounds = 0
   loop {
-    invariant every k in 0..width { @is_real(k, (old @squared_error)[k], batch, group) }
-    invariant every k in 0..width { @has_lost_none(k, keys, from[k], batch, group, floors) }
+    invariant every k in 0..width { @is_real(k, starts[k], batch, group) }
+    invariant every k in 0..width { @has_lost_none(k, keys, from[k], job) }
     invariant every k in 0..width { @position[k] <= from[k] and rounds <= from[k] }
     decreases no_key - rounds
 
@@ -183,23 +185,10 @@ simd fn Best.search(edit self, batch: Batch, group: [Gains], floors: [Row]) {
 
     if keys.is_empty() {
       prove every k in 0..width {
-        every at in 0..group.size { @settles(k, at, batch, group, floors) }
+        every at in 0..group.size { @settles(k, at, job) }
       } by {
-        one_round(
-          was,
-          was,
-          k,
-          (old @squared_error)[k],
-          old_keys,
-          keys,
-          from[k],
-          limits[k],
-          next,
-          batch,
-          group,
-          floors,
-        )
-        ends_settled(was, k, keys, min(next[3][k], no_key - 1) + 1, batch, group, floors)
+        one_round(was, was, k, starts[k], old_keys, keys, from[k], limits[k], next, job)
+        ends_settled(was, k, keys, min(next[3][k], no_key - 1) + 1, job)
       }
 
       return
@@ -221,7 +210,7 @@ simd fn Best.search(edit self, batch: Batch, group: [Gains], floors: [Row]) {
     load_trials(group, positions, edit trials)
     lanes.smooth(batch, trials, edit results)
     for j in 0..tile {
-      invariant every k in 0..width { @is_real(k, (old @squared_error)[k], batch, group) }
+      invariant every k in 0..width { @is_real(k, starts[k], batch, group) }
       invariant every k in 0..width {
         @matches(k, was.squared_error[k], was.position[k]) and @position[k] <= next[3][k]
       }
@@ -232,29 +221,16 @@ simd fn Best.search(edit self, batch: Batch, group: [Gains], floors: [Row]) {
 
       spec before = self
       @consider(positions[j], results.squared_error[j], results.tomorrow[j])
-      prove every k in 0..width { @is_real(k, (old @squared_error)[k], batch, group) } by {
+      prove every k in 0..width { @is_real(k, starts[k], batch, group) } by {
         lanes.error_is_not_negative(batch, k, group[positions[j][k]])
-        prove before.is_real(k, (old @squared_error)[k], batch, group)
+        prove before.is_real(k, starts[k], batch, group)
       }
     }
 
     prove every k in 0..width {
-      @has_lost_none(k, keys, min(next[3][k], no_key - 1) + 1, batch, group, floors)
+      @has_lost_none(k, keys, min(next[3][k], no_key - 1) + 1, job)
     } by {
-      one_round(
-        was,
-        self,
-        k,
-        (old @squared_error)[k],
-        old_keys,
-        keys,
-        from[k],
-        limits[k],
-        next,
-        batch,
-        group,
-        floors,
-      )
+      one_round(was, self, k, starts[k], old_keys, keys, from[k], limits[k], next, job)
     }
 
     for k in 0..width { from[k] = min(next[tile - 1][k], no_key - 1) + 1 }

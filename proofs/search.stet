@@ -8,6 +8,9 @@ pub spec fn is_settled(error: F32, floor: F32, at: Int, least: F32, chosen: Int)
   error < floor or not (error < least or (error == least and at < chosen))
 }
 
+// What a search of one group is given.
+spec data Job { batch: Batch, group: List<Gains>, floors: List<Row> }
+
 spec fn key_of(floor: F32, position: Int) -> u32 {
   opaque
 
@@ -59,12 +62,18 @@ spec fn Best.is_real(self, k: Int, start: F32, batch: Batch, group: [Gains]) -> 
     }
 }
 
-spec fn Best.settles(self, k: Int, at: Int, batch: Batch, group: [Gains], floors: [Row]) -> Bool {
+spec fn Best.settles(self, k: Int, at: Int, job: Job) -> Bool {
   opaque
 
-  require 0 <= k < width, 0 <= at < group.size, group.size == floors.size
+  require 0 <= k < width, 0 <= at < job.group.size, job.group.size == job.floors.size
 
-  is_settled(error_of(batch, k, group[at]), floors[at][k], at, @squared_error[k], @position[k])
+  is_settled(
+    error_of(job.batch, k, job.group[at]),
+    job.floors[at][k],
+    at,
+    @squared_error[k],
+    @position[k],
+  )
 }
 
 // Lane k's best is no worse than this error at this position.
@@ -76,22 +85,14 @@ spec fn Best.matches(self, k: Int, error: F32, at: Int) -> Bool {
 }
 
 // Each candidate is settled, or its key is still to come.
-spec fn Best.has_lost_none(
-  self,
-  k: Int,
-  keys: [Keys],
-  from: u32,
-  batch: Batch,
-  group: [Gains],
-  floors: [Row],
-) -> Bool {
+spec fn Best.has_lost_none(self, k: Int, keys: [Keys], from: u32, job: Job) -> Bool {
   opaque
 
-  require 0 <= k < width, group.size == floors.size <= group_size
+  require 0 <= k < width, job.group.size == job.floors.size <= group_size
 
-  every at in 0..group.size {
-    key = key_of(floors[at][k], at)
-    @settles(k, at, batch, group, floors) or (key >= from and has_key(keys, keys.size, k, key))
+  every at in 0..job.group.size {
+    key = key_of(job.floors[at][k], at)
+    @settles(k, at, job) or (key >= from and has_key(keys, keys.size, k, key))
   }
 }
 
@@ -139,38 +140,35 @@ proof fn one_round(
   from: u32,
   limit: u32,
   next: [Keys; tile],
-  batch: Batch,
-  group: [Gains],
-  floors: [Row],
+  job: Job,
 ) {
   require 0 <= k < width,
-    0 < group.size,
-    group.size == floors.size <= group_size,
-    are_floors(floors)
-  require was.is_real(k, start, batch, group), now.is_real(k, start, batch, group)
-  require was.has_lost_none(k, old_keys, from, batch, group, floors), was.position[k] <= from
+    0 < job.group.size,
+    job.group.size == job.floors.size <= group_size,
+    are_floors(job.floors)
+  require was.is_real(k, start, job.batch, job.group), now.is_real(k, start, job.batch, job.group)
+  require was.has_lost_none(k, old_keys, from, job), was.position[k] <= from
   require limit == limit_of(was.squared_error[k]),
     selects(old_keys, keys, keys.size, k, from, limit, next)
   require now.matches(k, was.squared_error[k], was.position[k])
   require keys.is_empty() or every j in 0..tile {
-    at = min(next[j][k] & position_bits, group.size - 1)
-    now.matches(k, error_of(batch, k, group[at]), at)
+    at = min(next[j][k] & position_bits, job.group.size - 1)
+    now.matches(k, error_of(job.batch, k, job.group[at]), at)
   }
 
-  claim now.has_lost_none(k, keys, min(next[3][k], no_key - 1) + 1, batch, group, floors)
+  claim now.has_lost_none(k, keys, min(next[3][k], no_key - 1) + 1, job)
 
-  prove every at in 0..group.size {
-    key = key_of(floors[at][k], at)
-    now.settles(k, at, batch, group, floors)
-      or (key > next[3][k] and has_key(keys, keys.size, k, key))
+  prove every at in 0..job.group.size {
+    key = key_of(job.floors[at][k], at)
+    now.settles(k, at, job) or (key > next[3][k] and has_key(keys, keys.size, k, key))
   } by {
-    spec error = error_of(batch, k, group[at])
-    spec floor = floors[at][k]
+    spec error = error_of(job.batch, k, job.group[at])
+    spec floor = job.floors[at][k]
     spec own = key_of(floor, at)
     prove was.squared_error[k] >= 0.0 and now.squared_error[k] >= 0.0
-    if not was.settles(k, at, batch, group, floors) {
+    if not was.settles(k, at, job) {
       prove own >= from and has_key(old_keys, old_keys.size, k, own)
-      lanes.error_is_not_negative(batch, k, group[at])
+      lanes.error_is_not_negative(job.batch, k, job.group[at])
       if own >= limit {
         dropped_is_settled(error, floor, at, was.squared_error[k], was.position[k])
       }
@@ -183,31 +181,18 @@ proof fn one_round(
   }
 }
 
-proof fn has_all_keys(
-  best: Best,
-  k: Int,
-  keys: [Keys],
-  batch: Batch,
-  group: [Gains],
-  floors: [Row],
-) {
-  require 0 <= k < width, keys.size == group.size, group.size == floors.size <= group_size
-  require every at in 0..keys.size { keys[at][k] == key_of(floors[at][k], at) }
-  claim best.has_lost_none(k, keys, 0, batch, group, floors)
+proof fn has_all_keys(best: Best, k: Int, keys: [Keys], job: Job) {
+  require 0 <= k < width,
+    keys.size == job.group.size,
+    job.group.size == job.floors.size <= group_size
+  require every at in 0..keys.size { keys[at][k] == key_of(job.floors[at][k], at) }
+  claim best.has_lost_none(k, keys, 0, job)
 }
 
-proof fn ends_settled(
-  best: Best,
-  k: Int,
-  keys: [Keys],
-  from: u32,
-  batch: Batch,
-  group: [Gains],
-  floors: [Row],
-) {
-  require 0 <= k < width, keys.is_empty(), group.size == floors.size <= group_size
-  require best.has_lost_none(k, keys, from, batch, group, floors)
-  claim every at in 0..group.size { best.settles(k, at, batch, group, floors) }
+proof fn ends_settled(best: Best, k: Int, keys: [Keys], from: u32, job: Job) {
+  require 0 <= k < width, keys.is_empty(), job.group.size == job.floors.size <= group_size
+  require best.has_lost_none(k, keys, from, job)
+  claim every at in 0..job.group.size { best.settles(k, at, job) }
 }
 
 proof fn keeps_keys(was: [Keys], count: Int, now: [Keys], more: Int) {
@@ -253,7 +238,7 @@ proof fn one_more_group(
 
   require was.is_best(batch, k, candidates, first), was.candidate <= first
   require best.is_real(k, was.squared_error, batch, group)
-  require every at in 0..group.size { best.settles(k, at, batch, group, floors) }
+  require every at in 0..group.size { best.settles(k, at, Job { batch, group, floors }) }
   require now.takes(was, best, k, was.squared_error, first)
   claim now.is_best(batch, k, candidates, first + group.size)
 
