@@ -78,22 +78,41 @@ To measure it yourself: `stet build bench/nightly.stet -o tmp/nightly && tmp/nig
 bench/main.stet times other sales, beside the plain version.
 
 ## What's proved
-For every call of `forecast_all` that returns:
-- There's one outcome for each history.
-- A forecast is never negative, infinite or NaN. That holds because it's checked on every call.
-- A history is flagged as too short exactly when fewer than 7 of its days can be scored, and the
-  shortfall is right. One with 14 open days never is.
-- A forecast is only given for a weekday that the product has been on sale on.
+For every call of `forecast_all` with at least one setting:
+- It ends without a panic, unless memory runs out, and there's one outcome for each history.
+- A forecast's settings are from the list. Its units and its typical error are exactly what the
+  plain version (plain.stet) gives that product alone with those settings, whatever shares its batch.
+  That includes the whole count of scored days, which the typical error is divided by.
+- Neither the units nor the typical error is ever negative, infinite or NaN.
+- Each flag is given exactly when the table above says, and the shortfall is right. So every other
+  product gets a forecast. One with 14 open days is never too short.
+- A product that sells the same amounts each week is never unstable, and any forecast for it is
+  exactly its usual amount for tomorrow's weekday, however its closed days fall (proved.stet).
+
+**The choice of settings is proved on one condition:** that none of the product's floors is above
+the error that it stands for. If so, no settings in the list fit better, a tie goes to the first, and
+the whole outcome is the plain version's. A list of up to 24 settings has no floors, so it needs no
+condition. For a longer list, such as the default one, the condition is only tested. A floor that was
+too high could give a product a worse fit, or the wrong one of a tie, but couldn't break the rules
+above.
+
+The proofs take Stet's own library and its parallel loops on trust. The claims are at the top of
+`forecast_all`. model.stet says what the right answer is, layout.stet says where a batch keeps each
+day, and the lemmas are in proofs/. To read a file without its proofs, run `stet doc FILE --code`.
 
 ## What's only tested
-- Each product gets exactly the outcome that the plain version (plain.stet) gives it alone, ties
-  included, whatever shares its batch. That's tested on generated batches, and by test/full_size.sh
-  on the built vector code at full size, with and without AVX-512. That script also checks the time.
-- A floor is never above the plain version's error, so the best settings are never ruled out.
-  FLOORS.md argues that by hand, rounding included, and floors.tests tries it on generated sales.
-- The settings are the best in the list, and the forecast and the error agree with the textbook's
-  equations in F64.
-- Closed days don't lower a forecast or shift its weekdays.
-- `:unseen_weekday` and `:unstable` are only given for the reasons above.
+- **A floor is never too high.** FLOORS.md argues that by hand, rounding included. floors.tests tries
+  it on generated sales, and test/hunt.sh climbs toward sales that would break it. Real sales seldom
+  need the whole of an allowance for rounding, so floors.tests also holds each one to the formula in
+  FLOORS.md. That catches one that's lost, but not a mistake in the argument.
+- Each product gets the plain version's outcome with more than 24 settings. That's tested on
+  generated batches, and by test/full_size.sh on the built vector code at full size, with and without
+  AVX-512.
+- The plain version agrees with the textbook's equations in F64.
+- For sales that vary, closing before the first sale or for whole weeks changes nothing.
+- `grid` and `default_grid` have every combination, in order.
+- The speed. test/full_size.sh checks the time, and floors.tests that the floors rule out most
+  settings.
 
-Some indexes are checked at run time, so it isn't proved that a call can't panic.
+## What's checked at run time
+An empty list of settings panics, and so does `Weight(x)` for a number outside 0 to 1.

@@ -1,7 +1,8 @@
 // The plain version, which defines the answers: one product, one setting and one day at a time.
 // Only tests and the benchmark run it. It shares no functions with the code that it checks.
 //
-// The floors rest on these equations, so a change to them has to be carried into FLOORS.md.
+// The floors rest on these equations, so a change to them has to be carried into FLOORS.md,
+// as well as model.stet.
 import ./history { Day, Weekday, scored_among_first }
 import ./model as right
 import ./outcome { Forecast, Outcome }
