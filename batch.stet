@@ -271,9 +271,11 @@ simd fn Batch.add_usual(
   for at, day in days {
     invariant unusual is none and @sales.size == lanes.days and @weekdays.size == lanes.days
     invariant rows == lanes.rows_before(first + at) and weekday == (first + at) % 7
-    invariant rows >= progress.rows
+
+    // A usual day starts no weekday, so `was_open` stays right without being written.
     invariant are_open_masks(progress.was_open, lanes, first + at)
-    invariant is_scored_mask(was_scored, lanes, first + at)
+      and is_scored_mask(was_scored, lanes, first + at)
+
     invariant lanes.are_rows(first + at, @sales, @weekdays)
     invariant lanes.are_late_starts(first + at, @late_starts)
     invariant lanes.are_first_seasons(first + at, @first_seasons)
