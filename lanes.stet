@@ -4,7 +4,6 @@
 // operations in the same order. Don't regroup a sum here or fuse a multiply with an add.
 part proofs/lanes, proofs/lane_model
 
-import arrays
 import ./batch { Batch, Row, no_sales, width }
 import ./history { Weekday, week }
 import ./layout { Lanes }

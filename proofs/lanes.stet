@@ -39,7 +39,16 @@ spec fn lane(batch: Batch, k: Int, gains: Gains, starts: Int, rows: Int) -> Lane
     return before.after_row(batch.weekdays[rows - 1], batch.sales[rows - 1][k], gains)
   }
 
-  seasons = arrays.map(batch.first_seasons, row => row[k])
+  first = batch.first_seasons
+  seasons = [
+    first[0][k],
+    first[1][k],
+    first[2][k],
+    first[3][k],
+    first[4][k],
+    first[5][k],
+    first[6][k],
+  ]
   Lane { level: 0.0, trend: 0.0, seasons, squared_error: 0.0 }
 }
 
