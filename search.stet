@@ -165,12 +165,12 @@ simd fn Best.search(edit self, batch: Batch, group: [Gains], floors: [Row]) {
 
   var from = [u32(0); width], trials = Trials {}, results = Results {}
   var next = [[no_key; width]; tile], positions = [[u32(0); width]; tile]
-  spec var rounds = 0
-  loop {
+
+  // Each round raises every lane's `from`, so the keys run out before the rounds do.
+  for _round in 0..Int(no_key) {
     invariant every k in 0..width { @is_real(k, starts[k], batch, group) }
     invariant every k in 0..width { @has_lost_none(k, keys, from[k], job) }
-    invariant every k in 0..width { @position[k] <= from[k] and rounds <= from[k] }
-    decreases no_key - rounds
+    invariant every k in 0..width { @position[k] <= from[k] and _round <= from[k] }
 
     spec was = self
     spec old_keys = keys
@@ -234,7 +234,12 @@ simd fn Best.search(edit self, batch: Batch, group: [Gains], floors: [Row]) {
     }
 
     for k in 0..width { from[k] = min(next[tile - 1][k], no_key - 1) + 1 }
-    spec rounds += 1
+  }
+
+  prove every k in 0..width {
+    every at in 0..group.size { @settles(k, at, job) }
+  } by {
+    ends_settled(self, k, keys, from[k], job)
   }
 }
 

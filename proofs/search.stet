@@ -190,7 +190,8 @@ proof fn has_all_keys(best: Best, k: Int, keys: [Keys], job: Job) {
 }
 
 proof fn ends_settled(best: Best, k: Int, keys: [Keys], from: u32, job: Job) {
-  require 0 <= k < width, keys.is_empty(), job.group.size == job.floors.size <= group_size
+  require keys.is_empty() or from == no_key, are_floors(job.floors)
+  require 0 <= k < width, job.group.size == job.floors.size <= group_size
   require best.has_lost_none(k, keys, from, job)
   claim every at in 0..job.group.size { best.settles(k, at, job) }
 }
