@@ -72,6 +72,18 @@ test "nor with sales that bench/hunt.stet found when the allowances were cut" {
   expect_true_floors([history], probe_settings())
 }
 
+test "nor when the closures make a probe unstable, until its sums near overflow" {
+  // It's sold on one weekday, which moves on every 20 weeks.
+  history = List.filled_by(65_000, at => {
+    if at % 7 == at / 140 % 7 { Day.sold(u32(at * at % 11) * 400_000_000) } else { Day.closed }
+  })
+
+  expect probes.run(Batch([history], [0])).trend.any(row => row[0] > 1e35)
+  for size in [3000, 20_000, 65_000] {
+    expect_true_floors([copy history[..size]], probe_settings())
+  }
+}
+
 test "the floors are within 1% of the errors at the probes, late starts or not" {
   var rng = random.new(1)
   var history = List<Day>()
@@ -322,7 +334,7 @@ test "a floor is rᵀ Q⁻¹ r, less the margin and times the share" {
   expect floors.find([probes.probes[0]]) == [[(4.0 * 16.0 / 2.0 - 2.0) * 0.5; width]]
 }
 
-// The largest swings that we've tried only take the sums to 1e29, so these sums are made up.
+// These sums are made up, so that each can be too large by itself.
 test "a lane whose sums come near to overflowing has no floors" {
   batch = Batch([days("1 2 3 4 5 6 7  7 6 5 4 3 2 1")], [0])
   (small, large): (Rows, Rows) = ([[1e28; width]; count], [[1e30; width]; count])
