@@ -8,11 +8,15 @@ import ./chain
 import ./made_up
 
 // Returns whether the two versions agree.
-fn compare(title: Str, histories: [List<bakery.Day>]) -> Bool {
+fn compare(
+  title: Str,
+  histories: [List<bakery.Day>],
+  candidates: [bakery.Settings] = bakery.default_grid,
+) -> Bool {
   start = Clock.monotonic()
-  outcomes = bakery.forecast_all(histories)
+  outcomes = bakery.forecast_all(histories, candidates)
   middle = Clock.monotonic()
-  expected = plain.forecast_all(histories, bakery.default_grid)
+  expected = plain.forecast_all(histories, candidates)
   end = Clock.monotonic()
 
   fitted = outcomes.count(outcome => outcome is :fitted(_))
@@ -52,10 +56,24 @@ fn main() -> u8 {
   })
 
   odd = List.filled_by(products, _ => made_up.odd_history(edit rng, rng.below(days + 1)))
+  shop = chain.shop(edit rng, products)
+
+  // A standing order that's off on just one day. With a season weight of 0 its misses fade into
+  // subnormal numbers, which are slow on some processors, so there are fewer of these.
+  standing = List.filled_by(products / 20, _ => {
+    (usual, odd_day) = (u32(rng.below(30_000)), rng.below(days + 1))
+    List.filled_by(days, at => bakery.Day.sold(if at == odd_day { usual + 1 } else { usual }))
+  })
+
+  // These include both ends, and make more settings than the search takes at a time.
+  weights: List<bakery.Weight> = [0.0, 0.01, 0.05, 0.1, 0.3, 0.5, 0.7, 0.9, 1.0]
+  wide = bakery.grid(weights, weights, weights)
 
   agree = compare("full histories", full)
     and compare("mixed lengths", mixed)
-    and compare("a chain's shop", chain.shop(edit rng, products))
+    and compare("a chain's shop", shop)
     and compare("odd sales", odd)
+    and compare("odd sales, wide grid", odd[..products / 20], wide)
+    and compare("standing orders, wide grid", standing, wide)
   if agree { 0 } else { 1 }
 }

@@ -1,6 +1,7 @@
 #!/bin/sh
 # Other tests run vector code a lane at a time. This one runs the real instructions, with and without
 # AVX-512, on 2,000 products, 730 days and 300 settings, and checks each answer and the time.
+# It also checks the answers for 100 products with a caller's own 729 settings.
 set -e
 
 work=$(mktemp -d)
