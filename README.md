@@ -48,9 +48,9 @@ demo/main.stet prints a small shop's baking list: `stet build demo/main.stet -o 
 
 | Flag, in the order they're checked | When |
 |-|-|
-| `:too_short(days)` | Fewer than 7 days can be scored, and `days` is the shortfall. A daily product needs 14 days, and one that's only sold on Saturdays needs 8 Saturdays. |
+| `:too_short(days)` | Fewer than 7 days can be scored, and `days` is the shortfall in scored days, so it stays at 7 through the first week. A daily product needs 14 days, and one that's only sold on Saturdays needs 8 Saturdays. |
 | `:unseen_weekday` | The product has never been on sale on tomorrow's weekday. |
-| `:unstable` | The errors overflowed with every setting. It takes a long history and a list of settings that all overreact. |
+| `:unstable` | The errors overflowed with every setting. It takes a long history and a list of settings that all overreact. Short of overflow, such a list gives a wild forecast and no flag, so check its `typical_error`. |
 
 ## Speed
 Each vector lane carries one product, sixteen to a batch, and batches are spread over the cores.
@@ -71,8 +71,13 @@ The plain version takes 1.3 s for each shop. A call needs about 300 KB for each 
 with the longest history.
 
 A batch is slower if its floors can't tell the settings apart, as when they all tie, or when sales
-are so large and steady that F32's rounding is much of the error. At worst every setting is run,
-which takes about eight times as long.
+are so large and steady that F32's rounding is much of the error. Then every setting may be run,
+which takes about ten times as long.
+
+Your own settings can be slower still if some have a season weight of 0. On sales that almost never
+change, their misses fade into subnormal numbers, which some processors are slow at. With 343 settings
+and 2,000 such products, a call took 2.4 s on one Intel core with AVX2, against 0.045 s for ordinary
+sales.
 
 To measure it yourself: `stet build bench/nightly.stet -o tmp/nightly && tmp/nightly`.
 bench/main.stet times other sales, beside the plain version.
@@ -88,13 +93,15 @@ For every call of `forecast_all` with at least one setting:
   product gets a forecast. One with 14 open days is never too short.
 - A product that sells the same amounts each week is never unstable, and any forecast for it is
   exactly its usual amount for tomorrow's weekday, however its closed days fall (proved.stet).
+  Amounts above 16,777,216 are rounded to F32 first.
 
 **The choice of settings is proved on one condition:** that none of the product's floors is above
-the error that it stands for. If so, no settings in the list fit better, a tie goes to the first, and
-the whole outcome is the plain version's. A list of up to 24 settings has no floors, so it needs no
-condition. For a longer list, such as the default one, the condition is only tested. A floor that was
-too high could give a product a worse fit, or the wrong one of a tie, but couldn't break the rules
-above.
+the error that it stands for, in any batch that it could be put in. If so, no settings in the list fit
+better, a tie goes to the first, and the whole outcome is the plain version's. A list of up to 24
+settings has no floors, so it needs no condition. For a longer list, such as the default one, the
+condition is only tested. A floor that was too high couldn't break the rules above. But it could give
+a product the wrong one of a tie, or a fit that's worse by any amount, and make its settings depend on
+what shares its batch.
 
 The proofs take Stet's own library and its parallel loops on trust. The claims are at the top of
 `forecast_all`. model.stet says what the right answer is, layout.stet says where a batch keeps each
@@ -108,7 +115,7 @@ day, and the lemmas are in proofs/. To read a file without its proofs, run `stet
 - Each product gets the plain version's outcome with more than 24 settings. That's tested on
   generated batches, and by test/full_size.sh on the built vector code at full size, with and without
   AVX-512.
-- The plain version agrees with the textbook's equations in F64.
+- The plain version agrees with the textbook's equations in F64, on sales with no closed days.
 - For sales that vary, closing before the first sale or for whole weeks changes nothing.
 - `grid` and `default_grid` have every combination, in order.
 - The speed. test/full_size.sh checks the time, and floors.tests that the floors rule out most
