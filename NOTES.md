@@ -3,6 +3,18 @@
 ## Open questions
 - Should a day that sold out count as demand? SPEC.md gives only sales, so they stand for demand,
   and a product that often sells out is forecast too low.
+- Should a special order be left out? It counts like any other day's sales, and two in a row look
+  like a new level. After two years of 20 a day, two days of 500 give 543 ± 18. Misses could be
+  capped, which would follow a real jump more slowly. For now, leave such orders out of the history.
+- Should old sales expire? They never do, so after a long closure the forecast carries on from the
+  last open day. A stollen that tailed off 323 days ago gets 0 ± 1 as its season opens. A shop that
+  sells 20 a day, and sold 500 on its only Sunday two years ago, gets 500 ± 0 for Sunday. A flag could
+  say that tomorrow's weekday has no recent sales.
+- Should `:unstable` come before the errors overflow? With only the settings (0.3, 1, 1), two years
+  of about 20 a day gave 643 million ± 387 million, and no flag. A fit could be flagged when its
+  typical error is above the product's largest sales. This hasn't been seen with the default settings.
+- Is it enough that rules 1 and 2 are only tested for the choice among more than 24 settings? Running
+  every setting would take the floors out of it, and make a call about ten times as long.
 
 ## Rules that must always hold
 1. My product gets exactly the settings, forecast and typical error that the plain version gives it
@@ -17,8 +29,6 @@
 6. Two thousand products, two years and a few hundred settings take seconds at most.
 
 ## Other rules
-- A history is never too old: after a long closure, the forecast carries on from the last open day.
 - Misses are scored before a negative forecast is raised to 0, so a dying product's typical error
   can be a little high.
-- An unusually large order counts like any other day's sales.
 - Ties are exact ties of the F32 sum of squared errors, with no tolerance.
