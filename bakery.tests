@@ -85,6 +85,19 @@ test "a product that's only baked on Saturdays is forecast for Saturdays" {
   expect alone(weeks + [Day.sold(12)]) == :unseen_weekday
 }
 
+fn closed_for(count: Size) -> List<Day> { List.filled(count, Day.closed) }
+
+test "last season's sales don't pass for today's" {
+  stollen = List.filled(35, Day.sold(40)) + days("20 10 5 2 1 0 0") + closed_for(323)
+  expect alone(stollen) is not :fitted(_)
+}
+
+test "nor does one Sunday two years ago, whatever has sold on other weekdays" {
+  var history = days("500 20 20 20 20 20 20")
+  for _ in 0..103 { history += days("x 20 20 20 20 20 20") }
+  expect alone(history) is not :fitted(_)
+}
+
 // Histories of all lengths, with many near the shortest that can be fitted.
 fn any_histories(edit rng: random.Rng, count: Size) -> List<List<Day>> {
   List.filled_by(count, _ => {
