@@ -82,10 +82,13 @@ pub fn forecast_all(
     if history.count(day => day is :sold(_)) >= 14 { result[at] is not :too_short(_) }
   }
 
-  // A forecast is only given for a weekday that the product has been on sale on.
+  // A forecast is only given for a weekday that the product has been on sale on in the last 91
+  // days.
   claim every at, history in histories {
     if result[at] is :fitted(_) {
-      any day in 0..history.size { day % 7 == history.size % 7 and history[day] is :sold(_) }
+      any day in max(0, history.size - 91)..history.size {
+        day % 7 == history.size % 7 and history[day] is :sold(_)
+      }
     }
   }
 
