@@ -6,10 +6,6 @@
 - Should a special order be left out? It counts like any other day's sales, and two in a row look
   like a new level. After two years of 20 a day, two days of 500 give 543 ± 18. Misses could be
   capped, which would follow a real jump more slowly. For now, leave such orders out of the history.
-- Should old sales expire? They never do, so after a long closure the forecast carries on from the
-  last open day. A stollen that tailed off 323 days ago gets 0 ± 1 as its season opens. A shop that
-  sells 20 a day, and sold 500 on its only Sunday two years ago, gets 500 ± 0 for Sunday. A flag could
-  say that tomorrow's weekday has no recent sales.
 - Should `:unstable` come before the errors overflow? With only the settings (0.3, 1, 1), two years
   of about 20 a day gave 643 million ± 387 million, and no flag. A fit could be flagged when its
   typical error is above the product's largest sales. This hasn't been seen with the default settings.
@@ -27,6 +23,7 @@
 5. A day when the shop was closed doesn't count as a day when nobody wanted bread, and doesn't
    shift my weekdays.
 6. Two thousand products, two years and a few hundred settings take seconds at most.
+7. I never get a forecast for a weekday on which my product hasn't been on sale in the last 91 days.
 
 ## Other rules
 - Misses are scored before a negative forecast is raised to 0, so a dying product's typical error

@@ -18,6 +18,7 @@ fn main() {
       :fitted(forecast) => Console.print("bake {forecast.units} ± {forecast.typical_error}")
       :too_short(days) => Console.print("needs at least {days} more days of sales")
       :unseen_weekday => Console.print("never sold on tomorrow's weekday")
+      :stale(days) => Console.print("not on sale on tomorrow's weekday for {days} days")
       :unstable => Console.print("none of the settings fit")
     }
   }
@@ -50,6 +51,7 @@ demo/main.stet prints a small shop's baking list: `stet build demo/main.stet -o 
 |-|-|
 | `:too_short(days)` | Fewer than 7 days can be scored, and `days` is the shortfall in scored days, so it stays at 7 through the first week. A daily product needs 14 days, and one that's only sold on Saturdays needs 8 Saturdays. |
 | `:unseen_weekday` | The product has never been on sale on tomorrow's weekday. |
+| `:stale(days)` | It was last on sale on tomorrow's weekday `days` before tomorrow, and that's more than 91, so 98, 105 and so on. `:sold(0)` counts as on sale, and other weekdays don't count. Once that weekday has been open again, the whole history is used, old sales included. |
 | `:unstable` | The errors overflowed with every setting. It takes a long history and a list of settings that all overreact. Short of overflow, such a list gives a wild forecast and no flag, so check its `typical_error`. |
 
 ## Speed
@@ -89,8 +91,9 @@ For every call of `forecast_all` with at least one setting:
   plain version (plain.stet) gives that product alone with those settings, whatever shares its batch.
   That includes the whole count of scored days, which the typical error is divided by.
 - Neither the units nor the typical error is ever negative, infinite or NaN.
-- Each flag is given exactly when the table above says, and the shortfall is right. So every other
+- Each flag is given exactly when the table above says, and its `days` are right. So every other
   product gets a forecast. One with 14 open days is never too short.
+- There's no forecast for a weekday on which the product hasn't been on sale in the last 91 days.
 - A product that sells the same amounts each week is never unstable, and any forecast for it is
   exactly its usual amount for tomorrow's weekday, however its closed days fall (proved.stet).
   Amounts above 16,777,216 are rounded to F32 first.
@@ -116,7 +119,8 @@ day, and the lemmas are in proofs/. To read a file without its proofs, run `stet
   generated batches, and by test/full_size.sh on the built vector code at full size, with and without
   AVX-512.
 - The plain version agrees with the textbook's equations in F64, on sales with no closed days.
-- For sales that vary, closing before the first sale or for whole weeks changes nothing.
+- For sales that vary, closing before the first sale or for whole weeks changes nothing, unless it
+  makes tomorrow's weekday stale.
 - `grid` and `default_grid` have every combination, in order.
 - The speed. test/full_size.sh checks the time, and floors.tests that the floors rule out most
   settings.

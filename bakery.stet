@@ -28,8 +28,8 @@ pub type Settings = smoothing.Settings
 // An F32 from 0 to 1. `Weight.of(x)` checks one that comes from outside.
 pub type Weight = smoothing.Weight
 
-// `:fitted(forecast)`, or why there isn't one: `:too_short(days)`, `:unseen_weekday` or
-// `:unstable`.
+// `:fitted(forecast)`, or why there isn't one: `:too_short(days)`, `:unseen_weekday`,
+// `:stale(days)` or `:unstable`.
 pub type Outcome = outcomes.Outcome
 
 // Tomorrow's `units`, their `typical_error` and the `settings` that gave them.
@@ -96,12 +96,19 @@ pub fn forecast_all(
   claim every at, history in histories {
     is_long = sales.scored_among_first(history, history.size) >= 7
     is_seen = sales.was_open_before(history, history.size % 7, history.size)
+    is_recent = sales.was_open_lately(history)
     overflows = every settings in candidates {
       not model.squared_error(history, smoothing.gains(settings)).is_finite()
     }
 
     (result[at] is :unseen_weekday) == (is_long and not is_seen)
-      and (result[at] is :unstable) == (is_long and is_seen and overflows)
+      and (result[at] is :stale(_)) == (is_long and is_seen and not is_recent)
+      and (result[at] is :unstable) == (is_long and is_recent and overflows)
+  }
+
+  // A stale product is told just how long ago it was last on sale on tomorrow's weekday.
+  claim every at, history in histories {
+    if result[at] is :stale(days) { days >= 98 and sales.was_last_open(history, days) }
   }
 
   // A forecast's settings are from the list, and its units and typical error are the plain
@@ -216,7 +223,8 @@ fn outcome(history: [Day], fit: search.Fit, candidates: [Settings]) -> Outcome {
 
   missing = sales.missing_days(history)
   if missing > 0 { return :too_short(missing) }
-  if not sales.was_open_on(history, history.size % sales.week) { return :unseen_weekday }
+  age = sales.weekday_age(history) else return :unseen_weekday
+  if age > sales.max_age { return :stale(age) }
   if not (fit.squared_error.is_finite() and fit.tomorrow.is_finite()) { return :unstable }
 
   :fitted(Forecast {

@@ -9,6 +9,20 @@ fn alone(history: [Day], candidates: [Settings] = default_grid) -> Outcome {
   forecast_all([copy history], candidates)[0]
 }
 
+// A product's outcome, which the plain version has to give too.
+fn agreed(history: [Day], candidates: [Settings] = default_grid) -> Outcome {
+  answer = alone(history, candidates)
+  expect answer == plain.forecast(history, candidates)
+  answer
+}
+
+fn rounded(answer: Outcome) -> Text {
+  forecast = fitted(answer)
+  "{forecast.units.to_fixed(2)} ± {forecast.typical_error.to_fixed(2)}"
+}
+
+fn closed_for(count: Size) -> List<Day> { List.filled(count, Day.closed) }
+
 expect forecast_all([]).is_empty()
 
 test "a weekly pattern is continued, whichever weekday tomorrow is" {
@@ -85,17 +99,40 @@ test "a product that's only baked on Saturdays is forecast for Saturdays" {
   expect alone(weeks + [Day.sold(12)]) == :unseen_weekday
 }
 
-fn closed_for(count: Size) -> List<Day> { List.filled(count, Day.closed) }
-
 test "last season's sales don't pass for today's" {
   stollen = List.filled(35, Day.sold(40)) + days("20 10 5 2 1 0 0") + closed_for(323)
-  expect alone(stollen) is not :fitted(_)
+  expect agreed(stollen) == :stale(329)
+  expect agreed(stollen + List.filled(6, Day.sold(40))) == :stale(336)
+
+  reopened = agreed(stollen + List.filled(7, Day.sold(40)))
+  expect rounded(reopened) == "40.23 ± 7.27"
+  expect fitted(reopened).settings == Settings { level: 0.9, trend: 0.0, season: 0.05 }
 }
 
 test "nor does one Sunday two years ago, whatever has sold on other weekdays" {
   var history = days("500 20 20 20 20 20 20")
   for _ in 0..103 { history += days("x 20 20 20 20 20 20") }
-  expect alone(history) is not :fitted(_)
+  expect agreed(history) == :stale(728)
+}
+
+const one_week = days("80 62 x 40 38 44 55")
+const three_weeks = one_week + one_week + one_week
+
+test "a weekday is stale after more than 91 days, and not at 91" {
+  expect rounded(agreed(three_weeks + closed_for(84))) == "80.00 ± 0.00"
+  expect rounded(agreed(three_weeks + closed_for(90))) == "55.00 ± 0.00"
+  expect agreed(three_weeks + closed_for(91)) == :stale(98)
+}
+
+test "a short history and an unseen weekday are flagged before a stale one" {
+  expect agreed(one_week + closed_for(98)) == :too_short(7)
+  expect agreed(three_weeks + closed_for(93)) == :unseen_weekday
+}
+
+test "a day that sold nothing clears the flag, and the whole history counts again" {
+  history = three_weeks + closed_for(91) + days("0 x x x x x x")
+  expect rounded(agreed(history)) == "74.48 ± 22.19"
+  expect fitted(alone(history)).settings == Settings { level: 0.02, trend: 0.0, season: 0.05 }
 }
 
 // Histories of all lengths, with many near the shortest that can be fitted.
@@ -147,7 +184,7 @@ test "no candidate fits better by itself than the one that's chosen" (seed: u32)
   }
 }
 
-test "closing before the first sale, or for whole weeks, changes nothing" (seed: u32) {
+test "closing before the first sale, or for a few whole weeks, changes nothing" (seed: u32) {
   var rng = random.new(seed)
   history = made_up.history(edit rng, 60)
   at = rng.below(61)
@@ -155,6 +192,14 @@ test "closing before the first sale, or for whole weeks, changes nothing" (seed:
   holiday = history[..at] + List.filled(7 * rng.between(1, 3), Day.closed) + history[at..]
   outcomes = forecast_all([history, late_start, holiday], any_candidates())
   expect outcomes[1] == outcomes[0] and outcomes[2] == outcomes[0]
+}
+
+test "closed weeks at the end change nothing until the weekday is stale" (seed: u32) {
+  var rng = random.new(seed)
+  history = made_up.history(edit rng, 40) + days("9 x x x x x x")
+  weeks = rng.below(26)
+  outcomes = forecast_all([history, history + closed_for(7 * weeks)], any_candidates())
+  expect outcomes[1] == if weeks <= 12 { outcomes[0] } else { Outcome.stale(7 + 7 * weeks) }
 }
 
 test "a weekday that opens late starts from the level of its time" {

@@ -1,4 +1,4 @@
-// A product's past sales, and whether there are enough of them to fit.
+// A product's past sales, and whether they're enough to fit and recent enough to go by.
 
 pub const week = 7
 
@@ -7,22 +7,45 @@ pub type Weekday = Int where 0 <= it < week
 // The fewest days that settings may be judged on.
 pub const min_scored_days = 7
 
+// A weekday's sales are out of date once the latest are more than this many days before tomorrow.
+pub const max_age = 91
+
 // One calendar day of one product. A history is a list of these, oldest first and with no day left
 // out, so that days which are seven apart are the same weekday.
 pub type Day = sold(u32) | closed
 
-// Whether the product was ever on sale on a weekday. Weekday 0 is that of the history's first day.
-pub fn was_open_on(history: [Day], weekday: Weekday) -> Bool {
-  claim result == any at in 0..history.size { at % 7 == weekday and history[at] is :sold(_) }
-
-  for at in weekday..history.size by week {
-    if history[at] is :sold(_) { return true }
+// How many days before tomorrow the product was last on sale on tomorrow's weekday, if it ever was.
+pub fn weekday_age(history: [Day]) -> Size? {
+  claim (result is not none) == was_open_before(history, history.size % 7, history.size)
+  claim if result is some(days) {
+    was_last_open(history, days) and (days <= 91) == was_open_lately(history)
   }
 
-  false
+  for days in week..=history.size by week {
+    if history[history.size - days] is :sold(_) { return days }
+  }
+
+  none
 }
 
-// Whether the product was on sale on a weekday in the history's first days.
+// The product was on sale on tomorrow's weekday this many days before tomorrow, and not since.
+pub spec fn was_last_open(history: [Day], days: Int) -> Bool {
+  last = history.size - days
+  0 < days <= history.size
+    and days % 7 == 0
+    and history[last] is :sold(_)
+    and every at in last + 1..history.size { at % 7 != history.size % 7 or history[at] is :closed }
+}
+
+// Whether the product was on sale on tomorrow's weekday in the last 91 days.
+pub spec fn was_open_lately(history: [Day]) -> Bool {
+  any at in max(0, history.size - 91)..history.size {
+    at % 7 == history.size % 7 and history[at] is :sold(_)
+  }
+}
+
+// Whether the product was on sale on a weekday in the history's first days. Weekday 0 is that of
+// its first day.
 pub spec fn was_open_before(history: [Day], weekday: Int, count: Int) -> Bool {
   require 0 <= count <= history.size
 

@@ -2,7 +2,7 @@
 // fast one are each proved against it, so neither proof has to mention the other.
 part proofs/model
 
-import ./history { Day, scored_among_first, was_open_before }
+import ./history { Day, scored_among_first, was_last_open, was_open_before, was_open_lately }
 import ./outcome { Outcome }
 import ./smoothing { Gains, Settings, gains }
 
@@ -60,13 +60,14 @@ pub spec fn explains(history: [Day], candidates: [Settings], answer: Outcome) ->
   match answer {
     :too_short(days) => scored < 7 and days == 7 - scored
     :unseen_weekday => scored >= 7 and not is_seen
+    :stale(days) => scored >= 7 and was_last_open(history, days) and days > 91
     :unstable => scored >= 7
-      and is_seen
+      and was_open_lately(history)
       and every settings in candidates { not squared_error(history, gains(settings)).is_finite() }
     :fitted(forecast) => {
       error = squared_error(history, gains(forecast.settings))
       scored >= 7
-        and is_seen
+        and was_open_lately(history)
         and (any settings in candidates { identical(settings, forecast.settings) })
         and error.is_finite()
         and identical(forecast.typical_error, (error / F32(scored)).sqrt())

@@ -17,5 +17,7 @@ pub type Outcome =
   | too_short(Size)
   // The product has never been on sale on tomorrow's weekday, so a forecast would be a guess.
   | unseen_weekday
+  // It was last on sale on tomorrow's weekday this many days before tomorrow, which is over 91.
+  | stale(Size)
   // With each of the settings, the misses grew until they overflowed.
   | unstable

@@ -3,7 +3,7 @@
 //
 // The floors rest on these equations, so a change to them has to be carried into FLOORS.md,
 // as well as model.stet.
-import ./history { Day, Weekday, scored_among_first }
+import ./history { Day, Weekday, scored_among_first, was_last_open, was_open_before }
 import ./model as right
 import ./outcome { Forecast, Outcome }
 import ./smoothing { Settings, gains }
@@ -98,6 +98,8 @@ pub fn forecast(history: [Day], candidates: [Settings]) -> Outcome {
 
   if best.scored_days < 7 { return :too_short(7 - best.scored_days) }
   season = best.season[history.size % 7] else return :unseen_weekday
+  age = history.size - last_open_like_tomorrow(history)
+  if age > 91 { return :stale(age) }
   tomorrow = (best.level + best.trend) + season
   if not (best.squared_error.is_finite() and tomorrow.is_finite()) { return :unstable }
 
@@ -106,6 +108,27 @@ pub fn forecast(history: [Day], candidates: [Settings]) -> Outcome {
     typical_error: (best.squared_error / F32(best.scored_days)).sqrt(),
     settings,
   })
+}
+
+// The position of the last open day that's on tomorrow's weekday.
+fn last_open_like_tomorrow(history: [Day]) -> Size {
+  proved require was_open_before(history, history.size % 7, history.size)
+  claim was_last_open(history, history.size - result)
+
+  var last: Size = 0
+  for at, day in history {
+    invariant if was_open_before(history, history.size % 7, at) {
+      last < at and last % 7 == history.size % 7 and history[last] is :sold(_)
+    }
+
+    invariant every later in last + 1..at {
+      later % 7 != history.size % 7 or history[later] is :closed
+    }
+
+    if at % 7 == history.size % 7 and day is :sold(_) { last = at }
+  }
+
+  last
 }
 
 // A tie isn't better, so the earlier settings keep their place.

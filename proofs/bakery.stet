@@ -35,9 +35,10 @@ spec fn comes_from(
     :too_short(days) =>
       scored < 7 and days == 7 - scored and history.count(day => day is :sold(_)) < 14
     :unseen_weekday => scored >= 7 and not is_seen
-    :unstable => scored >= 7 and is_seen and not is_finite
+    :stale(days) => scored >= 7 and sales.was_last_open(history, days) and days > 91
+    :unstable => scored >= 7 and sales.was_open_lately(history) and not is_finite
     :fitted(forecast) => scored >= 7
-      and is_seen
+      and sales.was_open_lately(history)
       and is_finite
       and identical(forecast.units, if fit.tomorrow > 0.0 { fit.tomorrow } else { 0.0 })
       and identical(forecast.typical_error, (fit.squared_error / F32(fit.scored_days)).sqrt())
@@ -75,7 +76,7 @@ proof fn fit_keeps_rules(
 
   claim keeps_rules(histories, products[lane], candidates, answer)
 
-  if answer is :too_short(_) or answer is :unseen_weekday { return }
+  if answer is :too_short(_) | :unseen_weekday | :stale(_) { return }
   prove every each in gains {
     identical(lanes.error_of(batch, lane, each), model.squared_error(history, each))
   } by {
