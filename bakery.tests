@@ -4,6 +4,7 @@ import ./bench/made_up
 import ./samples { days, fitted }
 
 const halves = Settings { level: 0.5, trend: 0.5, season: 0.5 }
+const overreacting = Settings { level: 0.3, trend: 1.0, season: 1.0 }
 
 fn alone(history: [Day], candidates: [Settings] = default_grid) -> Outcome {
   forecast_all([copy history], candidates)[0]
@@ -74,11 +75,10 @@ test "the best settings win from any place in the list, and a tie goes to the fi
 }
 
 test "settings that overflow are passed over, and spoil no other lane" {
-  wild = Settings { level: 0.3, trend: 1.0, season: 1.0 }
   long = List.filled_by(4000, at => Day.sold(u32(at * at % 11)))
-  expect fitted(alone(long, [wild, halves, wild])).settings == halves
+  expect fitted(alone(long, [overreacting, halves, overreacting])).settings == halves
 
-  outcomes = forecast_all([long, List.filled(14, Day.sold(5))], [wild])
+  outcomes = forecast_all([long, List.filled(14, Day.sold(5))], [overreacting])
   expect outcomes[0] == :unstable
   expect fitted(outcomes[1]).units == 5.0
 }
@@ -133,6 +133,14 @@ test "a day that sold nothing clears the flag, and the whole history counts agai
   history = three_weeks + closed_for(91) + days("0 x x x x x x")
   expect rounded(agreed(history)) == "74.48 ± 22.19"
   expect fitted(alone(history)).settings == Settings { level: 0.02, trend: 0.0, season: 0.05 }
+}
+
+fn about_twenty(count: Size) -> List<Day> {
+  List.filled_by(count, at => Day.sold(u32(18 + at % 5)))
+}
+
+test "a wild forecast is flagged, and so is a wild typical error" {
+  expect agreed(about_twenty(each(730, 731)), [overreacting]) == :unstable
 }
 
 // Histories of all lengths, with many near the shortest that can be fitted.
