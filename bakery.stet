@@ -67,6 +67,17 @@ pub fn forecast_all(
     }
   }
 
+  // Whatever the settings, neither is more than three times what the product has sold in a day.
+  claim every at, history in histories {
+    if result[at] is :fitted(forecast) {
+      any day in history {
+        day is :sold(units)
+          and forecast.units <= 3.0 * F32(units)
+          and forecast.typical_error <= 3.0 * F32(units)
+      }
+    }
+  }
+
   // A history is flagged as too short exactly when it has fewer than seven days to be scored on.
   claim every at, history in histories {
     scored = sales.scored_among_first(history, history.size)
