@@ -2,7 +2,7 @@
 part proofs/batch
 
 import masks
-import ./history { Day, Weekday, scored_among_first, week }
+import ./history { Day, Weekday, most_among_first, scored_among_first, week }
 import ./layout { Lanes }
 
 // One AVX-512 vector, or two of AVX2's.
@@ -57,6 +57,11 @@ pub fn Batch.new(histories: [List<Day>], products: [Size]) -> Batch {
     result.scored_days[k] == scored_among_first(histories[product], histories[product].size)
   }
 
+  // So are its largest sales, on any day, whether it's scored or not.
+  claim every k, product in products {
+    result.most_sales[k] == most_among_first(histories[product], histories[product].size)
+  }
+
   days = products.map(product => histories[product].size).max() else 0
   var batch = Batch { sales: [], weekdays: [], days }
   batch.sales.reserve_exact(room_for(days))
@@ -77,6 +82,7 @@ pub fn Batch.new(histories: [List<Day>], products: [Size]) -> Batch {
     invariant done == min(first_day, days)
       and batch.is_done_to(all, done, progress)
       and are_counts(batch.scored_days, all, done)
+      and are_most(batch.most_sales, all, done)
 
     // The block is still closed wherever a history has yet to start, so that needn't be written.
     invariant every k in 0..width {
@@ -102,6 +108,12 @@ pub fn Batch.new(histories: [List<Day>], products: [Size]) -> Batch {
     batch.scored_days[k] == scored_among_first(histories[product], histories[product].size)
   } by {
     layout.counts_scored_days(all, batch, k)
+  }
+
+  prove every k, product in products {
+    batch.most_sales[k] == most_among_first(histories[product], histories[product].size)
+  } by {
+    layout.most_matches(all, k, days)
   }
 
   batch
@@ -227,7 +239,9 @@ fn Batch.add(
   proved require first + days <= lanes.days
   proved require every day in 0..days { is_day(block[day], lanes, first + day) }
   proved require @is_done_to(lanes, first, progress) and are_counts(@scored_days, lanes, first)
+  proved require are_most(@most_sales, lanes, first)
   claim @is_done_to(lanes, first + days, progress) and are_counts(@scored_days, lanes, first + days)
+  claim are_most(@most_sales, lanes, first + days)
 
   var done: Size = 0
   while done < days {
@@ -255,15 +269,18 @@ simd fn Batch.add_usual(
   proved require first + days.size <= lanes.days
   proved require every at, day in days { is_day(day, lanes, first + at) }
   proved require @is_done_to(lanes, first, progress) and are_counts(@scored_days, lanes, first)
+  proved require are_most(@most_sales, lanes, first)
   claim if result is some((count, open)) {
     count < days.size
       and @is_done_to(lanes, first + count, progress)
       and are_counts_with_open(@scored_days, lanes, first + count)
+      and are_most(@most_sales, lanes, first + count + 1)
       and is_whole_row(@sales[progress.rows], open, lanes, first + count)
       and @weekdays[progress.rows] == progress.weekday
   } else {
     @is_done_to(lanes, first + days.size, progress)
       and are_counts(@scored_days, lanes, first + days.size)
+      and are_most(@most_sales, lanes, first + days.size)
   }
 
   var rows = progress.rows, weekday = progress.weekday, was_scored = progress.was_scored
@@ -283,14 +300,24 @@ simd fn Batch.add_usual(
       counts[k] <= at and @scored_days[k] + counts[k] == lanes.scored_before(k, first + at)
     }
 
+    invariant every k in 0..width {
+      most[k] >= 0.0 and max(@most_sales[k], most[k]) == lanes.most_before(k, first + at)
+    }
+
     spec today = first + at
     spec before = self
     spec counted = counts
+    spec was_most = most
     proof reads_day(day, lanes, today)
     var row = [F32(0); width]
     for k in 0..width {
       invariant every i in 0..width {
         counts[i] == counted[i] + Int(i < k and lanes.is_open(i, today))
+      }
+
+      invariant every i in 0..width {
+        is_more = i < k and lanes.sales(i, today) > was_most[i]
+        identical(most[i], if is_more { lanes.sales(i, today) } else { was_most[i] })
       }
 
       // Only `closed` wraps, and it isn't used. AVX2 can convert a u32, but not an Int.

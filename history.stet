@@ -52,6 +52,22 @@ pub spec fn was_open_before(history: [Day], weekday: Int, count: Int) -> Bool {
   any at in 0..count { at % 7 == weekday and history[at] is :sold(_) }
 }
 
+// The largest sales on any of the history's first days, or 0 if they were all closed.
+pub spec fn most_among_first(history: [Day], count: Int) -> F32 {
+  require 0 <= count <= history.size
+  decreases count
+  claim result >= 0.0
+  claim every at in 0..count {
+    if history[at] is :sold(units) { F32(units) <= result }
+  }
+
+  claim result == 0.0 or any at in 0..count { history[at] is :sold(units) and F32(units) == result }
+
+  if count == 0 { return 0.0 }
+  before = most_among_first(history, count - 1)
+  if history[count - 1] is :sold(units) and F32(units) > before { F32(units) } else { before }
+}
+
 // Settings are judged on the open days, apart from each weekday's first, which only gives that
 // weekday its starting value.
 pub spec fn scored_among_first(history: [Day], count: Int) -> Int {
