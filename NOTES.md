@@ -6,9 +6,6 @@
 - Should a special order be left out? It counts like any other day's sales, and two in a row look
   like a new level. After two years of 20 a day, two days of 500 give 543 ± 18. Misses could be
   capped, which would follow a real jump more slowly. For now, leave such orders out of the history.
-- Should `:unstable` come before the errors overflow? With only the settings (0.3, 1, 1), two years
-  of about 20 a day gave 643 million ± 387 million, and no flag. A fit could be flagged when its
-  typical error is above the product's largest sales. This hasn't been seen with the default settings.
 - Is it enough that rules 1 and 2 are only tested for the choice among more than 24 settings? Running
   every setting would take the floors out of it, and make a call about ten times as long.
 
@@ -24,8 +21,14 @@
    shift my weekdays.
 6. Two thousand products, two years and a few hundred settings take seconds at most.
 7. I never get a forecast for a weekday on which my product hasn't been on sale in the last 91 days.
+8. Whatever settings I give, neither my forecast nor its typical error is more than three times the
+   most that I've sold in a day.
+9. Rules 7 and 8 only withhold forecasts, and never change one. Old sales aren't dropped, numbers
+   aren't capped, and a worse fit never takes the best one's place.
 
 ## Other rules
 - Misses are scored before a negative forecast is raised to 0, so a dying product's typical error
   can be a little high.
+- Rule 8's limit is applied after a negative forecast is raised to 0, so a fit that's far below zero
+  is only flagged if its typical error is over the limit.
 - Ties are exact ties of the F32 sum of squared errors, with no tolerance.

@@ -19,7 +19,7 @@ fn main() {
       :too_short(days) => Console.print("needs at least {days} more days of sales")
       :unseen_weekday => Console.print("never sold on tomorrow's weekday")
       :stale(days) => Console.print("not on sale on tomorrow's weekday for {days} days")
-      :unstable => Console.print("none of the settings fit")
+      :unstable => Console.print("the best fit is too wild to use")
     }
   }
 }
@@ -52,7 +52,7 @@ demo/main.stet prints a small shop's baking list: `stet build demo/main.stet -o 
 | `:too_short(days)` | Fewer than 7 days can be scored, and `days` is the shortfall in scored days, so it stays at 7 through the first week. A daily product needs 14 days, and one that's only sold on Saturdays needs 8 Saturdays. |
 | `:unseen_weekday` | The product has never been on sale on tomorrow's weekday. |
 | `:stale(days)` | It was last on sale on tomorrow's weekday `days` before tomorrow, and that's more than 91, so 98, 105 and so on. `:sold(0)` counts as on sale, and other weekdays don't count. Once that weekday has been open again, the whole history is used, old sales included. |
-| `:unstable` | The errors overflowed with every setting. It takes a long history and a list of settings that all overreact. Short of overflow, such a list gives a wild forecast and no flag, so check its `typical_error`. |
+| `:unstable` | The best fit is wild: its units or its typical error is more than three times the product's largest sales on any day, worked out in F32. A worse fit never takes its place. Or else the errors overflowed with every setting. |
 
 ## Speed
 Each vector lane carries one product, sixteen to a batch, and batches are spread over the cores.
@@ -91,8 +91,11 @@ For every call of `forecast_all` with at least one setting:
   plain version (plain.stet) gives that product alone with those settings, whatever shares its batch.
   That includes the whole count of scored days, which the typical error is divided by.
 - Neither the units nor the typical error is ever negative, infinite or NaN.
-- Each flag is given exactly when the table above says, and its `days` are right. So every other
-  product gets a forecast. One with 14 open days is never too short.
+- Neither is more than three times the most that the product has sold in a day, worked out in F32.
+- `:too_short`, `:unseen_weekday` and `:stale` are given exactly when the table above says, and their
+  `days` are right. A product with 14 open days is never too short.
+- Any other product is `:unstable` if every setting overflows. Short of that, it gets a forecast
+  unless some setting in the list gives a wild fit. That it's the best fit needs the condition below.
 - There's no forecast for a weekday on which the product hasn't been on sale in the last 91 days.
 - A product that sells the same amounts each week is never unstable, and any forecast for it is
   exactly its usual amount for tomorrow's weekday, however its closed days fall (proved.stet).
@@ -100,11 +103,13 @@ For every call of `forecast_all` with at least one setting:
 
 **The choice of settings is proved on one condition:** that none of the product's floors is above
 the error that it stands for, in any batch that it could be put in. If so, no settings in the list fit
-better, a tie goes to the first, and the whole outcome is the plain version's. A list of up to 24
-settings has no floors, so it needs no condition. For a longer list, such as the default one, the
-condition is only tested. A floor that was too high couldn't break the rules above. But it could give
-a product the wrong one of a tie, or a fit that's worse by any amount, and make its settings depend on
-what shares its batch.
+better, a tie goes to the first, `:unstable` is given exactly when the table says, and the whole
+outcome is the plain version's. A list of up to 24 settings has no floors, so it needs no condition.
+For a longer list, such as the default one, the condition is only argued by hand and tested. A floor
+that was too high couldn't break the rules above. But it could give a product the wrong one of a tie,
+or a fit that's worse by any amount, and make its settings depend on what shares its batch. That fit
+would then be the one that's judged wild or not, so the product could get a forecast in place of
+`:unstable`, or the reverse.
 
 The proofs take Stet's own library and its parallel loops on trust. The claims are at the top of
 `forecast_all`. model.stet says what the right answer is, layout.stet says where a batch keeps each

@@ -108,13 +108,21 @@ pub fn forecast_all(
     is_long = sales.scored_among_first(history, history.size) >= 7
     is_seen = sales.was_open_before(history, history.size % 7, history.size)
     is_recent = sales.was_open_lately(history)
-    overflows = every settings in candidates {
-      not model.squared_error(history, smoothing.gains(settings)).is_finite()
-    }
-
     (result[at] is :unseen_weekday) == (is_long and not is_seen)
       and (result[at] is :stale(_)) == (is_long and is_seen and not is_recent)
-      and (result[at] is :unstable) == (is_long and is_recent and overflows)
+  }
+
+  // A product that has none of those flags is unstable if every setting overflows, and otherwise
+  // only if one gives a wild fit. The last claim says that it's the best fit.
+  claim every at, history in histories {
+    is_long = sales.scored_among_first(history, history.size) >= 7
+    can_fit = is_long and sales.was_open_lately(history)
+    overflows = model.overflows(history, candidates)
+    if result[at] is :unstable {
+      can_fit and (overflows or any settings in candidates { model.is_wild(history, settings) })
+    } else {
+      not (can_fit and overflows)
+    }
   }
 
   // A stale product is told just how long ago it was last on sale on tomorrow's weekday.
@@ -132,7 +140,8 @@ pub fn forecast_all(
   }
 
   // If a product's floors hold, no settings fit it better than its own, a tie goes to the first,
-  // and its outcome is just what the plain version gives it alone. A short list has no floors.
+  // it's that fit which is judged wild or not, and its outcome is just what the plain version gives
+  // it alone. A short list has no floors.
   claim every at, history in histories {
     if candidates.size <= 24 or floors_hold(histories, at, candidates) {
       model.has_best_settings(history, candidates, result[at])
@@ -166,6 +175,7 @@ pub fn forecast_all(
 
   prove every at in 0..histories.size { keeps_rules(histories, at, candidates, all[at]) }
   proof rules_give_claims(histories, candidates, all)
+  proof rules_give_limits(histories, candidates, all)
   all
 }
 
@@ -220,7 +230,7 @@ fn batch_outcomes(
       keeps_rules(histories, products[done], candidates, all[done])
     }
 
-    all[lane] = outcome(histories[product], fits[lane], candidates)
+    all[lane] = outcome(histories[product], fits[lane], batch.most_sales[lane], candidates)
     spec fit = fits[lane]
     proof fit_keeps_rules(histories, products, batch, lane, candidates, gains, fit, all[lane])
   }
@@ -228,8 +238,12 @@ fn batch_outcomes(
   all
 }
 
-fn outcome(history: [Day], fit: search.Fit, candidates: [Settings]) -> Outcome {
+// A fit is wild if its units or its typical error is more than this many times the largest sales.
+const wild_ratio: F32 = 3.0
+
+fn outcome(history: [Day], fit: search.Fit, most_sales: F32, candidates: [Settings]) -> Outcome {
   proved require fit.candidate < candidates.size
+  proved require most_sales == sales.most_among_first(history, history.size)
   claim comes_from(history, fit, candidates, result)
 
   missing = sales.missing_days(history)
@@ -238,10 +252,11 @@ fn outcome(history: [Day], fit: search.Fit, candidates: [Settings]) -> Outcome {
   if age > sales.max_age { return :stale(age) }
   if not (fit.squared_error.is_finite() and fit.tomorrow.is_finite()) { return :unstable }
 
-  :fitted(Forecast {
-    // A falling trend can carry the model below zero.
-    units: if fit.tomorrow > 0.0 { fit.tomorrow } else { 0.0 },
-    typical_error: (fit.squared_error / F32(fit.scored_days)).sqrt(),
-    settings: candidates[fit.candidate],
-  })
+  // A falling trend can carry the model below zero.
+  units = if fit.tomorrow > 0.0 { fit.tomorrow } else { 0.0 }
+  typical_error = (fit.squared_error / F32(fit.scored_days)).sqrt()
+  limit = wild_ratio * most_sales
+  if units > limit or typical_error > limit { return :unstable }
+
+  :fitted(Forecast { units, typical_error, settings: candidates[fit.candidate] })
 }

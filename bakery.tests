@@ -141,6 +141,58 @@ fn about_twenty(count: Size) -> List<Day> {
 
 test "a wild forecast is flagged, and so is a wild typical error" {
   expect agreed(about_twenty(each(730, 731)), [overreacting]) == :unstable
+
+  calm = fitted(agreed(about_twenty(730)))
+  expect calm.units.to_fixed(2) == "20.09" and calm.typical_error.to_fixed(1) == "1.5"
+}
+
+test "a stale weekday is flagged before a wild fit, or one that overflows" {
+  expect agreed(about_twenty(730) + closed_for(98), [overreacting]) == :stale(105)
+  expect agreed(about_twenty(4000) + closed_for(98), [overreacting]) == :stale(105)
+}
+
+const last_step = Settings { level: 1.0, trend: 1.0, season: 0.0 }
+
+test "exactly three times a product's own largest sales is forecast, and more isn't" {
+  thirty = days("10 0 0 0 0 0 0  10 0 0 0 0 0 10")
+  thirty_one = days("10 0 0 0 0 1 0  10 0 0 0 0 0 10")
+  answer = agreed(thirty, [last_step])
+  expect fitted(answer).units == 30.0 and rounded(answer) == "30.00 ± 3.78"
+  expect agreed(thirty_one, [last_step]) == :unstable
+
+  outcomes =
+    forecast_all([thirty, thirty_one, List.filled(each(14, 70), Day.sold(1000))], [last_step])
+  expect outcomes[0] == answer and outcomes[1] == :unstable
+}
+
+test "the typical error has the same limit" {
+  exact = days("10 0 10 0 10 10 0  0 10 0 10 0 0 0")
+  expect fitted(agreed(exact, [last_step])).typical_error == 30.0
+
+  // This would be 0 ± 30.12.
+  expect agreed(days("0 0 10 0 10 0 10  5 10 0 10 0 10 10"), [last_step]) == :unstable
+}
+
+test "a forecast far below zero counts as 0 units" {
+  // The model gives -72, and the limit is 66.
+  expect rounded(agreed(about_twenty(146), [overreacting])) == "0.00 ± 22.66"
+}
+
+test "a worse fit doesn't take a wild one's place" {
+  // The best fit would be 35 ± 5.
+  history = days("10 0 10 10 10 10 0  10 0 5 0 0 5 10")
+  worse = List.filled(each(1, 30), Settings { level: 0.0, trend: 0.0, season: 0.0 })
+  expect rounded(agreed(history, worse)) == "10.00 ± 7.07"
+  expect agreed(history, worse + [last_step]) == :unstable
+}
+
+test "the largest sales count from a day that's old and isn't scored" {
+  history = days("10 11 0 0 0 1 0") + closed_for(98) + days("10 0 0 0 0 0 10")
+  expect fitted(agreed(history, [last_step])).units == 31.0
+}
+
+test "a product that nobody buys is forecast at 0, though its limit is 0" {
+  expect rounded(agreed(List.filled(14, Day.sold(0)))) == "0.00 ± 0.00"
 }
 
 // Histories of all lengths, with many near the shortest that can be fitted.

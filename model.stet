@@ -2,8 +2,10 @@
 // fast one are each proved against it, so neither proof has to mention the other.
 part proofs/model
 
-import ./history { Day, scored_among_first, was_last_open, was_open_before, was_open_lately }
-import ./outcome { Outcome }
+import ./history {
+  Day, most_among_first, scored_among_first, was_last_open, was_open_before, was_open_lately,
+}
+import ./outcome { Forecast, Outcome }
 import ./smoothing { Gains, Settings, gains }
 
 // A weekday has no season until its first open day.
@@ -52,6 +54,23 @@ pub spec fn tomorrow(history: [Day], shares: Gains) -> F32? {
   (end.level + end.trend) + season
 }
 
+pub spec fn overflows(history: [Day], candidates: [Settings]) -> Bool {
+  every settings in candidates { not squared_error(history, gains(settings)).is_finite() }
+}
+
+// Whether an amount is more than three times the largest sales of any day.
+pub spec fn is_too_large(history: [Day], amount: F32) -> Bool {
+  amount > 3.0 * most_among_first(history, history.size)
+}
+
+// The settings don't overflow, but their forecast or their typical error is too large.
+pub spec fn is_wild(history: [Day], settings: Settings) -> Bool {
+  error = squared_error(history, gains(settings))
+  units = tomorrow(history, gains(settings)) else return false
+  typical_error = (error / F32(scored_among_first(history, history.size))).sqrt()
+  error.is_finite() and (is_too_large(history, units) or is_too_large(history, typical_error))
+}
+
 // A flag is given for its own reason alone, and a forecast is the model's for some settings in the
 // list. This leaves open which settings.
 pub spec fn explains(history: [Day], candidates: [Settings], answer: Outcome) -> Bool {
@@ -63,13 +82,14 @@ pub spec fn explains(history: [Day], candidates: [Settings], answer: Outcome) ->
     :stale(days) => scored >= 7 and was_last_open(history, days) and days > 91
     :unstable => scored >= 7
       and was_open_lately(history)
-      and every settings in candidates { not squared_error(history, gains(settings)).is_finite() }
+      and (overflows(history, candidates) or any each in candidates { is_wild(history, each) })
     :fitted(forecast) => {
       error = squared_error(history, gains(forecast.settings))
       scored >= 7
         and was_open_lately(history)
         and (any settings in candidates { identical(settings, forecast.settings) })
         and error.is_finite()
+        and not is_wild(history, forecast.settings)
         and identical(forecast.typical_error, (error / F32(scored)).sqrt())
         and tomorrow(history, gains(forecast.settings)) is some(units)
         and identical(forecast.units, if units > 0.0 { units } else { 0.0 })
@@ -88,9 +108,15 @@ pub spec fn is_first_best(history: [Day], candidates: [Settings], chosen: Int) -
   }
 }
 
+// A forecast is the best fit's, and it's only the best fit whose wildness is flagged.
 pub spec fn has_best_settings(history: [Day], candidates: [Settings], answer: Outcome) -> Bool {
-  :fitted(forecast) = answer else return true
-  any at, settings in candidates {
-    identical(settings, forecast.settings) and is_first_best(history, candidates, at)
+  match answer {
+    :fitted(forecast) => any at, settings in candidates {
+      identical(settings, forecast.settings) and is_first_best(history, candidates, at)
+    }
+    :unstable => overflows(history, candidates) or any at, settings in candidates {
+      is_wild(history, settings) and is_first_best(history, candidates, at)
+    }
+    else => true
   }
 }

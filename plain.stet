@@ -3,7 +3,9 @@
 //
 // The floors rest on these equations, so a change to them has to be carried into FLOORS.md,
 // as well as model.stet.
-import ./history { Day, Weekday, scored_among_first, was_last_open, was_open_before }
+import ./history {
+  Day, Weekday, most_among_first, scored_among_first, was_last_open, was_open_before,
+}
 import ./model as right
 import ./outcome { Forecast, Outcome }
 import ./smoothing { Settings, gains }
@@ -103,11 +105,25 @@ pub fn forecast(history: [Day], candidates: [Settings]) -> Outcome {
   tomorrow = (best.level + best.trend) + season
   if not (best.squared_error.is_finite() and tomorrow.is_finite()) { return :unstable }
 
-  :fitted(Forecast {
-    units: if tomorrow > 0.0 { tomorrow } else { 0.0 },
-    typical_error: (best.squared_error / F32(best.scored_days)).sqrt(),
-    settings,
-  })
+  units = if tomorrow > 0.0 { tomorrow } else { 0.0 }
+  typical_error = (best.squared_error / F32(best.scored_days)).sqrt()
+  limit = 3.0 * most_sales(history)
+  if units > limit or typical_error > limit { return :unstable }
+
+  :fitted(Forecast { units, typical_error, settings })
+}
+
+fn most_sales(history: [Day]) -> F32 {
+  claim identical(result, most_among_first(history, history.size))
+
+  var most: F32 = 0.0
+  for at, day in history {
+    invariant identical(most, most_among_first(history, at))
+
+    if day is :sold(units) and F32(units) > most { most = F32(units) }
+  }
+
+  most
 }
 
 // The position of the last open day that's on tomorrow's weekday.

@@ -1,6 +1,6 @@
 // Rules about what a baker would expect, which don't restate the model's equations.
 import ./bakery { Day, Settings }
-import ./history { scored_among_first }
+import ./history { most_among_first, scored_among_first }
 import ./model
 import ./plain
 import ./smoothing { Gains, gains }
@@ -30,6 +30,10 @@ pub proof fn closures_keep_the_pattern(
 
   spec history = histories[at]
   never_misses(history, usual, gains(candidates[0]), history.size)
+  prove every settings in candidates { not model.is_wild(history, settings) } by {
+    is_never_wild(history, usual, settings)
+  }
+
   if answer is :fitted(forecast) {
     spec end = model.after(history, gains(forecast.settings), history.size)
     never_misses(history, usual, gains(forecast.settings), history.size)
@@ -81,4 +85,32 @@ proof fn never_misses(history: [Day], usual: [u32; 7], shares: Gains, count: Int
   if count == 0 { return }
   never_misses(history, usual, shares, count - 1)
   stays_at_rest(model.after(history, shares, count - 1), usual, (count - 1) % 7, shares)
+}
+
+proof fn is_never_wild(history: [Day], usual: [u32; 7], settings: Settings) {
+  require follows(history, usual)
+  claim not model.is_wild(history, settings)
+
+  spec end = model.after(history, gains(settings), history.size)
+  never_misses(history, usual, gains(settings), history.size)
+  model.seasons_start_when_open(history, gains(settings), history.size)
+  if end.seasons[history.size % 7] is some(season) {
+    spec most = most_among_first(history, history.size)
+    spec scored = scored_among_first(history, history.size)
+    prove F32(usual[history.size % 7]) <= most
+    rests_within_limit(end.level, end.trend, season, end.squared_error, F32(scored), most)
+  }
+}
+
+proof fn rests_within_limit(
+  level: F32,
+  trend: F32,
+  season: F32,
+  error: F32,
+  scored: F32,
+  most: F32,
+) {
+  require level == 0.0, trend == 0.0, error == 0.0, season <= most, most >= 0.0
+  claim not ((level + trend) + season > 3.0 * most)
+  claim not ((error / scored).sqrt() > 3.0 * most)
 }

@@ -68,7 +68,7 @@ test "the best candidate is found in any group, and beats its later copies" {
   expect fits_of([jump], candidates)[0].candidate == first_best
 }
 
-test "a product is unstable only if all of many candidates overflow" {
+test "overflow makes a product unstable only if all of many candidates overflow" {
   long = List.filled_by(4000, at => Day.sold(u32(at * at % 11)))
   wild = List.filled(few_candidates + 1, Settings { level: 0.3, trend: 1.0, season: 1.0 })
   expect bakery.forecast_all([long], wild) == [:unstable]

@@ -23,7 +23,7 @@ fn advice(outcome: Outcome) -> Text {
     :too_short(days) => "too new, needs at least {days.with_noun("more day", "more days")}"
     :unseen_weekday => "never sold on this weekday"
     :stale(days) => "last on sale on this weekday {days / 7} weeks ago"
-    :unstable => "none of the settings fit"
+    :unstable => "the best fit is too wild to use"
   }
 }
 

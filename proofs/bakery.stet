@@ -30,18 +30,22 @@ spec fn comes_from(
 
   scored = sales.scored_among_first(history, history.size)
   is_seen = sales.was_open_before(history, history.size % 7, history.size)
-  is_finite = fit.squared_error.is_finite() and fit.tomorrow.is_finite()
+  typical_error = (fit.squared_error / F32(fit.scored_days)).sqrt()
+  is_stable = fit.squared_error.is_finite()
+    and fit.tomorrow.is_finite()
+    and not model.is_too_large(history, fit.tomorrow)
+    and not model.is_too_large(history, typical_error)
   match answer {
     :too_short(days) =>
       scored < 7 and days == 7 - scored and history.count(day => day is :sold(_)) < 14
     :unseen_weekday => scored >= 7 and not is_seen
     :stale(days) => scored >= 7 and sales.was_last_open(history, days) and days > 91
-    :unstable => scored >= 7 and sales.was_open_lately(history) and not is_finite
+    :unstable => scored >= 7 and sales.was_open_lately(history) and not is_stable
     :fitted(forecast) => scored >= 7
       and sales.was_open_lately(history)
-      and is_finite
+      and is_stable
       and identical(forecast.units, if fit.tomorrow > 0.0 { fit.tomorrow } else { 0.0 })
-      and identical(forecast.typical_error, (fit.squared_error / F32(fit.scored_days)).sqrt())
+      and identical(forecast.typical_error, typical_error)
       and identical(forecast.settings, candidates[fit.candidate])
   }
 }
@@ -146,5 +150,31 @@ proof fn rules_give_claims(histories: [List<Day>], candidates: [Settings], all: 
       spec history = histories[at]
       model.gives_sound_numbers(history, candidates, each)
     }
+  }
+}
+
+proof fn rules_give_limits(histories: [List<Day>], candidates: [Settings], all: [Outcome]) {
+  require all.size == histories.size
+  require every at in 0..histories.size { keeps_rules(histories, at, candidates, all[at]) }
+  claim every at, history in histories {
+    if all[at] is :fitted(forecast) {
+      any day in history {
+        day is :sold(units)
+          and forecast.units <= 3.0 * F32(units)
+          and forecast.typical_error <= 3.0 * F32(units)
+      }
+    }
+  } by {
+    if all[at] is :fitted(forecast) { model.stays_near_sales(history, candidates, forecast) }
+  }
+
+  claim every at, history in histories {
+    is_long = sales.scored_among_first(history, history.size) >= 7
+    is_seen = sales.was_open_before(history, history.size % 7, history.size)
+    is_recent = sales.was_open_lately(history)
+    (all[at] is :unseen_weekday) == (is_long and not is_seen)
+      and (all[at] is :stale(_)) == (is_long and is_seen and not is_recent)
+  } by {
+    prove model.explains(history, candidates, all[at])
   }
 }

@@ -73,6 +73,23 @@ pub proof fn gives_sound_numbers(history: [Day], candidates: [Settings], answer:
   }
 }
 
+pub proof fn stays_near_sales(history: [Day], candidates: [Settings], forecast: Forecast) {
+  require explains(history, candidates, :fitted(forecast))
+  claim any day in history {
+    day is :sold(units)
+      and forecast.units <= 3.0 * F32(units)
+      and forecast.typical_error <= 3.0 * F32(units)
+  }
+
+  spec most = most_among_first(history, history.size)
+  gives_sound_numbers(history, candidates, :fitted(forecast))
+  prove forecast.units <= 3.0 * most and forecast.typical_error <= 3.0 * most
+  prove any day in history { day is :sold(units) and F32(units) == most }
+  prove every day in history {
+    if day is :sold(units) and F32(units) == most { 3.0 * F32(units) == 3.0 * most }
+  }
+}
+
 pub proof fn has_one_answer(history: [Day], candidates: [Settings], a: Outcome, b: Outcome) {
   require explains(history, candidates, a), has_best_settings(history, candidates, a)
   require explains(history, candidates, b), has_best_settings(history, candidates, b)
