@@ -1,13 +1,7 @@
 # Notes
 
 ## Open questions
-- Should a day that sold out count as demand? SPEC.md gives only sales, so they stand for demand,
-  and a product that often sells out is forecast too low.
-- Should a special order be left out? It counts like any other day's sales, and two in a row look
-  like a new level. After two years of 20 a day, two days of 500 give 543 ± 18. Misses could be
-  capped, which would follow a real jump more slowly. For now, leave such orders out of the history.
-- Is it enough that rules 1 and 2 are only tested for the choice among more than 24 settings? Running
-  every setting would take the floors out of it, and make a call about ten times as long.
+None.
 
 ## Rules that must always hold
 1. My product gets exactly the settings, forecast and typical error that the plain version gives it

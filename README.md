@@ -35,6 +35,13 @@ the weights, from 0 to 1, for the level, the trend and the season. An empty list
 
 demo/main.stet prints a small shop's baking list: `stet build demo/main.stet -o tmp/demo && tmp/demo`.
 
+## Sales stand for demand
+A history can't say which days sold out or had a special order, so neither is flagged.
+- **If you bake just the forecast, you'll drive it down week by week.** A day that sold out counts as
+  if nobody wanted more, so slow days lower the forecast and busy ones can't raise it.
+- **Take a special order off that day's sales.** Otherwise it counts as ordinary demand, and two in a
+  row look like a new level. After two years of 20 a day, two days of 500 give 543 ± 18.
+
 ## How it forecasts
 - **The model** is additive: level + trend + the weekday's season. It's computed in F32. A forecast
   below zero is given as 0, and none is rounded to whole units.
