@@ -173,6 +173,7 @@ pub fn forecast_all(
     all[product] = batches[place / width][place % width]
   }
 
+  // Every product is somewhere in `order`, so none keeps the placeholder.
   prove every at in 0..histories.size { keeps_rules(histories, at, candidates, all[at]) }
   proof rules_give_claims(histories, candidates, all)
   proof rules_give_limits(histories, candidates, all)
@@ -226,6 +227,7 @@ fn batch_outcomes(
   fits = search.best_fits(batch, gains)
   var all = [Outcome.unstable; width]
   for lane, product in products {
+    // The lanes so far have their right outcomes.
     invariant every done in 0..lane {
       keeps_rules(histories, products[done], candidates, all[done])
     }

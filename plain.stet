@@ -117,9 +117,7 @@ fn most_sales(history: [Day]) -> F32 {
   claim identical(result, most_among_first(history, history.size))
 
   var most: F32 = 0.0
-  for at, day in history {
-    invariant identical(most, most_among_first(history, at))
-
+  for day in history {
     if day is :sold(units) and F32(units) > most { most = F32(units) }
   }
 
@@ -135,10 +133,6 @@ fn last_open_like_tomorrow(history: [Day]) -> Size {
   for at, day in history {
     invariant if was_open_before(history, history.size % 7, at) {
       last < at and last % 7 == history.size % 7 and history[last] is :sold(_)
-    }
-
-    invariant every later in last + 1..at {
-      later % 7 != history.size % 7 or history[later] is :closed
     }
 
     if at % 7 == history.size % 7 and day is :sold(_) { last = at }

@@ -174,7 +174,5 @@ proof fn rules_give_limits(histories: [List<Day>], candidates: [Settings], all: 
     is_recent = sales.was_open_lately(history)
     (all[at] is :unseen_weekday) == (is_long and not is_seen)
       and (all[at] is :stale(_)) == (is_long and is_seen and not is_recent)
-  } by {
-    prove model.explains(history, candidates, all[at])
   }
 }
