@@ -13,12 +13,22 @@ None.
    flagged as too short.
 5. A day when the shop was closed doesn't count as a day when nobody wanted bread, and doesn't
    shift my weekdays.
-6. Two thousand products, two years and a few hundred settings take seconds at most.
+6. Two thousand products, two years and a few hundred settings take seconds at most. So does a
+   chain's nightly run, as orders and with a fifth of its days sold out.
 7. I never get a forecast for a weekday on which my product hasn't been on sale in the last 91 days.
 8. Whatever settings I give, neither my forecast nor its typical error is more than three times the
-   most that I've sold in a day.
+   most that I've really sold in a day, whatever a sold-out day counts as.
 9. Rules 7 and 8 only withhold forecasts, and never change one. Old sales aren't dropped, numbers
    aren't capped, and a worse fit never takes the best one's place.
+10. I'm never told to bake more than my most trays, or a tray that my need doesn't call for. Short of
+    that limit, the trays hold my whole need.
+11. Asking for more cover never gets me fewer trays.
+12. My order carries exactly the forecast or flag that the forecasting call gives. Its need and its
+    trays are the plain version's.
+13. My need is from 0 to exactly three times the most that I've really sold in a day, and isn't cut
+    to fit my most trays.
+14. Every rule here also holds with sold-out days. Such a day is an open day, and except in rules 8
+    and 13, it's treated as one that sold what it counts as.
 
 ## Other rules
 - Misses are scored before a negative forecast is raised to 0, so a dying product's typical error
@@ -26,3 +36,5 @@ None.
 - Rule 8's limit is applied after a negative forecast is raised to 0, so a fit that's far below zero
   is only flagged if its typical error is over the limit.
 - Ties are exact ties of the F32 sum of squared errors, with no tolerance.
+- A cover, a tray size or a most trays that's out of range is refused when the product is made, so it
+  can't cost the other products their orders. If several are wrong, the first in that order is named.
