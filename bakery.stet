@@ -232,7 +232,7 @@ fn batch_outcomes(
       keeps_rules(histories, products[done], candidates, all[done])
     }
 
-    all[lane] = outcome(histories[product], fits[lane], batch.most_sales[lane], candidates)
+    all[lane] = outcome(histories[product], fits[lane], candidates)
     spec fit = fits[lane]
     proof fit_keeps_rules(histories, products, batch, lane, candidates, gains, fit, all[lane])
   }
@@ -243,9 +243,19 @@ fn batch_outcomes(
 // A fit is wild if its units or its typical error is more than this many times the largest sales.
 const wild_ratio: F32 = 3.0
 
-fn outcome(history: [Day], fit: search.Fit, most_sales: F32, candidates: [Settings]) -> Outcome {
+// Whether an amount is over the limit of every day's sales. One of the last few usually settles it.
+fn is_too_large(history: [Day], amount: F32) -> Bool {
+  claim result == model.is_too_large(history, amount)
+
+  for day in reverse history {
+    if day is :sold(units) and amount <= wild_ratio * F32(units) { return false }
+  }
+
+  amount > 0.0
+}
+
+fn outcome(history: [Day], fit: search.Fit, candidates: [Settings]) -> Outcome {
   proved require fit.candidate < candidates.size
-  proved require most_sales == sales.most_among_first(history, history.size)
   claim comes_from(history, fit, candidates, result)
 
   missing = sales.missing_days(history)
@@ -257,8 +267,7 @@ fn outcome(history: [Day], fit: search.Fit, most_sales: F32, candidates: [Settin
   // A falling trend can carry the model below zero.
   units = if fit.tomorrow > 0.0 { fit.tomorrow } else { 0.0 }
   typical_error = (fit.squared_error / F32(fit.scored_days)).sqrt()
-  limit = wild_ratio * most_sales
-  if units > limit or typical_error > limit { return :unstable }
+  if is_too_large(history, units) or is_too_large(history, typical_error) { return :unstable }
 
   :fitted(Forecast { units, typical_error, settings: candidates[fit.candidate] })
 }
