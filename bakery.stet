@@ -19,7 +19,8 @@ import ./plain
 import ./search
 import ./smoothing { Gains }
 
-// One calendar day of a product's history: `:sold(units)` or `:closed`.
+// One calendar day of a product's history: `:sold(units)`, `:sold_out(units)` or `:closed`. A day
+// that sold out counts as an estimate of its demand, which README.md explains.
 pub type Day = sales.Day
 
 // The three smoothing weights, for `level`, `trend` and `season`.
@@ -67,11 +68,11 @@ pub fn forecast_all(
     }
   }
 
-  // Whatever the settings, neither is more than three times what the product has sold in a day.
+  // Whatever the settings, neither is more than three times what was really sold in a day.
   claim every at, history in histories {
     if result[at] is :fitted(forecast) {
       any day in history {
-        day is :sold(units)
+        day is :sold(units) | :sold_out(units)
           and forecast.units <= 3.0 * F32(units)
           and forecast.typical_error <= 3.0 * F32(units)
       }
@@ -90,7 +91,7 @@ pub fn forecast_all(
 
   // Fourteen open days are always enough, however they're spread.
   claim every at, history in histories {
-    if history.count(day => day is :sold(_)) >= 14 { result[at] is not :too_short(_) }
+    if history.count(day => day is not :closed) >= 14 { result[at] is not :too_short(_) }
   }
 
   // A forecast is only given for a weekday that the product has been on sale on in the last 91
@@ -98,7 +99,7 @@ pub fn forecast_all(
   claim every at, history in histories {
     if result[at] is :fitted(_) {
       any day in max(0, history.size - 91)..history.size {
-        day % 7 == history.size % 7 and history[day] is :sold(_)
+        day % 7 == history.size % 7 and history[day] is not :closed
       }
     }
   }
@@ -243,12 +244,12 @@ fn batch_outcomes(
 // A fit is wild if its units or its typical error is more than this many times the largest sales.
 const wild_ratio: F32 = 3.0
 
-// Whether an amount is over the limit of every day's sales. One of the last few usually settles it.
+// Whether an amount is over the limit of every day's real sales. The last few usually settle it.
 fn is_too_large(history: [Day], amount: F32) -> Bool {
   claim result == model.is_too_large(history, amount)
 
   for day in reverse history {
-    if day is :sold(units) and amount <= wild_ratio * F32(units) { return false }
+    if day is :sold(units) | :sold_out(units) and amount <= wild_ratio * F32(units) { return false }
   }
 
   amount > 0.0

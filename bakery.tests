@@ -1,7 +1,7 @@
 import random
 import sim
 import ./bench/made_up
-import ./samples { days, fitted }
+import ./samples { days, fitted, weeks_beginning }
 
 const halves = Settings { level: 0.5, trend: 0.5, season: 0.5 }
 const overreacting = Settings { level: 0.3, trend: 1.0, season: 1.0 }
@@ -195,11 +195,38 @@ test "a product that nobody buys is forecast at 0, though its limit is 0" {
   expect rounded(agreed(List.filled(14, Day.sold(0)))) == "0.00 ± 0.00"
 }
 
-// Histories of all lengths, with many near the shortest that can be fitted.
+test "selling out raises a forecast, and running out early doesn't lower it" {
+  expect rounded(agreed(days("80! 62 x 40 38 44 55").repeat(3))) == "88.00 ± 0.00"
+  expect rounded(agreed(three_weeks + days("10! 62 x 40 38 44 55"))) == "80.00 ± 0.00"
+}
+
+test "settings are fitted to what the sold-out days count as" {
+  answer = agreed(weeks_beginning(days("100 60 5! 90 5! 99! 0!")))
+  expect rounded(answer) == "87.02 ± 9.85"
+  expect fitted(answer).settings == Settings { level: 0.02, trend: 0.0, season: 0.3 }
+  expect answer == alone(weeks_beginning(days("100 60 60 90 60 108 90")))
+  expect rounded(agreed(weeks_beginning(days("100 x x x 5!")))) == "93.80 ± 18.62"
+}
+
+test "a sold-out day is an open day, for every flag" {
+  expect agreed(List.filled(13, Day.sold_out(9))) == :too_short(1)
+  expect rounded(agreed(List.filled(14, Day.sold_out(9)) + closed_for(84))) == "12.00 ± 0.00"
+  expect agreed(List.filled(14, Day.sold_out(9)) + closed_for(91)) == :stale(98)
+}
+
+test "the limit goes by what was really sold, on sold-out days too" {
+  // The last day counts as 13, for 36 units.
+  expect agreed(days("10 0 0 0 0 0 0  10 0 0 0 0 0 10!"), [last_step]) == :unstable
+  expect fitted(agreed(days("4 0 0 0 0 0 0  4 0 0 0 0 0 10!"), [last_step])).units == 30.0
+}
+
+// Histories of all lengths, with many near the shortest that can be fitted. Some have sold out.
 fn any_histories(edit rng: random.Rng, count: Size) -> List<List<Day>> {
   List.filled_by(count, _ => {
     size = rng.below(if rng.chance(0.5) { 25 } else { 90 })
-    made_up.history(edit rng, size)
+    var history = made_up.history(edit rng, size)
+    if rng.chance(0.3) { made_up.sell_out(edit rng, edit history, rng.float()) }
+    history
   })
 }
 

@@ -1,8 +1,10 @@
-// Lays out several products' histories side by side, one in each lane of a vector.
+// Lays out several products' histories side by side, one in each lane of a vector. From here on, a
+// day's "sales" are what it counts as, so those of a sold-out day are an estimate.
 part proofs/batch
 
 import masks
-import ./history { Day, Weekday, most_among_first, scored_among_first, week }
+import ./demand { closed, peak_among_first }
+import ./history { Day, Weekday, scored_among_first, week }
 import ./layout { Lanes }
 
 // One AVX-512 vector, or two of AVX2's.
@@ -59,7 +61,7 @@ pub fn Batch.new(histories: [List<Day>], products: [Size]) -> Batch {
 
   // So are its largest sales, on any day, whether it's scored or not.
   claim every k, product in products {
-    result.most_sales[k] == most_among_first(histories[product], histories[product].size)
+    result.most_sales[k] == peak_among_first(histories[product], histories[product].size)
   }
 
   days = products.map(product => histories[product].size).max() else 0
@@ -111,7 +113,7 @@ pub fn Batch.new(histories: [List<Day>], products: [Size]) -> Batch {
   }
 
   prove every k, product in products {
-    batch.most_sales[k] == most_among_first(histories[product], histories[product].size)
+    batch.most_sales[k] == peak_among_first(histories[product], histories[product].size)
   } by {
     layout.most_matches(all, k, days)
   }
@@ -148,10 +150,24 @@ const block_days = 32
 // read a Day, so as little as possible is done to each before it's here.
 type Block = [[Int; width]; block_days]
 
-const closed = -1
-
 inline fn units_or_closed(day: Day) -> Int {
+  proved require day is not :sold_out(_)
+
   if day is :sold(units) { Int(units) } else { closed }
+}
+
+// What a lane's next day counts as. A block is longer than three weeks and is written in order, so
+// the days before its start are still at its end, left over from the block before.
+inline fn count_day(block: Block, lane: Size, at: Size, day: Day) -> Int {
+  require lane < width, at < block_days
+
+  :sold_out(units) = day else return units_or_closed(day)
+  demand.estimate(
+    units,
+    block[(at + block_days - week) % block_days][lane],
+    block[(at + block_days - 2 * week) % block_days][lane],
+    block[(at + block_days - 3 * week) % block_days][lane],
+  )
 }
 
 // Fills the block with the days from `days_left` before the end. The days outside a history are
@@ -194,8 +210,13 @@ simd fn read_block(
         continue
       }
 
+      // It's quicker to look for sold-out days first than to branch on each day.
       days = history[from..from + block_days]
-      for day in 0..block_days { block[day][lane] = units_or_closed(days[day]) }
+      if days.count(day => day is :sold_out(_)) > 0 {
+        for day in 0..block_days { block[day][lane] = count_day(block, lane, day, days[day]) }
+      } else {
+        for day in 0..block_days { block[day][lane] = units_or_closed(days[day]) }
+      }
     }
   }
 
@@ -213,7 +234,7 @@ simd fn read_block(
     from = history.size - days_left
     if from >= 0 and days_left >= block_days { continue }
     for day in max(0, -from)..min(block_days, days_left) {
-      block[day][lane] = units_or_closed(history[from + day])
+      block[day][lane] = count_day(block, lane, day, history[from + day])
     }
   }
 }

@@ -57,6 +57,13 @@ test "nor over years of such sales" (seed: u32) {
   expect_true_floors(histories, probe_settings())
 }
 
+test "nor when many of them sold out" (seed: u32) {
+  var rng = random.new(seed)
+  var histories = List.filled_by(4, _ => made_up.odd_history(edit rng, rng.below(200)))
+  for edit history in histories { made_up.sell_out(edit rng, edit history, rng.float()) }
+  expect_true_floors(histories, probe_settings())
+}
+
 test "nor with any sales and closures at all" (a: List<Day>, b: List<Day>, seed: u32) {
   var rng = random.new(seed)
   expect_true_floors([a + b + a, b + a + a + b + b, b], any_candidates(edit rng))

@@ -11,8 +11,9 @@ pub const min_scored_days = 7
 pub const max_age = 91
 
 // One calendar day of one product. A history is a list of these, oldest first and with no day left
-// out, so that days which are seven apart are the same weekday.
-pub type Day = sold(u32) | closed
+// out, so that days which are seven apart are the same weekday. On a day that's `sold_out`, that
+// many were sold and then there were none left.
+pub type Day = sold(u32) | sold_out(u32) | closed
 
 // How many days before tomorrow the product was last on sale on tomorrow's weekday, if it ever was.
 pub fn weekday_age(history: [Day]) -> Size? {
@@ -22,7 +23,7 @@ pub fn weekday_age(history: [Day]) -> Size? {
   }
 
   for days in week..=history.size by week {
-    if history[history.size - days] is :sold(_) { return days }
+    if history[history.size - days] is not :closed { return days }
   }
 
   none
@@ -33,14 +34,14 @@ pub spec fn was_last_open(history: [Day], days: Int) -> Bool {
   last = history.size - days
   0 < days <= history.size
     and days % 7 == 0
-    and history[last] is :sold(_)
+    and history[last] is not :closed
     and every at in last + 1..history.size { at % 7 != history.size % 7 or history[at] is :closed }
 }
 
 // Whether the product was on sale on tomorrow's weekday in the last 91 days.
 pub spec fn was_open_lately(history: [Day]) -> Bool {
   any at in max(0, history.size - 91)..history.size {
-    at % 7 == history.size % 7 and history[at] is :sold(_)
+    at % 7 == history.size % 7 and history[at] is not :closed
   }
 }
 
@@ -49,23 +50,29 @@ pub spec fn was_open_lately(history: [Day]) -> Bool {
 pub spec fn was_open_before(history: [Day], weekday: Int, count: Int) -> Bool {
   require 0 <= count <= history.size
 
-  any at in 0..count { at % 7 == weekday and history[at] is :sold(_) }
+  any at in 0..count { at % 7 == weekday and history[at] is not :closed }
 }
 
-// The largest sales on any of the history's first days, or 0 if they were all closed.
+// The most really sold on any of the history's first days, or 0 if they were all closed.
 pub spec fn most_among_first(history: [Day], count: Int) -> F32 {
   require 0 <= count <= history.size
   decreases count
   claim result >= 0.0
   claim every at in 0..count {
-    if history[at] is :sold(units) { F32(units) <= result }
+    if history[at] is :sold(units) | :sold_out(units) { F32(units) <= result }
   }
 
-  claim result == 0.0 or any at in 0..count { history[at] is :sold(units) and F32(units) == result }
+  claim result == 0.0 or any at in 0..count {
+    history[at] is :sold(units) | :sold_out(units) and F32(units) == result
+  }
 
   if count == 0 { return 0.0 }
   before = most_among_first(history, count - 1)
-  if history[count - 1] is :sold(units) and F32(units) > before { F32(units) } else { before }
+  if history[count - 1] is :sold(units) | :sold_out(units) and F32(units) > before {
+    F32(units)
+  } else {
+    before
+  }
 }
 
 // Settings are judged on the open days, apart from each weekday's first, which only gives that
@@ -77,8 +84,8 @@ pub spec fn scored_among_first(history: [Day], count: Int) -> Int {
 
   if count == 0 { return 0 }
   last = count - 1
-  is_repeat = any at in 0..last { at % 7 == last % 7 and history[at] is :sold(_) }
-  scored_among_first(history, last) + if history[last] is :sold(_) and is_repeat { 1 } else { 0 }
+  is_repeat = any at in 0..last { at % 7 == last % 7 and history[at] is not :closed }
+  scored_among_first(history, last) + if history[last] is not :closed and is_repeat { 1 } else { 0 }
 }
 
 // How many more days have to be scored before there are enough. It stops reading once there are.
@@ -86,17 +93,17 @@ pub fn missing_days(history: [Day]) -> Size {
   claim result == max(0, 7 - scored_among_first(history, history.size))
 
   // Only one day of each weekday goes unscored.
-  claim result <= max(0, 14 - history.count(day => day is :sold(_)))
+  claim result <= max(0, 14 - history.count(day => day is not :closed))
 
   var count: Size = 0, was_open = [false; week]
   for at, day in history {
     invariant every weekday in 0..7 {
       was_open[weekday]
-        == any earlier in 0..at { earlier % 7 == weekday and history[earlier] is :sold(_) }
+        == any earlier in 0..at { earlier % 7 == weekday and history[earlier] is not :closed }
     }
 
     invariant count + was_open.count(is_open => is_open)
-      == history[..at].count(each => each is :sold(_))
+      == history[..at].count(each => each is not :closed)
 
     if day is :closed { continue }
     if was_open[at % week] { count += 1 } else { was_open[at % week] = true }

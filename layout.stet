@@ -2,7 +2,8 @@
 part proofs/layout
 
 import ./batch { Batch, LateStart, Row, no_sales, width }
-import ./history { Day, Weekday, most_among_first, scored_among_first, was_open_before, week }
+import ./demand { counts_as, peak_among_first }
+import ./history { Day, Weekday, scored_among_first, was_open_before, week }
 
 // The histories that share a batch. They all end on the last of its days.
 pub spec data Lanes { histories: List<List<Day>>, products: List<Size>, days: Int }
@@ -20,22 +21,22 @@ pub spec fn Lanes.start(self, k: Int) -> Int {
   @days - history.size
 }
 
-// A lane is closed on the days outside its history.
-pub spec fn Lanes.day(self, k: Int, day: Int) -> Day {
-  product = @products.get(k) else return :closed
-  history = @histories.get(product) else return :closed
-  history.get(day - @start(k)) else :closed
+// What a lane's day counts as. A lane is closed on the days outside its history.
+pub spec fn Lanes.units(self, k: Int, day: Int) -> u32? {
+  product = try @products.get(k)
+  history = try @histories.get(product)
+  counts_as(history, day - @start(k))
 }
 
 // A lane's sales on a day, or no_sales if it's closed.
 pub spec fn Lanes.sales(self, k: Int, day: Int) -> F32 {
   opaque
-  if @day(k, day) is :sold(units) { F32(units) } else { no_sales }
+  if @units(k, day) is some(units) { F32(units) } else { no_sales }
 }
 
 pub spec fn Lanes.is_open(self, k: Int, day: Int) -> Bool {
   opaque
-  @day(k, day) is :sold(_)
+  @units(k, day) is not none
 }
 
 // Whether a lane was open on a weekday before a day.

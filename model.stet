@@ -2,6 +2,7 @@
 // fast one are each proved against it, so neither proof has to mention the other.
 part proofs/model
 
+import ./demand { counts_as }
 import ./history {
   Day, most_among_first, scored_among_first, was_last_open, was_open_before, was_open_lately,
 }
@@ -39,7 +40,7 @@ pub spec fn after(history: [Day], shares: Gains, count: Int) -> State {
   }
 
   before = after(history, shares, count - 1)
-  :sold(units) = history[count - 1] else return before
+  units = counts_as(history, count - 1) else return before
   step(before, (count - 1) % 7, F32(units), shares)
 }
 
@@ -58,7 +59,7 @@ pub spec fn overflows(history: [Day], candidates: [Settings]) -> Bool {
   every settings in candidates { not squared_error(history, gains(settings)).is_finite() }
 }
 
-// Whether an amount is more than three times the largest sales of any day.
+// Whether an amount is more than three times the most really sold on any day.
 pub spec fn is_too_large(history: [Day], amount: F32) -> Bool {
   amount > 3.0 * most_among_first(history, history.size)
 }

@@ -19,6 +19,6 @@ pub type Outcome =
   | unseen_weekday
   // It was last on sale on tomorrow's weekday this many days before tomorrow, which is over 91.
   | stale(Size)
-  // The best fit's units or typical error is more than three times the largest sales of any day,
+  // The best fit's units or typical error is more than three times the most really sold in a day,
   // or with each of the settings, the misses grew until they overflowed.
   | unstable

@@ -3,6 +3,7 @@
 //
 // The floors rest on these equations, so a change to them has to be carried into FLOORS.md,
 // as well as model.stet.
+import ./demand { counts_as }
 import ./history {
   Day, Weekday, most_among_first, scored_among_first, was_last_open, was_open_before,
 }
@@ -42,17 +43,56 @@ fn Model.observe(edit self, weekday: Weekday, sales: F32, settings: Settings) {
   @scored_days += 1
 }
 
-fn smooth(history: [Day], settings: Settings) -> Model {
+spec fn are_demands(amounts: [u32?], history: [Day]) -> Bool {
+  amounts.size == history.size and every at, amount in amounts { amount == counts_as(history, at) }
+}
+
+// What each day counts as, or none if it's closed.
+pub fn demands(history: [Day]) -> List<u32?> {
+  claim are_demands(result, history)
+
+  var amounts = List<u32?>()
+  for at, day in history {
+    invariant amounts.size == at
+    invariant every done, amount in amounts { amount == counts_as(history, done) }
+
+    amounts.push(match day {
+      :sold(units) => units
+      :sold_out(units) => max(units.saturating_add(units.isqrt()), usual_after(amounts))
+      :closed => none
+    })
+  }
+
+  amounts
+}
+
+// The middle one of the amounts that are 7, 14 and 21 days before the next.
+fn usual_after(amounts: [u32?]) -> u32 {
+  var earlier = List<u32>()
+  for days in [7, 14, 21] {
+    if days <= amounts.size and amounts[amounts.size - days] is some(units) { earlier.push(units) }
+  }
+
+  match earlier {
+    [a, b, c] => a.clamp(min(b, c), max(b, c))
+    [a, b] => min(a, b)
+    [a] => a
+    else => 0
+  }
+}
+
+fn smooth(amounts: [u32?], settings: Settings, history: ProofOnly<[Day]>) -> Model {
+  proved require are_demands(amounts, history)
   claim identical(result.state(), right.after(history, gains(settings), history.size))
   claim result.scored_days == scored_among_first(history, history.size)
 
   var model = Model {}
-  for at, day in history {
+  for at, amount in amounts {
     invariant identical(model.state(), right.after(history, gains(settings), at))
     invariant model.scored_days == scored_among_first(history, at)
 
     proof right.seasons_start_when_open(history, gains(settings), at)
-    if day is :sold(units) { model.observe(at % 7, F32(units), settings) }
+    if amount is some(units) { model.observe(at % 7, F32(units), settings) }
   }
 
   model
@@ -62,7 +102,7 @@ fn smooth(history: [Day], settings: Settings) -> Model {
 pub fn squared_error(history: [Day], settings: Settings) -> F32 {
   claim identical(result, right.squared_error(history, gains(settings)))
 
-  smooth(history, settings).squared_error
+  smooth(demands(history), settings, proof_only(history)).squared_error
 }
 
 pub fn forecast(history: [Day], candidates: [Settings]) -> Outcome {
@@ -70,7 +110,8 @@ pub fn forecast(history: [Day], candidates: [Settings]) -> Outcome {
   claim right.explains(history, candidates, result)
   claim right.has_best_settings(history, candidates, result)
 
-  var settings = candidates[0], best = smooth(history, settings)
+  amounts = demands(history)
+  var settings = candidates[0], best = smooth(amounts, settings, proof_only(history))
   spec var chosen = 0
   for done, candidate in candidates[1..] {
     invariant 0 <= chosen <= done and identical(settings, candidates[chosen])
@@ -82,7 +123,7 @@ pub fn forecast(history: [Day], candidates: [Settings]) -> Outcome {
         or if at < chosen { error > best.squared_error } else { error >= best.squared_error }
     }
 
-    model = smooth(history, candidate)
+    model = smooth(amounts, candidate, proof_only(history))
     if is_better(model.squared_error, best.squared_error) {
       (settings, best) = (candidate, model)
       spec chosen = done + 1
@@ -118,7 +159,7 @@ fn most_sales(history: [Day]) -> F32 {
 
   var most: F32 = 0.0
   for day in history {
-    if day is :sold(units) and F32(units) > most { most = F32(units) }
+    if day is :sold(units) | :sold_out(units) and F32(units) > most { most = F32(units) }
   }
 
   most
@@ -132,10 +173,10 @@ fn last_open_like_tomorrow(history: [Day]) -> Size {
   var last: Size = 0
   for at, day in history {
     invariant if was_open_before(history, history.size % 7, at) {
-      last < at and last % 7 == history.size % 7 and history[last] is :sold(_)
+      last < at and last % 7 == history.size % 7 and history[last] is not :closed
     }
 
-    if at % 7 == history.size % 7 and day is :sold(_) { last = at }
+    if at % 7 == history.size % 7 and day is not :closed { last = at }
   }
 
   last

@@ -1,14 +1,15 @@
 // Rules about what a baker would expect, which don't restate the model's equations.
 import ./bakery { Day, Settings }
+import ./demand { counts_as }
 import ./history { most_among_first, scored_among_first }
 import ./model
 import ./plain
 import ./smoothing { Gains, gains }
 
-// The product sold its weekday's usual amount on each day that it was on sale.
+// Each day that the product was on sale counts as its weekday's usual amount.
 spec fn follows(history: [Day], usual: [u32; 7]) -> Bool {
-  every at, day in history {
-    if day is :sold(units) { units == usual[at % 7] }
+  every at in 0..history.size {
+    if counts_as(history, at) is some(units) { units == usual[at % 7] }
   }
 }
 

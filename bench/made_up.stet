@@ -41,3 +41,12 @@ pub fn odd_history(edit rng: random.Rng, days: Size) -> List<Day> {
     Day.sold(u32(demand.round().to_int_clamped(0, u32.max_value())))
   })
 }
+
+// Has about this share of the open days sell out, at 60% to 100% of what they'd have sold.
+pub fn sell_out(edit rng: random.Rng, edit history: [Day], share: F64) {
+  for edit day in history {
+    if day is :sold(units) and rng.chance(share) {
+      day = :sold_out(u32(Int(units) * rng.between(60, 100) / 100))
+    }
+  }
+}

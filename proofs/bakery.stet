@@ -13,7 +13,7 @@ spec fn keeps_rules(
 
   history = histories[product]
   model.explains(history, candidates, answer)
-    and (answer is not :too_short(_) or history.count(day => day is :sold(_)) < 14)
+    and (answer is not :too_short(_) or history.count(day => day is not :closed) < 14)
     and if candidates.size <= 24 or floors_hold(histories, product, candidates) {
       model.has_best_settings(history, candidates, answer)
     }
@@ -37,7 +37,7 @@ spec fn comes_from(
     and not model.is_too_large(history, typical_error)
   match answer {
     :too_short(days) =>
-      scored < 7 and days == 7 - scored and history.count(day => day is :sold(_)) < 14
+      scored < 7 and days == 7 - scored and history.count(day => day is not :closed) < 14
     :unseen_weekday => scored >= 7 and not is_seen
     :stale(days) => scored >= 7 and sales.was_last_open(history, days) and days > 91
     :unstable => scored >= 7 and sales.was_open_lately(history) and not is_stable
@@ -159,7 +159,7 @@ proof fn rules_give_limits(histories: [List<Day>], candidates: [Settings], all: 
   claim every at, history in histories {
     if all[at] is :fitted(forecast) {
       any day in history {
-        day is :sold(units)
+        day is :sold(units) | :sold_out(units)
           and forecast.units <= 3.0 * F32(units)
           and forecast.typical_error <= 3.0 * F32(units)
       }

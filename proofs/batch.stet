@@ -9,7 +9,7 @@ spec fn has_lane(block: [[Int; width]], lanes: Lanes, k: Int, first: Int, count:
 }
 
 spec fn code(lanes: Lanes, k: Int, day: Int) -> Int {
-  if lanes.day(k, day) is :sold(units) { Int(units) } else { closed }
+  if lanes.units(k, day) is some(units) { Int(units) } else { closed }
 }
 
 spec fn is_day(units: [Int; width], lanes: Lanes, day: Int) -> Bool {

@@ -36,7 +36,7 @@ pub proof fn most_matches(lanes: Lanes, k: Int, day: Int) {
   spec history = lanes.histories[lanes.products[k]]
   claim identical(
     lanes.most_before(k, day),
-    most_among_first(history, max(0, day - lanes.start(k))),
+    peak_among_first(history, max(0, day - lanes.start(k))),
   )
 
   if day > 0 { most_matches(lanes, k, day - 1) }
@@ -53,7 +53,7 @@ pub proof fn sales_are_plain(lanes: Lanes, k: Int, day: Int) {
   require lanes.is_open(k, day)
   claim lanes.sales(k, day) >= 0.0 and not identical(lanes.sales(k, day), -0.0)
 
-  if lanes.day(k, day) is :sold(units) { units_are_plain(units) }
+  if lanes.units(k, day) is some(units) { units_are_plain(units) }
 }
 
 pub proof fn first_season_is_plain(lanes: Lanes, k: Int, weekday: Int, day: Int) {

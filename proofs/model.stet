@@ -45,7 +45,7 @@ proof fn stays_bounded(history: [Day], shares: Gains, count: Int) {
 
   if count == 0 { return }
   stays_bounded(history, shares, count - 1)
-  if history[count - 1] is :sold(units) {
+  if counts_as(history, count - 1) is some(units) {
     step_stays_bounded(after(history, shares, count - 1), (count - 1) % 7, units, shares)
   }
 }
@@ -76,16 +76,21 @@ pub proof fn gives_sound_numbers(history: [Day], candidates: [Settings], answer:
 pub proof fn stays_near_sales(history: [Day], candidates: [Settings], forecast: Forecast) {
   require explains(history, candidates, :fitted(forecast))
   claim any day in history {
-    day is :sold(units)
+    day is :sold(units) | :sold_out(units)
       and forecast.units <= 3.0 * F32(units)
       and forecast.typical_error <= 3.0 * F32(units)
   }
 
   spec most = most_among_first(history, history.size)
   gives_sound_numbers(history, candidates, :fitted(forecast))
-  prove any day in history { day is :sold(units) and F32(units) == most }
+  prove any day in history {
+    day is :sold(units) | :sold_out(units) and F32(units) == most
+  }
+
   prove every day in history {
-    if day is :sold(units) and F32(units) == most { 3.0 * F32(units) == 3.0 * most }
+    if day is :sold(units) | :sold_out(units) and F32(units) == most {
+      3.0 * F32(units) == 3.0 * most
+    }
   }
 }
 
