@@ -8,6 +8,7 @@ import ./history {
   Day, Weekday, most_among_first, scored_among_first, was_last_open, was_open_before,
 }
 import ./model as right
+import ./order as orders { Order, OrderOutcome, Product }
 import ./outcome { Forecast, Outcome }
 import ./smoothing { Settings, gains }
 
@@ -189,4 +190,61 @@ pub fn forecast_all(histories: [List<Day>], candidates: [Settings]) -> List<Outc
   require not candidates.is_empty()
 
   histories.map(history => forecast(history, candidates))
+}
+
+// The misses that a margin is chosen among, oldest first.
+fn recent_misses(history: [Day], settings: Settings) -> List<F32> {
+  var model = Model {}, all = List<F32>(), like_tomorrow = List<F32>()
+  for at, amount in demands(history) {
+    units = amount else continue
+    if model.season[at % 7] is some(season) {
+      miss = (F32(units) - season) - (model.level + model.trend)
+      all.push(miss)
+      if at % 7 == history.size % 7 { like_tomorrow.push(miss) }
+    }
+
+    model.observe(at % 7, F32(units), settings)
+  }
+
+  if like_tomorrow.size >= 13 { like_tomorrow.last_items(52) } else { all.last_items(52) }
+}
+
+fn most_units(history: [Day]) -> u32 {
+  var most: u32 = 0
+  for day in history {
+    if day is :sold(units) | :sold_out(units) and units > most { most = units }
+  }
+
+  most
+}
+
+// The order for a product that has this forecast.
+pub fn order_for(product: Product, fit: Forecast) -> Order {
+  misses = recent_misses(product.history, fit.settings).sorted()
+  rank = min((product.cover * (misses.size + 1) + 99) / 100, misses.size)
+  wanted = (fit.units + misses[rank - 1]).round()
+  need = wanted.to_int_clamped(0, 3 * Int(most_units(product.history)))
+
+  var trays = need / product.tray_size
+  if need % product.tray_size > 0 { trays += 1 }
+  if product.max_trays is some(limit) and trays > limit { trays = limit }
+  Order { forecast: fit, need, trays }
+}
+
+pub fn order(product: Product, candidates: [Settings]) -> OrderOutcome {
+  require not candidates.is_empty()
+
+  match forecast(product.history, candidates) {
+    :fitted(fit) => :ordered(order_for(product, fit))
+    :too_short(days) => :too_short(days)
+    :unseen_weekday => :unseen_weekday
+    :stale(days) => :stale(days)
+    :unstable => :unstable
+  }
+}
+
+pub fn order_all(products: [Product], candidates: [Settings]) -> List<OrderOutcome> {
+  require not candidates.is_empty()
+
+  products.map(product => order(product, candidates))
 }

@@ -1,0 +1,124 @@
+import ./plain
+import ./samples { days, weeks_beginning }
+import ./smoothing { Settings, default_grid }
+
+const one_week = days("80 62 x 40 38 44 55")
+const three_weeks = one_week + one_week + one_week
+
+// Each weekday is forecast at its first sales forever.
+const unmoving = Settings { level: 0.0, trend: 0.0, season: 0.0 }
+const last_step = Settings { level: 1.0, trend: 1.0, season: 0.0 }
+
+fn answers(products: [Product], candidates: [Settings] = default_grid) -> List<OrderOutcome> {
+  plain.order_all(products, candidates)
+}
+
+fn ordered(product: Product, candidates: [Settings] = default_grid) -> Order {
+  answer = answers([product], candidates)[0]
+  :ordered(order) = answer else panic("expected an order, but got {answer}")
+  order
+}
+
+fn needs(history: [Day], covers: [Int], settings: Settings = unmoving) -> List<Int> {
+  covers.map(cover => Int(ordered(Product(history, cover, 1), [settings]).need))
+}
+
+test "numbers that are out of range are refused" {
+  cover = each(0, 100, -1, Int.max_value())
+  expect Product(three_weeks, cover, 12) fails InvalidProduct.cover(_)
+  expect Product(three_weeks, 90, each(0, Int.min_value())) fails InvalidProduct.tray_size(_)
+  expect Product(three_weeks, 90, 12, -1) fails InvalidProduct.max_trays(-1)
+  expect Product(three_weeks, 0, 0, -1) fails InvalidProduct.cover(0)
+}
+
+expect "{InvalidProduct.cover(100)}" == "the cover must be from 1 to 99, not 100"
+
+test "the trays are the fewest that hold the need" {
+  (tray_size, trays) = each((12, 7), (16, 5), (1, 80), (Int.max_value(), 1))
+  order = ordered(Product(three_weeks, 90, tray_size))
+  expect order.need == 80 and order.trays == trays
+}
+
+test "a limit cuts the trays, and not the need" {
+  (max_trays, trays) = each((5, 5), (0, 0), (7, 7), (Int.max_value(), 7))
+  order = ordered(Product(three_weeks, 90, 12, max_trays))
+  expect order.need == 80 and order.trays == trays
+}
+
+test "the margin is the miss at the cover's rank, and may be negative" {
+  history = days("50 50 50 50 50 50 50  47 48 49 50 52 55 59")
+  expect ordered(Product(history, 50, 1), [unmoving]).forecast.units == 50.0
+  expect needs(history, [1, 50, 51, 75, 76, 99]) == [47, 50, 52, 55, 59, 59]
+}
+
+fn rising_weeks(count: Size) -> List<Day> {
+  weeks_beginning(List.filled_by(count, at => Day.sold(u32(100 + at))))
+}
+
+test "a weekday goes by its own latest 52 misses, once it has 13" {
+  expect needs(rising_weeks(13), [1, 50, 80]) == [100, 100, 100]
+  expect needs(rising_weeks(14), [1, 50, 80]) == [101, 107, 112]
+  expect needs(rising_weeks(60), [1, 50, 80]) == [108, 134, 150]
+}
+
+test "until then it goes by the latest 52 of all weekdays" {
+  // The misses are 49, 30 and then 51 of 0.
+  history = List.filled(7, Day.sold(50)) + days("99 80") + List.filled(51, Day.sold(50))
+  expect needs(history, [99]) == [80]
+}
+
+test "a closed day has no miss, and takes no miss's place" {
+  holiday = List.filled(21, Day.closed)
+  expect needs(rising_weeks(13) + holiday, [1, 50, 80]) == [100, 100, 100]
+  expect needs(rising_weeks(60) + holiday, [1, 50, 80]) == [108, 134, 150]
+}
+
+test "a sold-out day's miss goes by what it counts as" {
+  expect needs(List.filled(13, Day.sold(50)) + days("50!"), [99]) == [57]
+}
+
+test "the need stops at three times the most that was really sold" {
+  history = days("10 0 0 0 0 0 0  10 0 0 0 0 0 10")
+  order = ordered(Product(history, 99, 1), [last_step])
+  expect order.forecast.units == 30.0 and order.need == 30
+
+  sold_out = history[..13] + days("10!")
+  expect answers([Product(sold_out, 99, 1)], [last_step]) == [:unstable]
+
+  // The forecast is 26 and the margin 13.
+  expect needs(List.filled(13, Day.sold(0)) + days("10!"), [99], last_step) == [30]
+}
+
+test "that limit is exact, where F32 would round it" {
+  units: u32 = each(16_777_219, 4_294_967_295)
+  history = List.filled(13, Day.sold(0)) + [Day.sold(units)]
+  expect needs(history, [99], last_step) == [3 * Int(units)]
+}
+
+test "a need below zero is 0, which takes no trays" {
+  order = ordered(Product(days("5 50 50 50 50 50 50  5 0 50 50 50 50 50"), 1, 12), [unmoving])
+  expect order.need == 0 and order.trays == 0
+}
+
+test "a half is rounded up" {
+  halfway = Settings { level: 0.5, trend: 0.0, season: 0.0 }
+  order = ordered(Product(List.filled(13, Day.sold(10)) + days("11"), 50, 1), [halfway])
+  expect order.forecast.units == 10.5 and order.need == 11
+}
+
+test "a need can be more than a day's sales can" {
+  order = ordered(Product(List.filled(14, Day.sold_out(4_294_967_295)), 50, 2))
+  expect order.need == 4_294_967_296 and order.trays == 2_147_483_648
+}
+
+test "a flagged product gets its flag and no order" {
+  histories = [
+    one_week,
+    three_weeks,
+    three_weeks + days("x x"),
+    three_weeks + List.filled(91, Day.closed),
+  ]
+  all = answers(histories.map(history => Product(history, 80, 12)))
+  expect all is [:too_short(7), :ordered(Order { trays: 7, .. }), :unseen_weekday, :stale(98)]
+  expect answers([]).is_empty()
+}
