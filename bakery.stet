@@ -1,5 +1,5 @@
 // Forecasts tomorrow's demand for each of a bakery's products, by Holt-Winters smoothing with a
-// weekly season. Start with `forecast_all`.
+// weekly season. Start with `forecast_all`, or with `order_all` for how many trays to bake.
 
 pub module
 
@@ -14,10 +14,12 @@ import ./history as sales
 import ./lanes
 import ./layout { Lanes }
 import ./model
+import ./order as orders
 import ./outcome as outcomes
 import ./plain
 import ./search
 import ./smoothing { Gains }
+import ./trays
 
 // One calendar day of a product's history: `:sold(units)`, `:sold_out(units)` or `:closed`. A day
 // that sold out counts as an estimate of its demand, which README.md explains.
@@ -35,6 +37,25 @@ pub type Outcome = outcomes.Outcome
 
 // Tomorrow's `units`, their `typical_error` and the `settings` that gave them.
 pub type Forecast = outcomes.Forecast
+
+// What an order is made from. `Product(history, cover, tray_size, max_trays)` fails unless the
+// cover is from 1 to 99, the tray holds at least 1 unit and `max_trays`, if it's given, is at
+// least 0.
+pub type Product = orders.Product
+
+// Which of a product's numbers was refused: `:cover(n)`, `:tray_size(n)` or `:max_trays(n)`.
+pub type InvalidProduct = orders.InvalidProduct
+
+// `:ordered(order)`, or one of an Outcome's flags.
+pub type OrderOutcome = orders.OrderOutcome
+
+// A product's `forecast`, the units that it will `need` and the `trays` to bake.
+pub type Order = orders.Order
+
+// The ranges of those numbers: 1 to 99, 1 up and 0 up.
+pub type Cover = orders.Cover
+pub type TraySize = orders.TraySize
+pub type Count = orders.Count
 
 // The 300 settings that are chosen among unless the caller gives others.
 pub const default_grid: List<Settings> = smoothing.default_grid
@@ -179,6 +200,26 @@ pub fn forecast_all(
   proof rules_give_claims(histories, candidates, all)
   proof rules_give_limits(histories, candidates, all)
   all
+}
+
+// Returns an order or a flag for each product, in the same order. The need is the forecast plus a
+// margin, which is the one of its recent misses that would have given the product its cover.
+pub fn order_all(products: [Product], candidates: [Settings] = default_grid) -> List<OrderOutcome> {
+  require not candidates.is_empty()
+  tested claim same as plain.order_all
+
+  forecasts = forecast_all(parallel.map(products, product => copy product.history), candidates)
+  parallel.filled_by(products.size, at => order_outcome(products[at], forecasts[at]))
+}
+
+fn order_outcome(product: Product, answer: Outcome) -> OrderOutcome {
+  match answer {
+    :fitted(forecast) => :ordered(trays.order_for(product, forecast))
+    :too_short(days) => :too_short(days)
+    :unseen_weekday => :unseen_weekday
+    :stale(days) => :stale(days)
+    :unstable => :unstable
+  }
 }
 
 // No floor of this product's is above the error that it stands for, in any batch that these

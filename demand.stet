@@ -53,3 +53,22 @@ pub inline fn estimate(units: u32, a: Int, b: Int, c: Int) -> Int {
   usual = if between == closed { max(max(a, b), c) } else { between }
   max(raised, usual)
 }
+
+// What each of a history's days counts as.
+pub fn of_days(history: [Day]) -> List<Int> {
+  var all = List<Int>.filled(history.size, closed)
+  for at, day in history {
+    match day {
+      :sold(units) => all[at] = units
+      :sold_out(units) => all[at] = estimate(
+        units,
+        all.get(at - week) else closed,
+        all.get(at - 2 * week) else closed,
+        all.get(at - 3 * week) else closed,
+      )
+      :closed => {}
+    }
+  }
+
+  all
+}

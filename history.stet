@@ -75,6 +75,16 @@ pub spec fn most_among_first(history: [Day], count: Int) -> F32 {
   }
 }
 
+// The most really sold on any day, exactly.
+pub fn most_sold(history: [Day]) -> u32 {
+  var most: u32 = 0
+  for day in history {
+    if day is :sold(units) | :sold_out(units) { most = max(most, units) }
+  }
+
+  most
+}
+
 // Settings are judged on the open days, apart from each weekday's first, which only gives that
 // weekday its starting value.
 pub spec fn scored_among_first(history: [Day], count: Int) -> Int {

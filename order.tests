@@ -1,3 +1,6 @@
+import random
+import ./bakery
+import ./bench/made_up
 import ./plain
 import ./samples { days, weeks_beginning }
 import ./smoothing { Settings, default_grid }
@@ -9,8 +12,11 @@ const three_weeks = one_week + one_week + one_week
 const unmoving = Settings { level: 0.0, trend: 0.0, season: 0.0 }
 const last_step = Settings { level: 1.0, trend: 1.0, season: 0.0 }
 
+// The products' answers, which the plain version has to give too.
 fn answers(products: [Product], candidates: [Settings] = default_grid) -> List<OrderOutcome> {
-  plain.order_all(products, candidates)
+  all = bakery.order_all(products, candidates)
+  expect all == plain.order_all(products, candidates)
+  all
 }
 
 fn ordered(product: Product, candidates: [Settings] = default_grid) -> Order {
@@ -121,4 +127,37 @@ test "a flagged product gets its flag and no order" {
   all = answers(histories.map(history => Product(history, 80, 12)))
   expect all is [:too_short(7), :ordered(Order { trays: 7, .. }), :unseen_weekday, :stale(98)]
   expect answers([]).is_empty()
+}
+
+test "each product gets the plain version's order, with the forecasting call's answer" (seed: u32) {
+  var rng = random.new(seed)
+  products = List.filled_by(rng.below(20), _ => {
+    var history = made_up.history(edit rng, rng.below(if rng.chance(0.1) { 450 } else { 120 }))
+    made_up.sell_out(edit rng, edit history, rng.float())
+    made_up.product(edit rng, history)
+  })
+
+  candidates = [default_grid[rng.below(default_grid.size)], last_step]
+  forecasts = bakery.forecast_all(products.map(product => product.history), candidates)
+  for at, answer in answers(products, candidates) {
+    if answer is :ordered(order) {
+      expect forecasts[at] == :fitted(order.forecast)
+    } else {
+      expect "{forecasts[at]}" == "{answer}"
+    }
+  }
+}
+
+test "more cover never gets fewer trays, whatever the sales" (
+  a: List<Day>,
+  b: List<Day>,
+  tray: u8,
+) {
+  covers = [1, 10, 33, 50, 51, 80, 98, 99]
+  products = covers.map(cover => Product(a + b + a + b, cover, 1 + Int(tray)))
+  trays = answers(products, [default_grid[100]]).map(answer => {
+    if answer is :ordered(order) { Int(order.trays) } else { -1 }
+  })
+
+  expect trays.is_sorted()
 }

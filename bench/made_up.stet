@@ -1,6 +1,7 @@
 // Made-up sales, for the benchmark and the tests.
 import random
 import ../history { Day }
+import ../order { Product }
 
 // Sales with a weekly pattern, a drifting level, noise and holidays. Some products also have a
 // weekday off, gain a weekday late, are discontinued, or get the largest order there can be.
@@ -49,4 +50,10 @@ pub fn sell_out(edit rng: random.Rng, edit history: [Day], share: F64) {
       day = :sold_out(u32(Int(units) * rng.between(60, 100) / 100))
     }
   }
+}
+
+// A product with any cover, trays of up to two dozen and sometimes a limit on them.
+pub fn product(edit rng: random.Rng, take sales: List<Day>) -> Product {
+  max_trays: Int? = if rng.chance(0.3) { rng.below(20) } else { none }
+  Product(sales, rng.between(1, 99), rng.between(1, 24), max_trays)
 }

@@ -1,0 +1,58 @@
+// Turns a product's forecast into trays, with a margin from the misses that its settings made.
+import ./demand { closed }
+import ./history { Day, most_sold, week }
+import ./order { Count, Cover, Order, Product }
+import ./outcome { Forecast }
+import ./smoothing { Gains, gains }
+
+// A margin goes by this many of the latest misses at most.
+const max_misses = 52
+
+// A weekday with fewer misses than this goes by those of all weekdays.
+const min_weekday_misses = 13
+
+// The forecast has to be the product's own.
+pub fn order_for(product: Product, forecast: Forecast) -> Order {
+  misses = recent_misses(product.history, gains(forecast.settings))
+  wanted = forecast.units + margin(misses, product.cover)
+  need = wanted.round().to_int_clamped(0, 3 * Int(most_sold(product.history)))
+  Order { forecast, need, trays: trays_for(product, need) }
+}
+
+// Runs the chosen settings once more, since the search only keeps the sum of their squared misses.
+// To give the misses that were scored, it has to do the same float operations as `lanes.smooth`.
+fn recent_misses(history: [Day], shares: Gains) -> List<F32> {
+  var level: F32 = 0.0, trend: F32 = 0.0, seasons: [F32?; week] = [none; week]
+  var all = List<F32>(), like_tomorrow = List<F32>()
+  for at, units in demand.of_days(history) {
+    if units == closed { continue }
+    (sales, weekday) = (F32(u32(units)), at % week)
+    season = seasons[weekday] else {
+      seasons[weekday] = sales - level
+      continue
+    }
+
+    base = level + trend
+    miss = (sales - season) - base
+    level = base + shares.level * miss
+    trend += shares.trend * miss
+    seasons[weekday] = season + shares.season * miss
+    all.push(miss)
+    if weekday == history.size % week { like_tomorrow.push(miss) }
+  }
+
+  pool = if like_tomorrow.size >= min_weekday_misses { like_tomorrow } else { all }
+  pool.last_items(max_misses)
+}
+
+fn margin(misses: [F32], cover: Cover) -> F32 {
+  proved require 1 <= misses.size <= max_misses
+
+  rank = min((cover * (misses.size + 1)).ceil_div(100), misses.size)
+  misses.sorted()[rank - 1]
+}
+
+fn trays_for(product: Product, need: Count) -> Count {
+  enough = need.ceil_div(product.tray_size)
+  min(enough, product.max_trays else enough)
+}
