@@ -1,6 +1,8 @@
 // The made-up shops of a bakery chain, for the nightly benchmark and the tests.
 import random
 import ../history { Day }
+import ../order { Product }
+import ./made_up
 
 pub const two_years = 730
 
@@ -15,6 +17,13 @@ pub fn shop(edit rng: random.Rng, products: Size) -> List<List<Day>> {
     if rng.chance(0.2) { take_off_sale(edit rng, edit history) }
     history
   })
+}
+
+// The same, as products to order, and with a fifth of their open days sold out.
+pub fn sold_out_shop(edit rng: random.Rng, products: Size) -> List<Product> {
+  var histories = shop(edit rng, products)
+  for edit history in histories { made_up.sell_out(edit rng, edit history, 0.2) }
+  histories.map(history => made_up.product(edit rng, history))
 }
 
 // From a handful to a few hundred a day, with a weekly pattern, drift and noise.

@@ -22,6 +22,23 @@ fn compare(
   fitted = outcomes.count(outcome => outcome is :fitted(_))
   times = "{(middle - start).ms()} ms, plain {(end - middle).ms()} ms"
   Console.print("{title}: {times}, {fitted} of {histories.size} fitted")
+  are_same(outcomes, expected)
+}
+
+fn compare_orders(title: Str, products: [bakery.Product]) -> Bool {
+  start = Clock.monotonic()
+  outcomes = bakery.order_all(products)
+  middle = Clock.monotonic()
+  expected = plain.order_all(products, bakery.default_grid)
+  end = Clock.monotonic()
+
+  ordered = outcomes.count(outcome => outcome is :ordered(_))
+  times = "{(middle - start).ms()} ms, plain {(end - middle).ms()} ms"
+  Console.print("{title}: {times}, {ordered} of {products.size} ordered")
+  are_same(outcomes, expected)
+}
+
+fn are_same<T: Equal + Shown>(outcomes: [T], expected: [T]) -> Bool {
   for product, outcome in outcomes {
     if outcome != expected[product] {
       Console.print("product {product} got {outcome}, and not {expected[product]}")
@@ -69,11 +86,18 @@ fn main() -> u8 {
   weights: List<bakery.Weight> = [0.0, 0.01, 0.05, 0.1, 0.3, 0.5, 0.7, 0.9, 1.0]
   wide = bakery.grid(weights, weights, weights)
 
+  sold_out_shop = chain.sold_out_shop(edit rng, products)
+  var odd_sold_out = copy odd[..products / 4]
+  for edit history in odd_sold_out { made_up.sell_out(edit rng, edit history, rng.float()) }
+  odd_products = odd_sold_out.map(history => made_up.product(edit rng, history))
+
   agree = compare("full histories", full)
     and compare("mixed lengths", mixed)
     and compare("a chain's shop", shop)
     and compare("odd sales", odd)
     and compare("odd sales, wide grid", odd[..products / 20], wide)
     and compare("standing orders, wide grid", standing, wide)
+    and compare_orders("a shop's orders", sold_out_shop)
+    and compare_orders("odd sales' orders", odd_products)
   if agree { 0 } else { 1 }
 }

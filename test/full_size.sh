@@ -1,7 +1,8 @@
 #!/bin/sh
 # Other tests run vector code a lane at a time. This one runs the real instructions, with and without
 # AVX-512, on 2,000 products, 730 days and 300 settings, and checks each answer and the time.
-# It also checks the answers for 100 products with a caller's own 729 settings.
+# It also checks the answers for 100 products with a caller's own 729 settings, and the orders
+# for a shop that often sells out. A chain has 300 of those, which have to take under a minute.
 set -e
 
 work=$(mktemp -d)
@@ -15,3 +16,10 @@ for flag in "" --no-avx512; do
   ms=$(sed -n 's/^full histories: \([0-9]*\) ms,.* of 2000 fitted$/\1/p' "$work/report")
   test "$ms" -lt 5000
 done
+
+stet build bench/nightly.stet -o "$work/nightly"
+"$work/nightly" orders 30 > "$work/report"
+cat "$work/report"
+
+ms=$(sed -n 's/^30 shops: \([0-9]*\) ms,.*$/\1/p' "$work/report")
+test "$ms" -lt 6000
