@@ -86,10 +86,8 @@ pub fn Batch.new(histories: [List<Day>], products: [Size]) -> Batch {
       and are_counts(batch.scored_days, all, done)
       and are_most(batch.most_sales, all, done)
 
-    // The block is still closed wherever a history has yet to start, so that needn't be written.
-    invariant every k in 0..width {
-      every day in 0..min(block_days, all.start(k) - done) { block[day][k] == closed }
-    }
+    // The block still has the days before, so it's closed wherever a history has yet to start.
+    invariant done == days or every k in 0..width { is_read_to(block, all, k, done, 0) }
 
     read_block(edit block, histories, products, days - first_day, proof_only(all))
     batch.add(
@@ -183,9 +181,7 @@ simd fn read_block(
   spec first = lanes.days - days_left
   spec count = min(block_days, days_left)
   proved require lanes.is_valid() and lanes.histories == histories and lanes.products == products
-  proved require every k in 0..width {
-    every day in 0..min(block_days, lanes.start(k) - first) { block[day][k] == closed }
-  }
+  proved require every k in 0..width { is_read_to(block, lanes, k, first, 0) }
 
   claim every k in 0..width { has_lane(block, lanes, k, first, count) }
 
@@ -213,7 +209,13 @@ simd fn read_block(
       // It's quicker to look for sold-out days first than to branch on each day.
       days = history[from..from + block_days]
       if days.count(day => day is :sold_out(_)) > 0 {
-        for day in 0..block_days { block[day][lane] = count_day(block, lane, day, days[day]) }
+        spec was = block
+        for day in 0..block_days {
+          invariant is_read_to(block, lanes, lane, first, day) and keeps_others(block, was, lane)
+
+          proof counts_next_day(block, lanes, lane, first, day)
+          block[day][lane] = count_day(block, lane, day, days[day])
+        }
       } else {
         for day in 0..block_days { block[day][lane] = units_or_closed(days[day]) }
       }
@@ -233,7 +235,11 @@ simd fn read_block(
     history = histories[product]
     from = history.size - days_left
     if from >= 0 and days_left >= block_days { continue }
+    spec was = block
     for day in max(0, -from)..min(block_days, days_left) {
+      invariant is_read_to(block, lanes, lane, first, day) and keeps_others(block, was, lane)
+
+      proof counts_next_day(block, lanes, lane, first, day)
       block[day][lane] = count_day(block, lane, day, history[from + day])
     }
   }

@@ -44,6 +44,10 @@ pub spec fn peak_among_first(history: [Day], count: Int) -> F32 {
 // for a day that's closed or before the history.
 pub const closed = -1
 
+pub spec fn counts_or_closed(history: [Day], at: Int) -> Int {
+  if counts_as(history, at) is some(units) { Int(units) } else { closed }
+}
+
 // What a sold-out day counts as, given what the days 7, 14 and 21 days before it do.
 pub inline fn estimate(units: u32, a: Int, b: Int, c: Int) -> Int {
   raised = min(Int(units) + Int(units).isqrt(), u32.max_value())
@@ -54,10 +58,29 @@ pub inline fn estimate(units: u32, a: Int, b: Int, c: Int) -> Int {
   max(raised, usual)
 }
 
+pub proof fn estimates_right(history: [Day], at: Int) {
+  require 0 <= at < history.size
+
+  spec a = counts_or_closed(history, at - 7)
+  spec b = counts_or_closed(history, at - 14)
+  spec c = counts_or_closed(history, at - 21)
+  claim if history[at] is :sold_out(units) {
+    estimate(units, a, b, c) == counts_or_closed(history, at)
+  }
+}
+
 // What each of a history's days counts as.
 pub fn of_days(history: [Day]) -> List<Int> {
+  claim result.size == history.size
+  claim every at, units in result { units == counts_or_closed(history, at) }
+
   var all = List<Int>.filled(history.size, closed)
   for at, day in history {
+    invariant every i, units in all {
+      units == if i < at { counts_or_closed(history, i) } else { closed }
+    }
+
+    proof estimates_right(history, at)
     match day {
       :sold(units) => all[at] = units
       :sold_out(units) => all[at] = estimate(

@@ -8,6 +8,36 @@ spec fn has_lane(block: [[Int; width]], lanes: Lanes, k: Int, first: Int, count:
   every day in 0..count { block[day][k] == code(lanes, k, first + day) }
 }
 
+// The same, and the rest of the lane is left over from the block before.
+spec fn is_read_to(block: Block, lanes: Lanes, k: Int, first: Int, count: Int) -> Bool {
+  require 0 <= k < width
+
+  every day in 0..block_days {
+    block[day][k]
+      == code(lanes, k, if day < count { first + day } else { first + day - block_days })
+  }
+}
+
+spec fn keeps_others(block: Block, was: Block, lane: Int) -> Bool {
+  every k in 0..width {
+    every day in 0..block_days { k == lane or block[day][k] == was[day][k] }
+  }
+}
+
+proof fn counts_next_day(block: Block, lanes: Lanes, k: Int, first: Int, day: Int) {
+  require lanes.is_valid(), 0 <= k < lanes.products.size, 0 <= day < block_days
+  require is_read_to(block, lanes, k, first, day), lanes.start(k) <= first + day < lanes.days
+
+  spec history = lanes.histories[lanes.products[k]]
+  spec at = first + day - lanes.start(k)
+  claim count_day(block, k, day, history[at]) == code(lanes, k, first + day)
+
+  demand.estimates_right(history, at)
+  prove block[(day + 25) % 32][k] == demand.counts_or_closed(history, at - 7)
+  prove block[(day + 18) % 32][k] == demand.counts_or_closed(history, at - 14)
+  prove block[(day + 11) % 32][k] == demand.counts_or_closed(history, at - 21)
+}
+
 spec fn code(lanes: Lanes, k: Int, day: Int) -> Int {
   if lanes.units(k, day) is some(units) { Int(units) } else { closed }
 }
