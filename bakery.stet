@@ -207,12 +207,59 @@ pub fn forecast_all(
 pub fn order_all(products: [Product], candidates: [Settings] = default_grid) -> List<OrderOutcome> {
   require not candidates.is_empty()
   tested claim same as plain.order_all
+  claim terminates
+  claim result.size == products.size
+
+  // Each answer has just the forecast or the flag that `forecast_all` gives.
+  spec histories = products.map(product => product.history)
+  claim every at, answer in result {
+    identical(model.carried_by(answer), forecast_all(histories, candidates)[at])
+  }
+
+  // Nobody is told to bake more trays than they can, or one that the need doesn't call for. Short
+  // of their limit, the trays hold the whole need.
+  claim every at, product in products {
+    if result[at] is :ordered(order) {
+      (if product.max_trays is some(limit) { order.trays <= limit })
+        and (order.trays - 1) * product.tray_size < order.need
+        and (order.need <= order.trays * product.tray_size or product.max_trays == order.trays)
+    }
+  }
+
+  // A need is never more than three times what was really sold in a day.
+  claim every at, product in products {
+    if result[at] is :ordered(order) {
+      any day in product.history {
+        day is :sold(units) | :sold_out(units) and order.need <= 3 * Int(units)
+      }
+    }
+  }
+
+  // The need and the trays are those that the plain version gives for that forecast.
+  claim every at, product in products {
+    if result[at] is :ordered(order) {
+      model.is_order_for(product, order)
+        and identical(order, plain.order_for(product, order.forecast))
+    }
+  }
+
+  // So if a product's floors hold, its whole answer is what the plain version gives it alone.
+  claim every at, product in products {
+    if candidates.size <= 24 or floors_hold(histories, at, candidates) {
+      identical(result[at], plain.order(product, candidates))
+    }
+  }
 
   forecasts = forecast_all(parallel.map(products, product => copy product.history), candidates)
   parallel.filled_by(products.size, at => order_outcome(products[at], forecasts[at]))
 }
 
 fn order_outcome(product: Product, answer: Outcome) -> OrderOutcome {
+  proved require answer is not :fitted(_)
+    or sales.scored_among_first(product.history, product.history.size) > 0
+  claim identical(model.carried_by(result), answer)
+  claim if result is :ordered(order) { model.is_order_for(product, order) }
+
   match answer {
     :fitted(forecast) => :ordered(trays.order_for(product, forecast))
     :too_short(days) => :too_short(days)

@@ -75,8 +75,22 @@ pub spec fn most_among_first(history: [Day], count: Int) -> F32 {
   }
 }
 
-// The most really sold on any day, exactly.
+// The same without F32's rounding.
+pub spec fn most_sold_among_first(history: [Day], count: Int) -> u32 {
+  require 0 <= count <= history.size
+  decreases count
+  claim result == 0 or any at in 0..count {
+    history[at] is :sold(units) | :sold_out(units) and units == result
+  }
+
+  if count == 0 { return 0 }
+  before = most_sold_among_first(history, count - 1)
+  if history[count - 1] is :sold(units) | :sold_out(units) { max(before, units) } else { before }
+}
+
 pub fn most_sold(history: [Day]) -> u32 {
+  claim result == most_sold_among_first(history, history.size)
+
   var most: u32 = 0
   for day in history {
     if day is :sold(units) | :sold_out(units) { most = max(most, units) }

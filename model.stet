@@ -4,8 +4,10 @@ part proofs/model
 
 import ./demand { counts_as }
 import ./history {
-  Day, most_among_first, scored_among_first, was_last_open, was_open_before, was_open_lately,
+  Day, most_among_first, most_sold_among_first, scored_among_first, was_last_open, was_open_before,
+  was_open_lately,
 }
+import ./order { Order, OrderOutcome, Product }
 import ./outcome { Forecast, Outcome }
 import ./smoothing { Gains, Settings, gains }
 
@@ -119,5 +121,62 @@ pub spec fn has_best_settings(history: [Day], candidates: [Settings], answer: Ou
       is_wild(history, settings) and is_first_best(history, candidates, at)
     }
     else => true
+  }
+}
+
+// The misses on the scored ones of a history's first days, oldest first.
+pub spec fn misses(history: [Day], shares: Gains, count: Int, only_like_tomorrow: Bool) -> [F32] {
+  require 0 <= count <= history.size
+  decreases count
+  claim result.size <= count
+
+  if count == 0 { return [] }
+  last = count - 1
+  (earlier, before) =
+    (misses(history, shares, last, only_like_tomorrow), after(history, shares, last))
+  if only_like_tomorrow and last % 7 != history.size % 7 { return earlier }
+  units = counts_as(history, last) else return earlier
+  season = before.seasons[last % 7] else return earlier
+  earlier + [(F32(units) - season) - (before.level + before.trend)]
+}
+
+// The misses that a margin is chosen among.
+pub spec fn recent_misses(history: [Day], shares: Gains) -> [F32] {
+  opaque
+
+  claim result.size <= 52
+
+  own = misses(history, shares, history.size, true)
+  pool = if own.size >= 13 { own } else { misses(history, shares, history.size, false) }
+  pool[max(0, pool.size - 52)..]
+}
+
+pub spec fn margin(taken: [F32], cover: Int) -> F32 {
+  opaque
+
+  require 1 <= taken.size <= 52, 1 <= cover <= 99
+
+  taken.sorted()[min((cover * (taken.size + 1)).ceil_div(100), taken.size) - 1]
+}
+
+// The order's need and trays are the right ones for its forecast.
+pub spec fn is_order_for(product: Product, answer: Order) -> Bool {
+  taken = recent_misses(product.history, gains(answer.forecast.settings))
+  if taken.size == 0 { return false }
+  wanted = answer.forecast.units + margin(taken, product.cover)
+  most = most_sold_among_first(product.history, product.history.size)
+  enough = answer.need.ceil_div(product.tray_size)
+  answer.need == wanted.round().to_int_clamped(0, 3 * Int(most))
+    and answer.trays == min(enough, product.max_trays else enough)
+}
+
+// The forecast or the flag in an answer.
+pub spec fn carried_by(answer: OrderOutcome) -> Outcome {
+  match answer {
+    :ordered(each) => :fitted(each.forecast)
+    :too_short(days) => :too_short(days)
+    :unseen_weekday => :unseen_weekday
+    :stale(days) => :stale(days)
+    :unstable => :unstable
   }
 }

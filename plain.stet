@@ -5,7 +5,8 @@
 // as well as model.stet.
 import ./demand { counts_as }
 import ./history {
-  Day, Weekday, most_among_first, scored_among_first, was_last_open, was_open_before,
+  Day, Weekday, most_among_first, most_sold_among_first, scored_among_first, was_last_open,
+  was_open_before,
 }
 import ./model as right
 import ./order as orders { Order, OrderOutcome, Product }
@@ -194,8 +195,15 @@ pub fn forecast_all(histories: [List<Day>], candidates: [Settings]) -> List<Outc
 
 // The misses that a margin is chosen among, oldest first.
 fn recent_misses(history: [Day], settings: Settings) -> List<F32> {
+  claim identical(result, right.recent_misses(history, gains(settings)))
+
   var model = Model {}, all = List<F32>(), like_tomorrow = List<F32>()
   for at, amount in demands(history) {
+    invariant identical(model.state(), right.after(history, gains(settings), at))
+    invariant model.scored_days <= at
+    invariant identical(all, right.misses(history, gains(settings), at, false))
+    invariant identical(like_tomorrow, right.misses(history, gains(settings), at, true))
+
     units = amount else continue
     if model.season[at % 7] is some(season) {
       miss = (F32(units) - season) - (model.level + model.trend)
@@ -210,6 +218,8 @@ fn recent_misses(history: [Day], settings: Settings) -> List<F32> {
 }
 
 fn most_units(history: [Day]) -> u32 {
+  claim result == most_sold_among_first(history, history.size)
+
   var most: u32 = 0
   for day in history {
     if day is :sold(units) | :sold_out(units) and units > most { most = units }
@@ -220,6 +230,10 @@ fn most_units(history: [Day]) -> u32 {
 
 // The order for a product that has this forecast.
 pub fn order_for(product: Product, fit: Forecast) -> Order {
+  proved require scored_among_first(product.history, product.history.size) > 0
+  claim identical(result.forecast, fit) and right.is_order_for(product, result)
+
+  proof right.scored_days_have_misses(product.history, gains(fit.settings), product.history.size)
   misses = recent_misses(product.history, fit.settings).sorted()
   rank = min((product.cover * (misses.size + 1) + 99) / 100, misses.size)
   wanted = (fit.units + misses[rank - 1]).round()

@@ -98,9 +98,40 @@ proof fn is_never_wild(history: [Day], usual: [u32; 7], settings: Settings) {
   if end.seasons[history.size % 7] is some(season) {
     spec most = most_among_first(history, history.size)
     spec scored = scored_among_first(history, history.size)
-    prove F32(usual[history.size % 7]) <= most
+    prove every at in 0..history.size {
+      if history[at] is not :closed { F32(usual[at % 7]) <= 3.0 * most }
+    } by {
+      counts_within_limit(history, at)
+    }
+
     rests_within_limit(end.level, end.trend, season, end.squared_error, F32(scored), most)
   }
+}
+
+// No run of sell-outs can carry an estimate past the limit.
+proof fn counts_within_limit(history: [Day], at: Int) {
+  decreases at
+
+  spec most = most_among_first(history, history.size)
+  claim if counts_as(history, at) is some(units) { F32(units) <= 3.0 * most }
+
+  if not (0 <= at < history.size) { return }
+  if history[at] is :sold(units) { twice_is_within_limit(units, units, most) }
+  if history[at] is :sold_out(units) {
+    twice_is_within_limit(u32(min(units + Int(units).isqrt(), 4_294_967_295)), units, most)
+    counts_within_limit(history, at - 7)
+    counts_within_limit(history, at - 14)
+    counts_within_limit(history, at - 21)
+  }
+}
+
+proof fn twice_is_within_limit(amount: u32, units: u32, most: F32) {
+  require amount <= 2 * units, F32(units) <= most
+  claim F32(amount) <= 3.0 * most
+
+  if units == 0 { return }
+  prove F32(units) >= 1.0
+  prove F32(amount) <= 3.0 * F32(units)
 }
 
 proof fn rests_within_limit(
@@ -111,7 +142,7 @@ proof fn rests_within_limit(
   scored: F32,
   most: F32,
 ) {
-  require level == 0.0, trend == 0.0, error == 0.0, season <= most, most >= 0.0
+  require level == 0.0, trend == 0.0, error == 0.0, season <= 3.0 * most, most >= 0.0
   claim not ((level + trend) + season > 3.0 * most)
   claim not ((error / scored).sqrt() > 3.0 * most)
 }

@@ -1,6 +1,7 @@
 // Turns a product's forecast into trays, with a margin from the misses that its settings made.
 import ./demand { closed }
-import ./history { Day, most_sold, week }
+import ./history { Day, most_sold, scored_among_first, week }
+import ./model
 import ./order { Count, Cover, Order, Product }
 import ./outcome { Forecast }
 import ./smoothing { Gains, gains }
@@ -13,6 +14,14 @@ const min_weekday_misses = 13
 
 // The forecast has to be the product's own.
 pub fn order_for(product: Product, forecast: Forecast) -> Order {
+  proved require scored_among_first(product.history, product.history.size) > 0
+  claim identical(result.forecast, forecast) and model.is_order_for(product, result)
+
+  proof model.scored_days_have_misses(
+    product.history,
+    gains(forecast.settings),
+    product.history.size,
+  )
   misses = recent_misses(product.history, gains(forecast.settings))
   wanted = forecast.units + margin(misses, product.cover)
   need = wanted.round().to_int_clamped(0, 3 * Int(most_sold(product.history)))
@@ -22,9 +31,18 @@ pub fn order_for(product: Product, forecast: Forecast) -> Order {
 // Runs the chosen settings once more, since the search only keeps the sum of their squared misses.
 // To give the misses that were scored, it has to do the same float operations as `lanes.smooth`.
 fn recent_misses(history: [Day], shares: Gains) -> List<F32> {
+  claim identical(result, model.recent_misses(history, shares))
+
   var level: F32 = 0.0, trend: F32 = 0.0, seasons: [F32?; week] = [none; week]
   var all = List<F32>(), like_tomorrow = List<F32>()
   for at, units in demand.of_days(history) {
+    spec state = model.after(history, shares, at)
+
+    invariant identical(level, state.level) and identical(trend, state.trend)
+    invariant identical(seasons, state.seasons)
+    invariant identical(all, model.misses(history, shares, at, false))
+    invariant identical(like_tomorrow, model.misses(history, shares, at, true))
+
     if units == closed { continue }
     (sales, weekday) = (F32(u32(units)), at % week)
     season = seasons[weekday] else {
@@ -47,6 +65,7 @@ fn recent_misses(history: [Day], shares: Gains) -> List<F32> {
 
 fn margin(misses: [F32], cover: Cover) -> F32 {
   proved require 1 <= misses.size <= max_misses
+  claim identical(result, model.margin(misses, cover))
 
   rank = min((cover * (misses.size + 1)).ceil_div(100), misses.size)
   misses.sorted()[rank - 1]

@@ -99,3 +99,13 @@ pub proof fn has_one_answer(history: [Day], candidates: [Settings], a: Outcome, 
   require explains(history, candidates, b), has_best_settings(history, candidates, b)
   claim identical(a, b)
 }
+
+pub proof fn scored_days_have_misses(history: [Day], shares: Gains, count: Int) {
+  require 0 <= count <= history.size
+  decreases count
+  claim misses(history, shares, count, false).size == scored_among_first(history, count)
+
+  if count == 0 { return }
+  scored_days_have_misses(history, shares, count - 1)
+  seasons_start_when_open(history, shares, count - 1)
+}
