@@ -1,10 +1,39 @@
 // Rules about what a baker would expect, which don't restate the model's equations.
-import ./bakery { Day, Settings }
+part proofs/cover
+
+import ./bakery { Day, Order, Product, Settings }
 import ./demand { counts_as }
-import ./history { most_among_first, scored_among_first }
+import ./history { most_among_first, most_sold_among_first, scored_among_first }
 import ./model
 import ./plain
 import ./smoothing { Gains, gains }
+
+// Asking for more cover never loses a product its order, and never lowers its need or its trays,
+// whatever is asked for the other products.
+pub proof fn more_cover_never_bakes_less(
+  products: [Product],
+  changed: [Product],
+  candidates: [Settings],
+  at: Size,
+) {
+  require not candidates.is_empty(), at < products.size, changed.size == products.size
+  require every i, product in products { changed[i].history == product.history }
+
+  spec was = products[at]
+  spec now = changed[at]
+
+  require now.cover >= was.cover, now.tray_size == was.tray_size, now.max_trays == was.max_trays
+
+  spec before = bakery.order_all(products, candidates)[at]
+  spec after = bakery.order_all(changed, candidates)[at]
+  claim if before is :ordered(less) {
+    after is :ordered(more) and more.need >= less.need and more.trays >= less.trays
+  }
+
+  prove products.map(product => product.history) == changed.map(product => product.history)
+  prove identical(model.carried_by(before), model.carried_by(after))
+  if before is :ordered(less) and after is :ordered(more) { order_grows(was, now, less, more) }
+}
 
 // Each day that the product was on sale counts as its weekday's usual amount.
 spec fn follows(history: [Day], usual: [u32; 7]) -> Bool {
