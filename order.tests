@@ -161,3 +161,21 @@ test "more cover never gets fewer trays, whatever the sales" (
 
   expect trays.is_sorted()
 }
+
+test "baking each order for half a year doesn't hide demand" {
+  var rng = random.new(each(1..4)), history = List<Day>(), days_with_enough = 0
+  for day in 0..14 + 182 {
+    demand = u32(rng.between(60, 100))
+    baked = if day < 14 {
+      100
+    } else {
+      u32(ordered(Product(history, 80, 1), [default_grid[61]]).trays)
+    }
+
+    history.push(if demand >= baked { :sold_out(baked) } else { :sold(demand) })
+    if day >= 14 and demand <= baked { days_with_enough += 1 }
+  }
+
+  expect ordered(Product(history, 80, 1)).forecast.units.is_near(80.0, 12.0)
+  expect 70 <= days_with_enough * 100 / 182 <= 90
+}
