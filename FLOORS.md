@@ -2,7 +2,8 @@
 A *floor* is a number that a setting's squared error can't be below. If it's above the error of the
 best setting so far, there's no need to try that setting. This page is the argument that the floors
 hold for the plain version's own F32 arithmetic. It's written by hand, and isn't machine-checked.
-floors.tests repeats its allowances, so change the two together.
+floors.tests repeats its allowances, so change the two together. A sold-out day's sales here are what it
+counts as, even in Y below.
 
 ## The idea
 Take one product, and settings with gains α, β and γ for the level, the trend and the season. Give

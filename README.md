@@ -1,7 +1,8 @@
 # bakery
 A Stet package that forecasts tomorrow's demand for each of a bakery's products, by Holt-Winters
 smoothing with a weekly season. Of 300 smoothing settings, it finds those that best fit each
-product's past sales, and returns them with their forecast and typical error.
+product's past sales, and returns them with their forecast and typical error. It can also say how many
+trays to bake.
 
 ## Using it
 Add this folder to your project with `stet add DIR shop/bakery`, and then:
@@ -33,12 +34,54 @@ Pass all your products in one call. Their histories may differ in length. To try
 own, pass a second argument such as `bakery.grid([0.1, 0.3], [0.0, 0.05], [0.1, 0.2])`, which gives
 the weights, from 0 to 1, for the level, the trend and the season. An empty list of settings panics.
 
-demo/main.stet prints a small shop's baking list: `stet build demo/main.stet -o tmp/demo && tmp/demo`.
+## Orders
+`order_all` takes all your products, and the same optional settings. A product's *cover* is the
+percentage of days on which you want enough.
 
-## Sales stand for demand
-A history can't say which days sold out or had a special order, so neither is flagged.
-- **If you bake just the forecast, you'll drive it down week by week.** A day that sold out counts as
-  if nobody wanted more, so slow days lower the forecast and busy ones can't raise it.
+```stet
+import shop/bakery { Day, Product }
+
+fn main() {
+  week: List<Day> = [:sold_out(80), :sold(62), :closed, :sold(40), :sold(38), :sold(44), :sold(55)]
+
+  // The cover is from 1 to 99, and a tray holds at least 1. `max_trays` is optional, and may be 0.
+  rolls = Product(week + week + week, cover: 90, tray_size: 12, max_trays: 10) catch problem {
+    Console.print("refused: {problem}")
+    return
+  }
+
+  for outcome in bakery.order_all([rolls]) {
+    match outcome {
+      :ordered(order) => Console.print("bake {order.trays} trays, for a need of {order.need}")
+      else => Console.print("no order: {outcome}")
+    }
+  }
+}
+```
+```text
+bake 8 trays, for a need of 88
+```
+
+`Product(…)` fails with `:cover(n)`, `:tray_size(n)` or `:max_trays(n)` for a number that's out of
+range. A flagged product gets the flag that `forecast_all` gives it. Any other gets an order:
+- **`forecast`** is the one that `forecast_all` gives.
+- **`need`** is the forecast's units plus a margin, added in F32 and rounded to a whole unit, a half
+  going up. It's kept from 0 to exactly three times the most really sold in a day.
+- **`trays`** is the fewest that hold the need, or `max_trays` if that's fewer. The need isn't cut to
+  fit, so you can see that you'll be short.
+
+The margin is one of the chosen settings' past misses, so it may be negative. It goes by the latest 52
+on tomorrow's weekday, or of all weekdays if tomorrow's has fewer than 13. Of those n misses it's the
+k-th smallest, where k is cover × (n + 1) / 100, rounded up, and n at most.
+
+demo/main.stet prints a small shop's trays: `stet build demo/main.stet -o tmp/demo && tmp/demo`.
+
+## What sales can't tell it
+- **A sold-out day's demand is only an estimate.** Nobody counted the customers who left with nothing,
+  so if you ran out early, the real demand may have been much higher.
+- **A short history can't deliver a very high cover.** The margin is never more than the largest of
+  its n misses, which is enough on about n days in n + 1. So 7 misses give about 88% at most, 13 give
+  93% and 52 give 98%, whatever you ask for.
 - **Take a special order off that day's sales.** Otherwise it counts as ordinary demand, and two in a
   row look like a new level. After two years of 20 a day, two days of 500 give 543 ± 18.
 
@@ -47,6 +90,11 @@ A history can't say which days sold out or had a special order, so neither is fl
   below zero is given as 0, and none is rounded to whole units.
 - **Closed days** teach it nothing. The weekdays move on, and the level and the trend wait. Use
   `:closed` for any day when the product wasn't on offer, and `:sold(0)` when nobody bought it.
+- **A sold-out day,** `:sold_out(units)`, counts as the larger of two numbers. One is its units plus
+  their square root, rounded down, and 4,294,967,295 at most. The other is the middle one of what the
+  days 7, 14 and 21 days earlier count as, skipping any that's closed or before the history: the lower
+  of two, or 0 with none. It's then treated as a day that sold that amount, except that the limit of
+  three times the largest sales goes by the units really sold.
 - **Starting values.** The trend starts at 0. The first open day of each weekday sets that weekday's
   season, and isn't scored.
 - **The best fit** has the least squared error when it forecasts each of the other open days from the
@@ -59,7 +107,7 @@ A history can't say which days sold out or had a special order, so neither is fl
 | `:too_short(days)` | Fewer than 7 days can be scored, and `days` is the shortfall in scored days, so it stays at 7 through the first week. A daily product needs 14 days, and one that's only sold on Saturdays needs 8 Saturdays. |
 | `:unseen_weekday` | The product has never been on sale on tomorrow's weekday. |
 | `:stale(days)` | It was last on sale on tomorrow's weekday `days` before tomorrow, and that's more than 91, so 98, 105 and so on. `:sold(0)` counts as on sale, and other weekdays don't count. Once that weekday has been open again, the whole history is used, old sales included. |
-| `:unstable` | The best fit is wild: its units or its typical error is more than three times the product's largest sales on any day, worked out in F32. A worse fit never takes its place. Or else the errors overflowed with every setting. |
+| `:unstable` | The best fit is wild: its units or its typical error is more than three times the most that the product really sold on any day, worked out in F32. A worse fit never takes its place. Or else the errors overflowed with every setting. |
 
 ## Speed
 Each vector lane carries one product, sixteen to a batch, and batches are spread over the cores.
@@ -79,6 +127,10 @@ shared AMD EPYC, its calls take this long in all:
 The plain version takes 1.3 s for each shop. A call needs about 300 KB for each core, which grows
 with the longest history.
 
+As orders, and with a fifth of its open days sold out, the run takes about three times as long: 2.9 s
+on four cores of an Intel Xeon with AVX-512, where the forecasts above take 1.0 s, and 8.9 s on one.
+`order_all` also holds a copy of the histories while it runs, which is about 7 MB for a shop.
+
 A batch is slower if its floors can't tell the settings apart, as when they all tie, or when sales
 are so large and steady that F32's rounding is much of the error. Then every setting may be run,
 which takes about ten times as long.
@@ -88,17 +140,17 @@ change, their misses fade into subnormal numbers, which some processors are slow
 and 2,000 such products, a call took 2.4 s on one Intel core with AVX2, against 0.045 s for ordinary
 sales.
 
-To measure it yourself: `stet build bench/nightly.stet -o tmp/nightly && tmp/nightly`.
-bench/main.stet times other sales, beside the plain version.
+To measure it yourself: `stet build bench/nightly.stet -o tmp/nightly && tmp/nightly`, or
+`tmp/nightly orders`. bench/main.stet times other sales, beside the plain version.
 
 ## What's proved
-For every call of `forecast_all` with at least one setting:
+For every call of `forecast_all` with at least one setting, with or without sold-out days:
 - It ends without a panic, unless memory runs out, and there's one outcome for each history.
 - A forecast's settings are from the list. Its units and its typical error are exactly what the
   plain version (plain.stet) gives that product alone with those settings, whatever shares its batch.
   That includes the whole count of scored days, which the typical error is divided by.
 - Neither the units nor the typical error is ever negative, infinite or NaN.
-- Neither is more than three times the most that the product has sold in a day, worked out in F32.
+- Neither is more than three times the most that the product really sold in a day, worked out in F32.
 - `:too_short`, `:unseen_weekday` and `:stale` are given exactly when the table above says, and their
   `days` are right. A product with 14 open days is never too short.
 - Any other product is `:unstable` if every setting overflows. Short of that, it gets a forecast
@@ -106,12 +158,26 @@ For every call of `forecast_all` with at least one setting:
 - There's no forecast for a weekday on which the product hasn't been on sale in the last 91 days.
 - A product that sells the same amounts each week is never unstable, and any forecast for it is
   exactly its usual amount for tomorrow's weekday, however its closed days fall (proved.stet).
-  Amounts above 16,777,216 are rounded to F32 first.
+  Amounts above 16,777,216 are rounded to F32 first, and a sold-out day's amount is what it counts as.
+
+For every call of `order_all` with at least one setting:
+- It ends without a panic, unless memory runs out, and there's one answer for each product.
+- Each answer has exactly the forecast or the flag that `forecast_all` gives for the same list of
+  histories.
+- The trays are never more than `max_trays`, and one tray fewer wouldn't hold the need. Unless they're
+  at `max_trays`, they hold all of it.
+- The need is from 0 to three times the most really sold in a day.
+- The need and the trays are exactly what "Orders" says for that forecast, and what the plain version
+  makes of it.
+- In two calls with the same histories and settings, a product with more cover, and the same tray size
+  and `max_trays`, never gets a smaller need or fewer trays (proved.stet).
+
+`Product(…)` fails exactly when a number is out of range, and otherwise keeps what it's given.
 
 **The choice of settings is proved on one condition:** that none of the product's floors is above
 the error that it stands for, in any batch that it could be put in. If so, no settings in the list fit
 better, a tie goes to the first, `:unstable` is given exactly when the table says, and the whole
-outcome is the plain version's. A list of up to 24 settings has no floors, so it needs no condition.
+outcome or order is the plain version's. Up to 24 settings have no floors, so they need no condition.
 For a longer list, such as the default one, the condition is only argued by hand and tested. A floor
 that was too high couldn't break the rules above. But it could give a product the wrong one of a tie,
 or a fit that's worse by any amount, and make its settings depend on what shares its batch. That fit
@@ -119,20 +185,23 @@ would then be the one that's judged wild or not, so the product could get a fore
 `:unstable`, or the reverse.
 
 The proofs take Stet's own library and its parallel loops on trust. The claims are at the top of
-`forecast_all`. model.stet says what the right answer is, layout.stet says where a batch keeps each
-day, and the lemmas are in proofs/. To read a file without its proofs, run `stet doc FILE --code`.
+`forecast_all` and `order_all`. demand.stet says what a day counts as, model.stet says what the right
+answer is, layout.stet says where a batch keeps each day, and the lemmas are in proofs/.
+To read a file without its proofs, run `stet doc FILE --code`.
 
 ## What's only tested
 - **A floor is never too high.** FLOORS.md argues that by hand, rounding included. floors.tests tries
   it on generated sales, and test/hunt.sh climbs toward sales that would break it. Real sales seldom
   need the whole of an allowance for rounding, so floors.tests also holds each one to the formula in
   FLOORS.md. That catches one that's lost, but not a mistake in the argument.
-- Each product gets the plain version's outcome with more than 24 settings. That's tested on
+- Each product gets the plain version's outcome and order with more than 24 settings. That's tested on
   generated batches, and by test/full_size.sh on the built vector code at full size, with and without
   AVX-512.
 - The plain version agrees with the textbook's equations in F64, on sales with no closed days.
 - For sales that vary, closing before the first sale or for whole weeks changes nothing, unless it
   makes tomorrow's weekday stale.
+- A cover is about what you get. That's only tried at 80, on made-up demand that's steady, by baking
+  each order for half a year.
 - `grid` and `default_grid` have every combination, in order.
 - The speed. test/full_size.sh checks the time, and floors.tests that the floors rule out most
   settings.
