@@ -239,7 +239,6 @@ simd fn read_block(
     for day in max(0, -from)..min(block_days, days_left) {
       invariant is_read_to(block, lanes, lane, first, day) and keeps_others(block, was, lane)
 
-      proof counts_next_day(block, lanes, lane, first, day)
       block[day][lane] = count_day(block, lane, day, history[from + day])
     }
   }

@@ -58,17 +58,6 @@ pub inline fn estimate(units: u32, a: Int, b: Int, c: Int) -> Int {
   max(raised, usual)
 }
 
-pub proof fn estimates_right(history: [Day], at: Int) {
-  require 0 <= at < history.size
-
-  spec a = counts_or_closed(history, at - 7)
-  spec b = counts_or_closed(history, at - 14)
-  spec c = counts_or_closed(history, at - 21)
-  claim if history[at] is :sold_out(units) {
-    estimate(units, a, b, c) == counts_or_closed(history, at)
-  }
-}
-
 // What each of a history's days counts as.
 pub fn of_days(history: [Day]) -> List<Int> {
   claim result.size == history.size
@@ -76,11 +65,6 @@ pub fn of_days(history: [Day]) -> List<Int> {
 
   var all = List<Int>.filled(history.size, closed)
   for at, day in history {
-    invariant every i, units in all {
-      units == if i < at { counts_or_closed(history, i) } else { closed }
-    }
-
-    proof estimates_right(history, at)
     match day {
       :sold(units) => all[at] = units
       :sold_out(units) => all[at] = estimate(

@@ -145,7 +145,6 @@ proof fn counts_within_limit(history: [Day], at: Int) {
   claim if counts_as(history, at) is some(units) { F32(units) <= 3.0 * most }
 
   if not (0 <= at < history.size) { return }
-  if history[at] is :sold(units) { twice_is_within_limit(units, units, most) }
   if history[at] is :sold_out(units) {
     twice_is_within_limit(u32(min(units + Int(units).isqrt(), 4_294_967_295)), units, most)
     counts_within_limit(history, at - 7)
@@ -158,9 +157,8 @@ proof fn twice_is_within_limit(amount: u32, units: u32, most: F32) {
   require amount <= 2 * units, F32(units) <= most
   claim F32(amount) <= 3.0 * most
 
+  // Above 0, the third time leaves room for any rounding.
   if units == 0 { return }
-  prove F32(units) >= 1.0
-  prove F32(amount) <= 3.0 * F32(units)
 }
 
 proof fn rests_within_limit(

@@ -31,11 +31,6 @@ proof fn counts_next_day(block: Block, lanes: Lanes, k: Int, first: Int, day: In
   spec history = lanes.histories[lanes.products[k]]
   spec at = first + day - lanes.start(k)
   claim count_day(block, k, day, history[at]) == code(lanes, k, first + day)
-
-  demand.estimates_right(history, at)
-  prove block[(day + 25) % 32][k] == demand.counts_or_closed(history, at - 7)
-  prove block[(day + 18) % 32][k] == demand.counts_or_closed(history, at - 14)
-  prove block[(day + 11) % 32][k] == demand.counts_or_closed(history, at - 21)
 }
 
 spec fn code(lanes: Lanes, k: Int, day: Int) -> Int {

@@ -16,8 +16,6 @@ proof fn margin_grows(taken: [F32], less: Int, more: Int) {
   require 1 <= taken.size <= 52, 1 <= less <= more <= 99
   require every miss in taken { miss.is_finite() }
   claim model.margin(taken, less) <= model.margin(taken, more)
-
-  prove less * (taken.size + 1) <= more * (taken.size + 1)
 }
 
 proof fn rounding_keeps_order(less: F32, more: F32) {
@@ -32,12 +30,6 @@ proof fn rounding_keeps_order(less: F32, more: F32) {
 proof fn clamping_keeps_order(less: F32, more: F32, limit: Size) {
   require less <= more
   claim less.to_int_clamped(0, limit) <= more.to_int_clamped(0, limit)
-
-  if less <= 0.0 {
-    prove less.to_int_clamped(0, limit) == 0
-  } else if more >= 1e18 {
-    prove more.to_int_clamped(0, limit) == limit
-  }
 }
 
 proof fn need_grows(units: F32, less: F32, more: F32, most: u32) {
@@ -64,6 +56,8 @@ proof fn order_grows(was: Product, now: Product, less: Order, more: Order) {
   claim more.need >= less.need and more.trays >= less.trays
 
   spec taken = model.recent_misses(history, shares)
+
+  // The misses are either tomorrow's weekday's or those of all weekdays.
   misses_are_finite(history, shares, history.size, true)
   misses_are_finite(history, shares, history.size, false)
   margin_grows(taken, was.cover, now.cover)

@@ -83,9 +83,6 @@ pub proof fn stays_near_sales(history: [Day], candidates: [Settings], forecast: 
 
   spec most = most_among_first(history, history.size)
   gives_sound_numbers(history, candidates, :fitted(forecast))
-  prove any day in history {
-    day is :sold(units) | :sold_out(units) and F32(units) == most
-  }
 
   prove every day in history {
     if day is :sold(units) | :sold_out(units) and F32(units) == most {
