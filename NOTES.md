@@ -15,7 +15,7 @@ None.
    shift my weekdays.
 6. Two thousand products, two years and a few hundred settings take seconds at most. So does a
    chain's nightly run, as orders and with a fifth of its days sold out.
-7. I never get a forecast for a weekday on which my product hasn't been on sale in the last 91 days.
+7. I never get a forecast for a day if my product wasn't on sale on its weekday in the 91 days before it.
 8. Whatever settings I give, neither my forecast nor its typical error is more than three times the
    most that I've really sold in a day, whatever a sold-out day counts as.
 9. Rules 7 and 8 only withhold forecasts, and never change one. Old sales aren't dropped, numbers
@@ -29,6 +29,14 @@ None.
     to fit my most trays.
 14. Every rule here also holds with sold-out days. Such a day is an open day, and except in rules 8
     and 13, it's treated as one that sold what it counts as.
+15. Every rule here holds for any day from 1 to 7 days ahead. Any other number of days is refused,
+    without a crash.
+16. A call that doesn't say how many days ahead is for tomorrow, and can't be refused. Asking for 1 day
+    ahead gives exactly its answers.
+17. My product's forecasts for different days ahead all have the same settings and the same typical
+    error.
+18. If my product sells the same amounts each week, any forecast is exactly its usual amount for the
+    weekday that I asked about.
 
 ## Other rules
 - Misses are scored before a negative forecast is raised to 0, so a dying product's typical error
@@ -38,3 +46,5 @@ None.
 - Ties are exact ties of the F32 sum of squared errors, with no tolerance.
 - A cover, a tray size or a most trays that's out of range is refused when the product is made, so it
   can't cost the other products their orders. If several are wrong, the first in that order is named.
+- Each day ahead is flagged or not by itself. A steep trend can be forecast for tomorrow, and be
+  `:unstable` for a later day, where it has passed rule 8's limit.
