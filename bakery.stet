@@ -11,6 +11,7 @@ part proofs/bakery
 import parallel
 import ./batch { Batch, width }
 import ./history as sales
+import ./horizon
 import ./lanes
 import ./layout { Lanes }
 import ./model
@@ -30,6 +31,12 @@ pub type Settings = smoothing.Settings
 
 // An F32 from 0 to 1. `Weight.of(x)` checks one that comes from outside.
 pub type Weight = smoothing.Weight
+
+// Which day a call is about, where 1 is tomorrow. `DaysAhead(count)` fails unless it's from 1 to 7.
+pub type DaysAhead = horizon.DaysAhead
+
+// Holds the `count` that was refused.
+pub type InvalidDaysAhead = horizon.InvalidDaysAhead
 
 // `:fitted(forecast)`, or why there isn't one: `:too_short(days)`, `:unseen_weekday`,
 // `:stale(days)` or `:unstable`.
