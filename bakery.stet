@@ -1,5 +1,6 @@
-// Forecasts tomorrow's demand for each of a bakery's products, by Holt-Winters smoothing with a
-// weekly season. Start with `forecast_all`, or with `order_all` for how many trays to bake.
+// Forecasts the demand for each of a bakery's products, tomorrow or up to a week ahead, by
+// Holt-Winters smoothing with a weekly season. Start with `forecast_all`, or with `order_all` for
+// how many trays to bake.
 
 pub module
 
@@ -42,7 +43,7 @@ pub type InvalidDaysAhead = horizon.InvalidDaysAhead
 // `:stale(days)` or `:unstable`.
 pub type Outcome = outcomes.Outcome
 
-// Tomorrow's `units`, their `typical_error` and the `settings` that gave them.
+// The day's `units`, their `typical_error` and the `settings` that gave them.
 pub type Forecast = outcomes.Forecast
 
 // What an order is made from. `Product(history, cover, tray_size, max_trays)` fails unless the
@@ -74,10 +75,12 @@ pub fn grid(levels: [Weight], trends: [Weight], seasons: [Weight]) -> List<Setti
 
 // Returns an outcome for each history, in the same order. A history has an item for every calendar
 // day, oldest first, and ends today. Each product gets the candidate whose forecasts of its past
-// sales had the least squared error, and the first such candidate if several tie.
+// sales, one day ahead, had the least squared error, and the first such candidate if several tie.
+// The forecast is for tomorrow, or for the day that `ahead` gives, as in `ahead: DaysAhead(2)`.
 pub fn forecast_all(
   histories: [List<Day>],
   candidates: [Settings] = default_grid,
+  ahead: DaysAhead = horizon.tomorrow,
 ) -> List<Outcome> {
   require not candidates.is_empty()
   tested claim same as plain.forecast_all
@@ -122,12 +125,13 @@ pub fn forecast_all(
     if history.count(day => day is not :closed) >= 14 { result[at] is not :too_short(_) }
   }
 
-  // A forecast is only given for a weekday that the product has been on sale on in the last 91
-  // days.
+  // A forecast is only given for a day if the product was on sale on its weekday in the 91 days
+  // before it.
   claim every at, history in histories {
     if result[at] is :fitted(_) {
-      any day in max(0, history.size - 91)..history.size {
-        day % 7 == history.size % 7 and history[day] is not :closed
+      asked = history.size - 1 + ahead.count
+      any day in max(0, asked - 91)..history.size {
+        day % 7 == asked % 7 and history[day] is not :closed
       }
     }
   }
@@ -135,8 +139,8 @@ pub fn forecast_all(
   // The other flags are only given for their reasons too.
   claim every at, history in histories {
     is_long = sales.scored_among_first(history, history.size) >= 7
-    is_seen = sales.was_open_before(history, history.size % 7, history.size)
-    is_recent = sales.was_open_lately(history)
+    is_seen = sales.was_open_before(history, sales.asked_day(history, ahead) % 7, history.size)
+    is_recent = sales.was_open_lately(history, ahead)
     (result[at] is :unseen_weekday) == (is_long and not is_seen)
       and (result[at] is :stale(_)) == (is_long and is_seen and not is_recent)
   }
@@ -145,18 +149,19 @@ pub fn forecast_all(
   // only if one gives a wild fit. The last claim says that it's the best fit.
   claim every at, history in histories {
     is_long = sales.scored_among_first(history, history.size) >= 7
-    can_fit = is_long and sales.was_open_lately(history)
+    can_fit = is_long and sales.was_open_lately(history, ahead)
     overflows = model.overflows(history, candidates)
     if result[at] is :unstable {
-      can_fit and (overflows or any settings in candidates { model.is_wild(history, settings) })
+      can_fit
+        and (overflows or any settings in candidates { model.is_wild(history, settings, ahead) })
     } else {
       not (can_fit and overflows)
     }
   }
 
-  // A stale product is told just how long ago it was last on sale on tomorrow's weekday.
+  // A stale product is told just how long before that day it was last on sale on its weekday.
   claim every at, history in histories {
-    if result[at] is :stale(days) { days >= 98 and sales.was_last_open(history, days) }
+    if result[at] is :stale(days) { days >= 98 and sales.was_last_open(history, days, ahead) }
   }
 
   // A forecast's settings are from the list, and its units and typical error are the plain
@@ -164,7 +169,7 @@ pub fn forecast_all(
   claim every at, history in histories {
     if result[at] is :fitted(forecast) {
       (any settings in candidates { identical(settings, forecast.settings) })
-        and identical(result[at], plain.forecast(history, [forecast.settings]))
+        and identical(result[at], plain.forecast(history, [forecast.settings], ahead))
     }
   }
 
@@ -173,8 +178,8 @@ pub fn forecast_all(
   // it alone. A short list has no floors.
   claim every at, history in histories {
     if candidates.size <= 24 or floors_hold(histories, at, candidates) {
-      model.has_best_settings(history, candidates, result[at])
-        and identical(result[at], plain.forecast(history, candidates))
+      model.has_best_settings(history, candidates, result[at], ahead)
+        and identical(result[at], plain.forecast(history, candidates, ahead))
     }
   }
 
@@ -186,26 +191,28 @@ pub fn forecast_all(
   gains = candidates.map(smoothing.gains)
   batches = parallel.filled_by(order.size.ceil_div(width), at => {
     products = order[at * width..min(at * width + width, order.size)]
-    batch_outcomes(histories, products, candidates, gains)
+    batch_outcomes(histories, products, candidates, gains, ahead)
   })
 
   prove every at, batch in batches {
     every lane in 0..min(width, order.size - at * width) {
-      keeps_rules(histories, order[at * width + lane], candidates, batch[lane])
+      keeps_rules(histories, order[at * width + lane], candidates, batch[lane], ahead)
     }
   }
 
   var all = List<Outcome>.filled(histories.size, :unstable)
   for place, product in order {
-    invariant every done in order[..place] { keeps_rules(histories, done, candidates, all[done]) }
+    invariant every done in order[..place] {
+      keeps_rules(histories, done, candidates, all[done], ahead)
+    }
 
     all[product] = batches[place / width][place % width]
   }
 
   // Every product is somewhere in `order`, so none keeps the placeholder.
-  prove every at in 0..histories.size { keeps_rules(histories, at, candidates, all[at]) }
-  proof rules_give_claims(histories, candidates, all)
-  proof rules_give_limits(histories, candidates, all)
+  prove every at in 0..histories.size { keeps_rules(histories, at, candidates, all[at], ahead) }
+  proof rules_give_claims(histories, candidates, all, ahead)
+  proof rules_give_limits(histories, candidates, all, ahead)
   all
 }
 
@@ -311,26 +318,37 @@ fn batch_outcomes(
   products: [Size],
   candidates: [Settings],
   gains: [Gains],
+  ahead: DaysAhead,
 ) -> [Outcome; width] {
   require products.size <= width
   proved require every product in products { product < histories.size }
   proved require not candidates.is_empty() and identical(gains, candidates.map(smoothing.gains))
   claim every lane, product in products {
-    keeps_rules(histories, product, candidates, result[lane])
+    keeps_rules(histories, product, candidates, result[lane], ahead)
   }
 
   batch = Batch(histories, products)
-  fits = search.best_fits(batch, gains)
+  fits = search.best_fits(batch, gains, ahead)
   var all = [Outcome.unstable; width]
   for lane, product in products {
     // The lanes so far have their right outcomes.
     invariant every done in 0..lane {
-      keeps_rules(histories, products[done], candidates, all[done])
+      keeps_rules(histories, products[done], candidates, all[done], ahead)
     }
 
-    all[lane] = outcome(histories[product], fits[lane], candidates)
+    all[lane] = outcome(histories[product], fits[lane], candidates, ahead)
     spec fit = fits[lane]
-    proof fit_keeps_rules(histories, products, batch, lane, candidates, gains, fit, all[lane])
+    proof fit_keeps_rules(
+      histories,
+      products,
+      batch,
+      lane,
+      candidates,
+      gains,
+      fit,
+      all[lane],
+      ahead,
+    )
   }
 
   all
@@ -350,18 +368,18 @@ fn is_too_large(history: [Day], amount: F32) -> Bool {
   amount > 0.0
 }
 
-fn outcome(history: [Day], fit: search.Fit, candidates: [Settings]) -> Outcome {
+fn outcome(history: [Day], fit: search.Fit, candidates: [Settings], ahead: DaysAhead) -> Outcome {
   proved require fit.candidate < candidates.size
-  claim comes_from(history, fit, candidates, result)
+  claim comes_from(history, fit, candidates, result, ahead)
 
   missing = sales.missing_days(history)
   if missing > 0 { return :too_short(missing) }
-  age = sales.weekday_age(history) else return :unseen_weekday
+  age = sales.weekday_age(history, ahead) else return :unseen_weekday
   if age > sales.max_age { return :stale(age) }
-  if not (fit.squared_error.is_finite() and fit.tomorrow.is_finite()) { return :unstable }
+  if not (fit.squared_error.is_finite() and fit.units.is_finite()) { return :unstable }
 
   // A falling trend can carry the model below zero.
-  units = if fit.tomorrow > 0.0 { fit.tomorrow } else { 0.0 }
+  units = if fit.units > 0.0 { fit.units } else { 0.0 }
   typical_error = (fit.squared_error / F32(fit.scored_days)).sqrt()
   if is_too_large(history, units) or is_too_large(history, typical_error) { return :unstable }
 

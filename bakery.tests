@@ -1,7 +1,7 @@
 import random
 import sim
 import ./bench/made_up
-import ./samples { days, fitted, weeks_beginning }
+import ./samples { croissants, days, fitted, weeks_beginning }
 
 const halves = Settings { level: 0.5, trend: 0.5, season: 0.5 }
 const overreacting = Settings { level: 0.3, trend: 1.0, season: 1.0 }
@@ -13,7 +13,7 @@ fn alone(history: [Day], candidates: [Settings] = default_grid) -> Outcome {
 // A product's outcome, which the plain version has to give too.
 fn agreed(history: [Day], candidates: [Settings] = default_grid) -> Outcome {
   answer = alone(history, candidates)
-  expect answer == plain.forecast(history, candidates)
+  expect answer == plain.forecast(history, candidates, horizon.tomorrow)
   answer
 }
 
@@ -220,6 +220,63 @@ test "the limit goes by what was really sold, on sold-out days too" {
   expect fitted(agreed(days("4 0 0 0 0 0 0  4 0 0 0 0 0 10!"), [last_step])).units == 30.0
 }
 
+// A product's outcome for some days ahead, which the plain version has to give too.
+fn ahead_by(count: Int, history: [Day], candidates: [Settings] = default_grid) -> Outcome {
+  answer = forecast_all([copy history], candidates, DaysAhead(count))[0]
+  expect answer == plain.forecast(history, candidates, DaysAhead(count))
+  answer
+}
+
+test "each day ahead gets its own weekday's usual amount" {
+  (count, units) = each((1, 80), (2, 62), (4, 40), (5, 38), (6, 44), (7, 55))
+  forecast = fitted(ahead_by(count, three_weeks))
+  expect forecast.units == F32(units) and forecast.typical_error == 0.0
+}
+
+test "it's the weekday asked about that has to have been seen" {
+  expect ahead_by(3, three_weeks) == :unseen_weekday
+
+  closed_tomorrow = three_weeks + days("80 62")
+  expect ahead_by(1, closed_tomorrow) == :unseen_weekday
+  expect rounded(ahead_by(2, closed_tomorrow)) == "40.00 ± 0.00"
+  expect ahead_by(4, one_week) == :too_short(7)
+  expect ahead_by(7, []) == :too_short(7)
+}
+
+test "the trend takes a step for each day ahead" {
+  rising = List.filled(7, Day.sold(50)) + days("52 54 56 58 60 62 64")
+  (count, units) = each((1, 66), (2, 68), (7, 78))
+  expect rounded(ahead_by(count, rising, [last_step])) == "{units}.00 ± 0.76"
+}
+
+test "that includes a day when the shop is usually closed" {
+  (count, units) = each((2, "169.13"), (4, "113.66"))
+  answer = ahead_by(count, croissants)
+  expect rounded(answer) == "{units} ± 8.12"
+  expect fitted(answer).settings == Settings { level: 0.5, trend: 0.2, season: 0.5 }
+}
+
+test "a weekday's age is counted back from the day asked about" {
+  without_second = days("80 x x 40 38 44 55")
+  expect rounded(ahead_by(2, three_weeks + without_second.repeat(12))) == "62.00 ± 0.00"
+  expect ahead_by(2, three_weeks + without_second.repeat(13)) == :stale(98)
+  expect rounded(ahead_by(1, three_weeks + without_second.repeat(13))) == "80.00 ± 0.00"
+
+  // It can be more than the history's 99 days.
+  first_day_only = days("9 1 1 1 1 1 1  x 1 1 1 1 1 1  x 1") + closed_for(83)
+  expect ahead_by(7, first_day_only) == :stale(105)
+}
+
+test "a steep trend is wild from the day that it passes the limit, and a fall stops at 0" {
+  jump = List.filled(13, Day.sold(0)) + days("10")
+  expect fitted(ahead_by(2, jump, [last_step])).units == 30.0
+  expect ahead_by(3, jump, [last_step]) == :unstable
+
+  fall = List.filled(13, Day.sold(50)) + days("40")
+  (count, units) = each((3, 10), (4, 0), (7, 0))
+  expect fitted(ahead_by(count, fall, [last_step])).units == F32(units)
+}
+
 // Histories of all lengths, with many near the shortest that can be fitted. Some have sold out.
 fn any_histories(edit rng: random.Rng, count: Size) -> List<List<Day>> {
   List.filled_by(count, _ => {
@@ -238,23 +295,37 @@ fn any_candidates() -> List<Settings> {
   })
 }
 
-test "each product gets what the plain version gives it alone, in any company" (seed: u32) {
+test "each product gets what the plain version gives it alone, in any company" (
+  seed: u32,
+  ahead: DaysAhead,
+) {
   var rng = random.new(seed)
   var histories = any_histories(edit rng, rng.below(40))
   candidates = any_candidates()
   for _ in 0..2 {
-    for product, result in forecast_all(histories, candidates) {
-      expect result == plain.forecast(histories[product], candidates)
+    for product, result in forecast_all(histories, candidates, ahead) {
+      expect result == plain.forecast(histories[product], candidates, ahead)
     }
 
     rng.shuffle(edit histories)
   }
 }
 
-test "so does a product with any sales and closures at all" (a: List<Day>, b: List<Day>) {
+test "so does a product with any sales and closures at all" (
+  a: List<Day>,
+  b: List<Day>,
+  ahead: DaysAhead,
+) {
   histories: List<List<Day>> = [a + b + a, b + a + a + b + b, b]
   candidates = any_candidates()
-  expect forecast_all(histories, candidates) == plain.forecast_all(histories, candidates)
+  expect forecast_all(histories, candidates, ahead)
+    == plain.forecast_all(histories, candidates, ahead)
+}
+
+test "1 day ahead is the default" (seed: u32) {
+  var rng = random.new(seed)
+  (histories, candidates) = (any_histories(edit rng, 4), any_candidates())
+  expect forecast_all(histories, candidates, DaysAhead(1)) == forecast_all(histories, candidates)
 }
 
 test "no candidate fits better by itself than the one that's chosen" (seed: u32) {

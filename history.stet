@@ -1,4 +1,5 @@
 // A product's past sales, and whether they're enough to fit and recent enough to go by.
+import ./horizon { DaysAhead }
 
 pub const week = 7
 
@@ -7,7 +8,8 @@ pub type Weekday = Int where 0 <= it < week
 // The fewest days that settings may be judged on.
 pub const min_scored_days = 7
 
-// A weekday's sales are out of date once the latest are more than this many days before tomorrow.
+// A weekday's sales are out of date once the latest are more than this many days before the day
+// asked about.
 pub const max_age = 91
 
 // One calendar day of one product. A history is a list of these, oldest first and with no day left
@@ -15,34 +17,41 @@ pub const max_age = 91
 // many were sold and then there were none left.
 pub type Day = sold(u32) | sold_out(u32) | closed
 
-// How many days before tomorrow the product was last on sale on tomorrow's weekday, if it ever was.
-pub fn weekday_age(history: [Day]) -> Size? {
-  claim (result is not none) == was_open_before(history, history.size % 7, history.size)
+// The position that the day asked about would have in the history.
+pub spec fn asked_day(history: [Day], ahead: DaysAhead) -> Int { history.size - 1 + ahead.count }
+
+// How many days before the day asked about the product was last on sale on that weekday, if it ever
+// was.
+pub fn weekday_age(history: [Day], ahead: DaysAhead) -> Size? {
+  claim (result is not none)
+    == was_open_before(history, asked_day(history, ahead) % 7, history.size)
   claim if result is some(days) {
-    was_last_open(history, days) and (days <= 91) == was_open_lately(history)
+    was_last_open(history, days, ahead) and (days <= 91) == was_open_lately(history, ahead)
   }
 
-  for days in week..=history.size by week {
-    if history[history.size - days] is not :closed { return days }
+  asked = ahead.day_after(history.size)
+  for days in week..=asked by week {
+    if history[asked - days] is not :closed { return days }
   }
 
   none
 }
 
-// The product was on sale on tomorrow's weekday this many days before tomorrow, and not since.
-pub spec fn was_last_open(history: [Day], days: Int) -> Bool {
-  last = history.size - days
-  0 < days <= history.size
+// The product was on sale this many days before the day asked about, on the same weekday, and not
+// on that weekday since.
+pub spec fn was_last_open(history: [Day], days: Int, ahead: DaysAhead) -> Bool {
+  asked = asked_day(history, ahead)
+  last = asked - days
+  0 < days <= asked
     and days % 7 == 0
     and history[last] is not :closed
-    and every at in last + 1..history.size { at % 7 != history.size % 7 or history[at] is :closed }
+    and every at in last + 1..history.size { at % 7 != asked % 7 or history[at] is :closed }
 }
 
-// Whether the product was on sale on tomorrow's weekday in the last 91 days.
-pub spec fn was_open_lately(history: [Day]) -> Bool {
-  any at in max(0, history.size - 91)..history.size {
-    at % 7 == history.size % 7 and history[at] is not :closed
-  }
+// Whether the product was on sale on the weekday asked about, in the 91 days before that day.
+pub spec fn was_open_lately(history: [Day], ahead: DaysAhead) -> Bool {
+  asked = asked_day(history, ahead)
+  any at in max(0, asked - 91)..history.size { at % 7 == asked % 7 and history[at] is not :closed }
 }
 
 // Whether the product was on sale on a weekday in the history's first days. Weekday 0 is that of

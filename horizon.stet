@@ -20,3 +20,6 @@ pub fn DaysAhead.new(count: Int) -> DaysAhead fails InvalidDaysAhead {
   if not (1 <= count <= 7) { fail InvalidDaysAhead { count } }
   DaysAhead { count }
 }
+
+// The position that the day asked about would have, in a history of this many days.
+pub fn DaysAhead.day_after(self, days: Size) -> Int { days + @count - 1 }

@@ -6,6 +6,7 @@ part proofs/lanes, proofs/lane_model
 
 import ./batch { Batch, Row, no_sales, width }
 import ./history { Weekday, week }
+import ./horizon { DaysAhead }
 import ./layout { Lanes }
 import ./model { State }
 import ./smoothing { Gains }
@@ -22,13 +23,13 @@ const zeros: Tile = [[0.0; width]; tile]
 // The gains that each lane is to try.
 pub data Trials { level: Tile = zeros, trend: Tile = zeros, season: Tile = zeros }
 
-pub data Results { squared_error: Tile = zeros, tomorrow: Tile = zeros }
+pub data Results { squared_error: Tile = zeros, units: Tile = zeros }
 
-pub simd fn smooth(batch: Batch, gains: Trials, edit results: Results) {
+pub simd fn smooth(batch: Batch, gains: Trials, ahead: DaysAhead, edit results: Results) {
   claim every j in 0..tile {
     every k in 0..width {
       identical(results.squared_error[j][k], error_of(batch, k, gains.at(j, k)))
-        and identical(results.tomorrow[j][k], tomorrow_of(batch, k, gains.at(j, k)))
+        and identical(results.units[j][k], units_of(batch, k, gains.at(j, k), ahead))
     }
   }
 
@@ -106,12 +107,12 @@ pub simd fn smooth(batch: Batch, gains: Trials, edit results: Results) {
     }
   }
 
-  proof ends_right(Tiles { level, trend, seasons, squared_error }, batch, gains)
+  proof ends_right(Tiles { level, trend, seasons, squared_error }, batch, gains, ahead)
   for j in 0..tile {
-    season = seasons[batch.days % week][j]
+    season = seasons[ahead.day_after(batch.days) % week][j]
     for k in 0..width {
       results.squared_error[j][k] = squared_error[j][k]
-      results.tomorrow[j][k] = (level[j][k] + trend[j][k]) + season[k]
+      results.units[j][k] = (level[j][k] + F32(ahead.count) * trend[j][k]) + season[k]
     }
   }
 }

@@ -4,9 +4,10 @@ part proofs/model
 
 import ./demand { counts_as }
 import ./history {
-  Day, most_among_first, most_sold_among_first, scored_among_first, was_last_open, was_open_before,
-  was_open_lately,
+  Day, asked_day, most_among_first, most_sold_among_first, scored_among_first, was_last_open,
+  was_open_before, was_open_lately,
 }
+import ./horizon { DaysAhead }
 import ./order { Order, OrderOutcome, Product }
 import ./outcome { Forecast, Outcome }
 import ./smoothing { Gains, Settings, gains }
@@ -51,10 +52,10 @@ pub spec fn squared_error(history: [Day], shares: Gains) -> F32 {
 }
 
 // The forecast, before it's raised to 0. There's none for a weekday that has no season.
-pub spec fn tomorrow(history: [Day], shares: Gains) -> F32? {
+pub spec fn projection(history: [Day], shares: Gains, ahead: DaysAhead) -> F32? {
   end = after(history, shares, history.size)
-  season = end.seasons[history.size % 7] else return none
-  (end.level + end.trend) + season
+  season = end.seasons[asked_day(history, ahead) % 7] else return none
+  (end.level + F32(ahead.count) * end.trend) + season
 }
 
 pub spec fn overflows(history: [Day], candidates: [Settings]) -> Bool {
@@ -67,34 +68,40 @@ pub spec fn is_too_large(history: [Day], amount: F32) -> Bool {
 }
 
 // The settings don't overflow, but their forecast or their typical error is too large.
-pub spec fn is_wild(history: [Day], settings: Settings) -> Bool {
+pub spec fn is_wild(history: [Day], settings: Settings, ahead: DaysAhead) -> Bool {
   error = squared_error(history, gains(settings))
-  units = tomorrow(history, gains(settings)) else return false
+  units = projection(history, gains(settings), ahead) else return false
   typical_error = (error / F32(scored_among_first(history, history.size))).sqrt()
   error.is_finite() and (is_too_large(history, units) or is_too_large(history, typical_error))
 }
 
 // A flag is given for its own reason alone, and a forecast is the model's for some settings in the
 // list. This leaves open which settings.
-pub spec fn explains(history: [Day], candidates: [Settings], answer: Outcome) -> Bool {
+pub spec fn explains(
+  history: [Day],
+  candidates: [Settings],
+  answer: Outcome,
+  ahead: DaysAhead,
+) -> Bool {
   scored = scored_among_first(history, history.size)
-  is_seen = was_open_before(history, history.size % 7, history.size)
+  is_seen = was_open_before(history, asked_day(history, ahead) % 7, history.size)
   match answer {
     :too_short(days) => scored < 7 and days == 7 - scored
     :unseen_weekday => scored >= 7 and not is_seen
-    :stale(days) => scored >= 7 and was_last_open(history, days) and days > 91
+    :stale(days) => scored >= 7 and was_last_open(history, days, ahead) and days > 91
     :unstable => scored >= 7
-      and was_open_lately(history)
-      and (overflows(history, candidates) or any each in candidates { is_wild(history, each) })
+      and was_open_lately(history, ahead)
+      and (overflows(history, candidates)
+        or any each in candidates { is_wild(history, each, ahead) })
     :fitted(forecast) => {
       error = squared_error(history, gains(forecast.settings))
       scored >= 7
-        and was_open_lately(history)
+        and was_open_lately(history, ahead)
         and (any settings in candidates { identical(settings, forecast.settings) })
         and error.is_finite()
-        and not is_wild(history, forecast.settings)
+        and not is_wild(history, forecast.settings, ahead)
         and identical(forecast.typical_error, (error / F32(scored)).sqrt())
-        and tomorrow(history, gains(forecast.settings)) is some(units)
+        and projection(history, gains(forecast.settings), ahead) is some(units)
         and identical(forecast.units, if units > 0.0 { units } else { 0.0 })
     }
   }
@@ -112,13 +119,18 @@ pub spec fn is_first_best(history: [Day], candidates: [Settings], chosen: Int) -
 }
 
 // A forecast is the best fit's, and it's only the best fit whose wildness is flagged.
-pub spec fn has_best_settings(history: [Day], candidates: [Settings], answer: Outcome) -> Bool {
+pub spec fn has_best_settings(
+  history: [Day],
+  candidates: [Settings],
+  answer: Outcome,
+  ahead: DaysAhead,
+) -> Bool {
   match answer {
     :fitted(forecast) => any at, settings in candidates {
       identical(settings, forecast.settings) and is_first_best(history, candidates, at)
     }
     :unstable => overflows(history, candidates) or any at, settings in candidates {
-      is_wild(history, settings) and is_first_best(history, candidates, at)
+      is_wild(history, settings, ahead) and is_first_best(history, candidates, at)
     }
     else => true
   }

@@ -5,9 +5,10 @@
 // as well as model.stet.
 import ./demand { counts_as }
 import ./history {
-  Day, Weekday, most_among_first, most_sold_among_first, scored_among_first, was_last_open,
-  was_open_before,
+  Day, Weekday, asked_day, most_among_first, most_sold_among_first, scored_among_first,
+  was_last_open, was_open_before,
 }
+import ./horizon { DaysAhead, tomorrow }
 import ./model as right
 import ./order as orders { Order, OrderOutcome, Product }
 import ./outcome { Forecast, Outcome }
@@ -107,10 +108,10 @@ pub fn squared_error(history: [Day], settings: Settings) -> F32 {
   smooth(demands(history), settings, proof_only(history)).squared_error
 }
 
-pub fn forecast(history: [Day], candidates: [Settings]) -> Outcome {
+pub fn forecast(history: [Day], candidates: [Settings], ahead: DaysAhead) -> Outcome {
   require not candidates.is_empty()
-  claim right.explains(history, candidates, result)
-  claim right.has_best_settings(history, candidates, result)
+  claim right.explains(history, candidates, result, ahead)
+  claim right.has_best_settings(history, candidates, result, ahead)
 
   amounts = demands(history)
   var settings = candidates[0], best = smooth(amounts, settings, proof_only(history))
@@ -136,19 +137,20 @@ pub fn forecast(history: [Day], candidates: [Settings]) -> Outcome {
   proof right.error_is_not_negative(history, gains(settings), history.size)
   prove right.is_first_best(history, candidates, chosen)
   prove if best.squared_error.is_finite() {
-    if right.tomorrow(history, gains(settings)) is some(units) { units.is_finite() }
+    if right.projection(history, gains(settings), ahead) is some(units) { units.is_finite() }
   } by {
-    right.forecast_is_finite(history, gains(settings))
+    right.forecast_is_finite(history, gains(settings), ahead)
   }
 
   if best.scored_days < 7 { return :too_short(7 - best.scored_days) }
-  season = best.season[history.size % 7] else return :unseen_weekday
-  age = history.size - last_open_like_tomorrow(history)
+  asked = history.size - 1 + ahead.count
+  season = best.season[asked % 7] else return :unseen_weekday
+  age = asked - last_open_on_weekday(history, ahead)
   if age > 91 { return :stale(age) }
-  tomorrow = (best.level + best.trend) + season
-  if not (best.squared_error.is_finite() and tomorrow.is_finite()) { return :unstable }
+  projected = (best.level + F32(ahead.count) * best.trend) + season
+  if not (best.squared_error.is_finite() and projected.is_finite()) { return :unstable }
 
-  units = if tomorrow > 0.0 { tomorrow } else { 0.0 }
+  units = if projected > 0.0 { projected } else { 0.0 }
   typical_error = (best.squared_error / F32(best.scored_days)).sqrt()
   limit = 3.0 * most_sales(history)
   if units > limit or typical_error > limit { return :unstable }
@@ -167,18 +169,19 @@ fn most_sales(history: [Day]) -> F32 {
   most
 }
 
-// The position of the last open day that's on tomorrow's weekday.
-fn last_open_like_tomorrow(history: [Day]) -> Size {
-  proved require was_open_before(history, history.size % 7, history.size)
-  claim was_last_open(history, history.size - result)
+// The position of the last open day that's on the weekday asked about.
+fn last_open_on_weekday(history: [Day], ahead: DaysAhead) -> Size {
+  proved require was_open_before(history, asked_day(history, ahead) % 7, history.size)
+  claim was_last_open(history, asked_day(history, ahead) - result, ahead)
 
+  weekday = (history.size - 1 + ahead.count) % 7
   var last: Size = 0
   for at, day in history {
-    invariant if was_open_before(history, history.size % 7, at) {
-      last < at and last % 7 == history.size % 7 and history[last] is not :closed
+    invariant if was_open_before(history, weekday, at) {
+      last < at and last % 7 == weekday and history[last] is not :closed
     }
 
-    if at % 7 == history.size % 7 and day is not :closed { last = at }
+    if at % 7 == weekday and day is not :closed { last = at }
   }
 
   last
@@ -187,10 +190,14 @@ fn last_open_like_tomorrow(history: [Day]) -> Size {
 // A tie isn't better, so the earlier settings keep their place.
 fn is_better(error: F32, than: F32) -> Bool { error < than or than.is_nan() }
 
-pub fn forecast_all(histories: [List<Day>], candidates: [Settings]) -> List<Outcome> {
+pub fn forecast_all(
+  histories: [List<Day>],
+  candidates: [Settings],
+  ahead: DaysAhead,
+) -> List<Outcome> {
   require not candidates.is_empty()
 
-  histories.map(history => forecast(history, candidates))
+  histories.map(history => forecast(history, candidates, ahead))
 }
 
 // The misses that a margin is chosen among, oldest first.
@@ -248,7 +255,7 @@ pub fn order_for(product: Product, fit: Forecast) -> Order {
 pub fn order(product: Product, candidates: [Settings]) -> OrderOutcome {
   require not candidates.is_empty()
 
-  match forecast(product.history, candidates) {
+  match forecast(product.history, candidates, tomorrow) {
     :fitted(fit) => :ordered(order_for(product, fit))
     :too_short(days) => :too_short(days)
     :unseen_weekday => :unseen_weekday

@@ -1,9 +1,9 @@
 // Rules about what a baker would expect, which don't restate the model's equations.
 part proofs/cover
 
-import ./bakery { Day, Order, Product, Settings }
+import ./bakery { Day, DaysAhead, Order, Product, Settings }
 import ./demand { counts_as }
-import ./history { most_among_first, most_sold_among_first, scored_among_first }
+import ./history { asked_day, most_among_first, most_sold_among_first, scored_among_first }
 import ./model
 import ./plain
 import ./smoothing { Gains, gains }
@@ -43,33 +43,44 @@ spec fn follows(history: [Day], usual: [u32; 7]) -> Bool {
 }
 
 // Closed days don't lower a forecast or shift its weekdays. However they fall, a product with the
-// same sales each week is forecast at exactly tomorrow's usual amount, and is never unstable.
+// same sales each week is forecast at exactly its usual amount for the weekday asked about, and is
+// never unstable.
 pub proof fn closures_keep_the_pattern(
   histories: [List<Day>],
   candidates: [Settings],
   at: Size,
   usual: [u32; 7],
+  ahead: DaysAhead,
 ) {
   require not candidates.is_empty(), at < histories.size, follows(histories[at], usual)
 
-  spec answer = bakery.forecast_all(histories, candidates)[at]
+  spec answer = bakery.forecast_all(histories, candidates, ahead)[at]
   claim answer is not :unstable
   claim if answer is :fitted(forecast) {
-    forecast.units == F32(usual[histories[at].size % 7]) and forecast.typical_error == 0.0
+    forecast.units == F32(usual[(histories[at].size - 1 + ahead.count) % 7])
+      and forecast.typical_error == 0.0
   }
 
   spec history = histories[at]
   never_misses(history, usual, gains(candidates[0]), history.size)
-  prove every settings in candidates { not model.is_wild(history, settings) } by {
-    is_never_wild(history, usual, settings)
+  prove every settings in candidates { not model.is_wild(history, settings, ahead) } by {
+    is_never_wild(history, usual, settings, ahead)
   }
 
   if answer is :fitted(forecast) {
     spec end = model.after(history, gains(forecast.settings), history.size)
     never_misses(history, usual, gains(forecast.settings), history.size)
     spec scored = scored_among_first(history, history.size)
-    spec season = end.seasons[history.size % 7] else 0.0
-    ends_at_rest(end.level, end.trend, season, end.squared_error, usual[history.size % 7], scored)
+    spec season = end.seasons[asked_day(history, ahead) % 7] else 0.0
+    ends_at_rest(
+      end.level,
+      end.trend,
+      season,
+      end.squared_error,
+      usual[asked_day(history, ahead) % 7],
+      scored,
+      ahead,
+    )
   }
 }
 
@@ -99,11 +110,19 @@ proof fn stays_at_rest(state: model.State, usual: [u32; 7], weekday: Int, shares
   }
 }
 
-proof fn ends_at_rest(level: F32, trend: F32, season: F32, error: F32, units: u32, scored: Size) {
+proof fn ends_at_rest(
+  level: F32,
+  trend: F32,
+  season: F32,
+  error: F32,
+  units: u32,
+  scored: Size,
+  ahead: DaysAhead,
+) {
   require level == 0.0, trend == 0.0, season == F32(units), error == 0.0, scored >= 7
 
-  spec tomorrow = (level + trend) + season
-  claim (if tomorrow > 0.0 { tomorrow } else { 0.0 }) == F32(units)
+  spec projected = (level + F32(ahead.count) * trend) + season
+  claim (if projected > 0.0 { projected } else { 0.0 }) == F32(units)
   claim (error / F32(scored)).sqrt() == 0.0
 }
 
@@ -117,14 +136,14 @@ proof fn never_misses(history: [Day], usual: [u32; 7], shares: Gains, count: Int
   stays_at_rest(model.after(history, shares, count - 1), usual, (count - 1) % 7, shares)
 }
 
-proof fn is_never_wild(history: [Day], usual: [u32; 7], settings: Settings) {
+proof fn is_never_wild(history: [Day], usual: [u32; 7], settings: Settings, ahead: DaysAhead) {
   require follows(history, usual)
-  claim not model.is_wild(history, settings)
+  claim not model.is_wild(history, settings, ahead)
 
   spec end = model.after(history, gains(settings), history.size)
   never_misses(history, usual, gains(settings), history.size)
   model.seasons_start_when_open(history, gains(settings), history.size)
-  if end.seasons[history.size % 7] is some(season) {
+  if end.seasons[asked_day(history, ahead) % 7] is some(season) {
     spec most = most_among_first(history, history.size)
     spec scored = scored_among_first(history, history.size)
     prove every at in 0..history.size {
@@ -133,7 +152,7 @@ proof fn is_never_wild(history: [Day], usual: [u32; 7], settings: Settings) {
       counts_within_limit(history, at)
     }
 
-    rests_within_limit(end.level, end.trend, season, end.squared_error, F32(scored), most)
+    rests_within_limit(end.level, end.trend, season, end.squared_error, F32(scored), most, ahead)
   }
 }
 
@@ -168,8 +187,9 @@ proof fn rests_within_limit(
   error: F32,
   scored: F32,
   most: F32,
+  ahead: DaysAhead,
 ) {
   require level == 0.0, trend == 0.0, error == 0.0, season <= 3.0 * most, most >= 0.0
-  claim not ((level + trend) + season > 3.0 * most)
+  claim not ((level + F32(ahead.count) * trend) + season > 3.0 * most)
   claim not ((error / scored).sqrt() > 3.0 * most)
 }

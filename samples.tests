@@ -11,6 +11,9 @@ pub fn days(text: Str) -> List<Day> {
   })
 }
 
+// The demo's croissants, whose sales are growing.
+pub const croissants = days("95 110 x 52 50 57 66  118 131 x 73 75 80 91  139 155 x 96 97 104 112")
+
 // Weeks that begin with these days, and whose other days sell 20.
 pub fn weeks_beginning(firsts: [Day]) -> List<Day> {
   firsts.flat_map(first => [first] + List.filled(6, Day.sold(20)))

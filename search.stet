@@ -6,14 +6,15 @@ import masks
 import ./batch { Batch, Row, width }
 import ./floors { Floors, are_floors, is_floor }
 import ./history { min_scored_days }
-import ./lanes { Results, Trials, error_of, tile, tomorrow_of }
+import ./horizon { DaysAhead }
+import ./lanes { Results, Trials, error_of, tile, units_of }
 import ./smoothing { Gains }
 
 // A product's best settings. If they all overflowed, squared_error is infinite. It means nothing
 // for a product that's too short.
-pub data Fit { candidate: Size, squared_error: F32, tomorrow: F32, scored_days: Size }
+pub data Fit { candidate: Size, squared_error: F32, units: F32, scored_days: Size }
 
-const no_fit = Fit { candidate: 0, squared_error: F32.infinity(), tomorrow: 0.0, scored_days: 0 }
+const no_fit = Fit { candidate: 0, squared_error: F32.infinity(), units: 0.0, scored_days: 0 }
 
 // Up to this many candidates, trying them all takes less time than working out their floors.
 const few_candidates = 24
@@ -41,22 +42,29 @@ pub spec fn floor_of(batch: Batch, candidates: [Gains], at: Int) -> Row {
 
 // The fit is lane k's own with its candidate, and none of the first `count` beats it, unless that
 // one's floor is too high.
-pub spec fn Fit.is_best(self, batch: Batch, k: Int, candidates: [Gains], count: Int) -> Bool {
+pub spec fn Fit.is_best(
+  self,
+  batch: Batch,
+  k: Int,
+  candidates: [Gains],
+  count: Int,
+  ahead: DaysAhead,
+) -> Bool {
   opaque
 
   require 0 <= k < width, count <= candidates.size
 
   gains = candidates.get(@candidate) else return false
   is_real = identical(@squared_error, error_of(batch, k, gains))
-    and identical(@tomorrow, tomorrow_of(batch, k, gains))
+    and identical(@units, units_of(batch, k, gains, ahead))
   @squared_error >= 0.0 and (is_real or not @squared_error.is_finite()) and every at in 0..count {
     (error, floor) = (error_of(batch, k, candidates[at]), floor_of(batch, candidates, at)[k])
     is_settled(error, floor, at, @squared_error, @candidate)
   }
 }
 
-// Returns each lane's best fit.
-pub simd fn best_fits(batch: Batch, candidates: [Gains]) -> [Fit; width] {
+// Returns each lane's best fit. The days ahead only affect its units.
+pub simd fn best_fits(batch: Batch, candidates: [Gains], ahead: DaysAhead) -> [Fit; width] {
   proved require not candidates.is_empty()
   proved require every days in batch.scored_days { 0 <= days <= batch.days }
   claim every k, fit in result {
@@ -64,7 +72,7 @@ pub simd fn best_fits(batch: Batch, candidates: [Gains]) -> [Fit; width] {
   }
 
   claim every k, fit in result {
-    fit.scored_days < 7 or fit.is_best(batch, k, candidates, candidates.size)
+    fit.scored_days < 7 or fit.is_best(batch, k, candidates, candidates.size, ahead)
   }
 
   var fits = [no_fit; width]
@@ -82,7 +90,7 @@ pub simd fn best_fits(batch: Batch, candidates: [Gains]) -> [Fit; width] {
     }
 
     invariant every k, fit in fits {
-      fit.scored_days < 7 or fit.is_best(batch, k, candidates, done)
+      fit.scored_days < 7 or fit.is_best(batch, k, candidates, done, ahead)
     }
 
     group = candidates[first..min(first + group_size, candidates.size)]
@@ -105,12 +113,12 @@ pub simd fn best_fits(batch: Batch, candidates: [Gains]) -> [Fit; width] {
     }
 
     before = copy best.squared_error
-    best.search(batch, group, floors)
+    best.search(batch, group, floors, ahead)
     spec was = fits
     for k in 0..width {
       if best.squared_error[k] == before[k] { continue }
       fits[k].candidate = first + best.position[k]
-      (fits[k].squared_error, fits[k].tomorrow) = (best.squared_error[k], best.tomorrow[k])
+      (fits[k].squared_error, fits[k].units) = (best.squared_error[k], best.units[k])
     }
 
     prove every k in 0..width {
@@ -118,10 +126,10 @@ pub simd fn best_fits(batch: Batch, candidates: [Gains]) -> [Fit; width] {
     }
 
     prove every k, fit in fits {
-      fit.scored_days < 7 or fit.is_best(batch, k, candidates, done)
+      fit.scored_days < 7 or fit.is_best(batch, k, candidates, done, ahead)
     } by {
       if fit.scored_days >= 7 {
-        one_more_group(was[k], fit, best, k, first, batch, candidates, group, floors)
+        one_more_group(was[k], fit, best, k, first, batch, candidates, group, floors, ahead)
       }
     }
   }
@@ -132,18 +140,18 @@ pub simd fn best_fits(batch: Batch, candidates: [Gains]) -> [Fit; width] {
 // Each lane's best settings so far, in a group.
 type Best {
   squared_error: Row = [0.0; width],
-  tomorrow: Row = [0.0; width],
+  units: Row = [0.0; width],
   position: [u32; width] = [0; width],
 }
 
 // Tries each candidate in a group that could beat or tie a lane's best.
-simd fn Best.search(edit self, batch: Batch, group: [Gains], floors: [Row]) {
+simd fn Best.search(edit self, batch: Batch, group: [Gains], floors: [Row], ahead: DaysAhead) {
   require 0 < floors.size <= group_size, group.size == floors.size
-  spec job = Job { batch, group, floors }
+  spec job = Job { batch, group, floors, ahead }
   spec starts = old @squared_error
   proved require are_floors(floors)
   proved require every k in 0..width { @position[k] == 0 and @squared_error[k] >= 0.0 }
-  claim every k in 0..width { @is_real(k, starts[k], batch, group) }
+  claim every k in 0..width { @is_real(k, starts[k], batch, group, ahead) }
   claim every k in 0..width {
     every at in 0..group.size { @settles(k, at, job) }
   }
@@ -168,7 +176,7 @@ simd fn Best.search(edit self, batch: Batch, group: [Gains], floors: [Row]) {
 
   // Each round raises every lane's `from`, so the keys run out before the rounds do.
   for _round in 0..Int(no_key) {
-    invariant every k in 0..width { @is_real(k, starts[k], batch, group) }
+    invariant every k in 0..width { @is_real(k, starts[k], batch, group, ahead) }
     invariant every k in 0..width { @has_lost_none(k, keys, from[k], job) }
     invariant every k in 0..width { @position[k] <= from[k] and _round <= from[k] }
 
@@ -208,9 +216,9 @@ simd fn Best.search(edit self, batch: Batch, group: [Gains], floors: [Row]) {
     }
 
     load_trials(group, positions, edit trials)
-    lanes.smooth(batch, trials, edit results)
+    lanes.smooth(batch, trials, ahead, edit results)
     for j in 0..tile {
-      invariant every k in 0..width { @is_real(k, starts[k], batch, group) }
+      invariant every k in 0..width { @is_real(k, starts[k], batch, group, ahead) }
       invariant every k in 0..width {
         @matches(k, was.squared_error[k], was.position[k]) and @position[k] <= next[3][k]
       }
@@ -220,10 +228,10 @@ simd fn Best.search(edit self, batch: Batch, group: [Gains], floors: [Row]) {
       }
 
       spec before = self
-      @consider(positions[j], results.squared_error[j], results.tomorrow[j])
-      prove every k in 0..width { @is_real(k, starts[k], batch, group) } by {
+      @consider(positions[j], results.squared_error[j], results.units[j])
+      prove every k in 0..width { @is_real(k, starts[k], batch, group, ahead) } by {
         lanes.error_is_not_negative(batch, k, group[positions[j][k]])
-        prove before.is_real(k, starts[k], batch, group)
+        prove before.is_real(k, starts[k], batch, group, ahead)
       }
     }
 
@@ -259,28 +267,28 @@ inline fn Best.key_limits(self) -> Keys {
 }
 
 // A tie goes to the earlier candidate, and a NaN never wins.
-inline fn Best.consider(edit self, position: [u32; width], squared_error: Row, tomorrow: Row) {
+inline fn Best.consider(edit self, position: [u32; width], squared_error: Row, units: Row) {
   claim every k in 0..width {
     was = old self
     error = was.squared_error[k]
     if squared_error[k] < error or (squared_error[k] == error and position[k] < was.position[k]) {
       identical(@squared_error[k], squared_error[k])
         and @position[k] == position[k]
-        and identical(@tomorrow[k], tomorrow[k])
+        and identical(@units[k], units[k])
     } else {
       identical(@squared_error[k], error)
         and @position[k] == was.position[k]
-        and identical(@tomorrow[k], was.tomorrow[k])
+        and identical(@units[k], was.units[k])
     }
   }
 
   for k in 0..width {
-    (error, at, units) = (@squared_error[k], @position[k], @tomorrow[k])
+    (error, at, kept) = (@squared_error[k], @position[k], @units[k])
     is_better = (squared_error[k] < error) | ((squared_error[k] == error) & (position[k] < at))
-    (new_error, new_at, new_units) = (squared_error[k], position[k], tomorrow[k])
+    (new_error, new_at, new_units) = (squared_error[k], position[k], units[k])
     @squared_error[k] = if is_better { new_error } else { error }
     @position[k] = if is_better { new_at } else { at }
-    @tomorrow[k] = if is_better { new_units } else { units }
+    @units[k] = if is_better { new_units } else { kept }
   }
 }
 

@@ -4,17 +4,19 @@ import ./bakery
 import ./bench/chain
 import ./bench/made_up
 import ./history { Day }
+import ./horizon { tomorrow }
 import ./plain
 import ./samples { days }
 import ./smoothing { Settings, Weight, default_grid, gains, grid }
 
-fn expect_plain_outcomes(histories: [List<Day>], candidates: [Settings]) {
-  expect bakery.forecast_all(histories, candidates) == plain.forecast_all(histories, candidates)
+fn expect_plain_outcomes(histories: [List<Day>], candidates: [Settings], ahead: DaysAhead) {
+  expect bakery.forecast_all(histories, candidates, ahead)
+    == plain.forecast_all(histories, candidates, ahead)
 }
 
 fn fits_of(histories: [List<Day>], candidates: [Settings]) -> List<Fit> {
   batch = Batch(histories, List<Size>.filled_by(histories.size, lane => lane))
-  copy best_fits(batch, candidates.map(gains))[..histories.size]
+  copy best_fits(batch, candidates.map(gains), tomorrow)[..histories.size]
 }
 
 // Enough candidates to need floors, in no order. There are repeats and near repeats, so ties are
@@ -27,7 +29,7 @@ fn many_candidates(edit rng: random.Rng) -> List<Settings> {
   })
 }
 
-test "ruling candidates out changes no product's outcome" (seed: u32) {
+test "ruling candidates out changes no product's outcome" (seed: u32, ahead: DaysAhead) {
   var rng = random.new(seed)
   histories = List.filled_by(rng.below(20), _ => {
     size = rng.below(70)
@@ -38,17 +40,22 @@ test "ruling candidates out changes no product's outcome" (seed: u32) {
     }
   })
 
-  expect_plain_outcomes(histories, many_candidates(edit rng))
+  expect_plain_outcomes(histories, many_candidates(edit rng), ahead)
 }
 
-test "nor with any sales and closures at all" (a: List<Day>, b: List<Day>, seed: u32) {
+test "nor with any sales and closures at all" (
+  a: List<Day>,
+  b: List<Day>,
+  seed: u32,
+  ahead: DaysAhead,
+) {
   var rng = random.new(seed)
-  expect_plain_outcomes([a + b + a, b + a + a + b + b, b], many_candidates(edit rng))
+  expect_plain_outcomes([a + b + a, b + a + a + b + b, b], many_candidates(edit rng), ahead)
 }
 
 test "nor for a chain's shop, with the default settings" {
   var rng = random.new(3)
-  expect_plain_outcomes(chain.shop(edit rng, 6), default_grid)
+  expect_plain_outcomes(chain.shop(edit rng, 6), default_grid, DaysAhead(each(1, 7)))
 }
 
 test "when all the candidates tie, the first wins" {

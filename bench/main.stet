@@ -3,6 +3,7 @@
 // Usage: bench [PRODUCTS DAYS]
 import random
 import ../bakery
+import ../horizon { tomorrow }
 import ../plain
 import ./chain
 import ./made_up
@@ -16,7 +17,7 @@ fn compare(
   start = Clock.monotonic()
   outcomes = bakery.forecast_all(histories, candidates)
   middle = Clock.monotonic()
-  expected = plain.forecast_all(histories, candidates)
+  expected = plain.forecast_all(histories, candidates, tomorrow)
   end = Clock.monotonic()
 
   fitted = outcomes.count(outcome => outcome is :fitted(_))

@@ -6,16 +6,17 @@ spec fn keeps_rules(
   product: Int,
   candidates: [Settings],
   answer: Outcome,
+  ahead: DaysAhead,
 ) -> Bool {
   opaque
 
   require 0 <= product < histories.size
 
   history = histories[product]
-  model.explains(history, candidates, answer)
+  model.explains(history, candidates, answer, ahead)
     and (answer is not :too_short(_) or history.count(day => day is not :closed) < 14)
     and if candidates.size <= 24 or floors_hold(histories, product, candidates) {
-      model.has_best_settings(history, candidates, answer)
+      model.has_best_settings(history, candidates, answer, ahead)
     }
 }
 
@@ -25,26 +26,27 @@ spec fn comes_from(
   fit: search.Fit,
   candidates: [Settings],
   answer: Outcome,
+  ahead: DaysAhead,
 ) -> Bool {
   require fit.candidate < candidates.size
 
   scored = sales.scored_among_first(history, history.size)
-  is_seen = sales.was_open_before(history, history.size % 7, history.size)
+  is_seen = sales.was_open_before(history, sales.asked_day(history, ahead) % 7, history.size)
   typical_error = (fit.squared_error / F32(fit.scored_days)).sqrt()
   is_stable = fit.squared_error.is_finite()
-    and fit.tomorrow.is_finite()
-    and not model.is_too_large(history, fit.tomorrow)
+    and fit.units.is_finite()
+    and not model.is_too_large(history, fit.units)
     and not model.is_too_large(history, typical_error)
   match answer {
     :too_short(days) =>
       scored < 7 and days == 7 - scored and history.count(day => day is not :closed) < 14
     :unseen_weekday => scored >= 7 and not is_seen
-    :stale(days) => scored >= 7 and sales.was_last_open(history, days) and days > 91
-    :unstable => scored >= 7 and sales.was_open_lately(history) and not is_stable
+    :stale(days) => scored >= 7 and sales.was_last_open(history, days, ahead) and days > 91
+    :unstable => scored >= 7 and sales.was_open_lately(history, ahead) and not is_stable
     :fitted(forecast) => scored >= 7
-      and sales.was_open_lately(history)
+      and sales.was_open_lately(history, ahead)
       and is_stable
-      and identical(forecast.units, if fit.tomorrow > 0.0 { fit.tomorrow } else { 0.0 })
+      and identical(forecast.units, if fit.units > 0.0 { fit.units } else { 0.0 })
       and identical(forecast.typical_error, typical_error)
       and identical(forecast.settings, candidates[fit.candidate])
   }
@@ -59,6 +61,7 @@ proof fn fit_keeps_rules(
   gains: [Gains],
   fit: search.Fit,
   answer: Outcome,
+  ahead: DaysAhead,
 ) {
   spec all = Lanes { histories, products, days: batch.days }
 
@@ -75,16 +78,16 @@ proof fn fit_keeps_rules(
   }
 
   require fit.scored_days == sales.scored_among_first(history, history.size)
-  require fit.scored_days < 7 or fit.is_best(batch, lane, gains, gains.size)
-  require comes_from(history, fit, candidates, answer)
+  require fit.scored_days < 7 or fit.is_best(batch, lane, gains, gains.size, ahead)
+  require comes_from(history, fit, candidates, answer, ahead)
 
-  claim keeps_rules(histories, products[lane], candidates, answer)
+  claim keeps_rules(histories, products[lane], candidates, answer, ahead)
 
   if answer is :too_short(_) | :unseen_weekday | :stale(_) { return }
   prove every each in gains {
     identical(lanes.error_of(batch, lane, each), model.squared_error(history, each))
   } by {
-    lanes.gives_the_model(all, batch, lane, each)
+    lanes.gives_the_model(all, batch, lane, each, ahead)
   }
 
   prove every at, settings in candidates {
@@ -103,19 +106,24 @@ proof fn fit_keeps_rules(
 
   if not fit.squared_error.is_finite() { return }
   spec chosen = gains[fit.candidate]
-  lanes.gives_the_model(all, batch, lane, chosen)
+  lanes.gives_the_model(all, batch, lane, chosen, ahead)
   model.seasons_start_when_open(history, chosen, history.size)
-  model.forecast_is_finite(history, chosen)
-  prove model.tomorrow(history, chosen) is some(units) and identical(units, fit.tomorrow)
+  model.forecast_is_finite(history, chosen, ahead)
+  prove model.projection(history, chosen, ahead) is some(units) and identical(units, fit.units)
   prove if candidates.size <= 24 { has_true_floors(batch, lane, history, gains) }
   prove if has_true_floors(batch, lane, history, gains) {
     model.is_first_best(history, candidates, fit.candidate)
   }
 }
 
-proof fn rules_give_claims(histories: [List<Day>], candidates: [Settings], all: [Outcome]) {
+proof fn rules_give_claims(
+  histories: [List<Day>],
+  candidates: [Settings],
+  all: [Outcome],
+  ahead: DaysAhead,
+) {
   require not candidates.is_empty(), all.size == histories.size
-  require every at in 0..histories.size { keeps_rules(histories, at, candidates, all[at]) }
+  require every at in 0..histories.size { keeps_rules(histories, at, candidates, all[at], ahead) }
   claim every each in all {
     if each is :fitted(forecast) {
       forecast.units >= 0.0
@@ -127,13 +135,13 @@ proof fn rules_give_claims(histories: [List<Day>], candidates: [Settings], all: 
 
   claim every at, history in histories {
     if all[at] is :fitted(forecast) {
-      identical(all[at], plain.forecast(history, [forecast.settings]))
+      identical(all[at], plain.forecast(history, [forecast.settings], ahead))
     }
   }
 
   claim every at, history in histories {
     if candidates.size <= 24 or floors_hold(histories, at, candidates) {
-      identical(all[at], plain.forecast(history, candidates))
+      identical(all[at], plain.forecast(history, candidates, ahead))
     }
   }
 
@@ -143,19 +151,24 @@ proof fn rules_give_claims(histories: [List<Day>], candidates: [Settings], all: 
         and forecast.units.is_finite()
         and forecast.typical_error >= 0.0
         and forecast.typical_error.is_finite()
-        and identical(each, plain.forecast(histories[at], [forecast.settings]))
+        and identical(each, plain.forecast(histories[at], [forecast.settings], ahead))
     }
   } by {
     if each is :fitted(forecast) {
       spec history = histories[at]
-      model.gives_sound_numbers(history, candidates, each)
+      model.gives_sound_numbers(history, candidates, each, ahead)
     }
   }
 }
 
-proof fn rules_give_limits(histories: [List<Day>], candidates: [Settings], all: [Outcome]) {
+proof fn rules_give_limits(
+  histories: [List<Day>],
+  candidates: [Settings],
+  all: [Outcome],
+  ahead: DaysAhead,
+) {
   require all.size == histories.size
-  require every at in 0..histories.size { keeps_rules(histories, at, candidates, all[at]) }
+  require every at in 0..histories.size { keeps_rules(histories, at, candidates, all[at], ahead) }
   claim every at, history in histories {
     if all[at] is :fitted(forecast) {
       any day in history {
@@ -165,13 +178,13 @@ proof fn rules_give_limits(histories: [List<Day>], candidates: [Settings], all: 
       }
     }
   } by {
-    if all[at] is :fitted(forecast) { model.stays_near_sales(history, candidates, forecast) }
+    if all[at] is :fitted(forecast) { model.stays_near_sales(history, candidates, forecast, ahead) }
   }
 
   claim every at, history in histories {
     is_long = sales.scored_among_first(history, history.size) >= 7
-    is_seen = sales.was_open_before(history, history.size % 7, history.size)
-    is_recent = sales.was_open_lately(history)
+    is_seen = sales.was_open_before(history, sales.asked_day(history, ahead) % 7, history.size)
+    is_recent = sales.was_open_lately(history, ahead)
     (all[at] is :unseen_weekday) == (is_long and not is_seen)
       and (all[at] is :stale(_)) == (is_long and is_seen and not is_recent)
   }

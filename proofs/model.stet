@@ -51,15 +51,20 @@ proof fn stays_bounded(history: [Day], shares: Gains, count: Int) {
 }
 
 // A forecast can't overflow unless the error has.
-pub proof fn forecast_is_finite(history: [Day], shares: Gains) {
+pub proof fn forecast_is_finite(history: [Day], shares: Gains, ahead: DaysAhead) {
   require shares.are_shares(), squared_error(history, shares).is_finite()
-  claim if tomorrow(history, shares) is some(units) { units.is_finite() }
+  claim if projection(history, shares, ahead) is some(units) { units.is_finite() }
 
   stays_bounded(history, shares, history.size)
 }
 
-pub proof fn gives_sound_numbers(history: [Day], candidates: [Settings], answer: Outcome) {
-  require explains(history, candidates, answer)
+pub proof fn gives_sound_numbers(
+  history: [Day],
+  candidates: [Settings],
+  answer: Outcome,
+  ahead: DaysAhead,
+) {
+  require explains(history, candidates, answer, ahead)
   claim if answer is :fitted(forecast) {
     forecast.units >= 0.0
       and forecast.units.is_finite()
@@ -68,13 +73,18 @@ pub proof fn gives_sound_numbers(history: [Day], candidates: [Settings], answer:
   }
 
   if answer is :fitted(forecast) {
-    forecast_is_finite(history, gains(forecast.settings))
+    forecast_is_finite(history, gains(forecast.settings), ahead)
     error_is_not_negative(history, gains(forecast.settings), history.size)
   }
 }
 
-pub proof fn stays_near_sales(history: [Day], candidates: [Settings], forecast: Forecast) {
-  require explains(history, candidates, :fitted(forecast))
+pub proof fn stays_near_sales(
+  history: [Day],
+  candidates: [Settings],
+  forecast: Forecast,
+  ahead: DaysAhead,
+) {
+  require explains(history, candidates, :fitted(forecast), ahead)
   claim any day in history {
     day is :sold(units) | :sold_out(units)
       and forecast.units <= 3.0 * F32(units)
@@ -82,7 +92,7 @@ pub proof fn stays_near_sales(history: [Day], candidates: [Settings], forecast: 
   }
 
   spec most = most_among_first(history, history.size)
-  gives_sound_numbers(history, candidates, :fitted(forecast))
+  gives_sound_numbers(history, candidates, :fitted(forecast), ahead)
 
   prove every day in history {
     if day is :sold(units) | :sold_out(units) and F32(units) == most {
@@ -91,9 +101,15 @@ pub proof fn stays_near_sales(history: [Day], candidates: [Settings], forecast: 
   }
 }
 
-pub proof fn has_one_answer(history: [Day], candidates: [Settings], a: Outcome, b: Outcome) {
-  require explains(history, candidates, a), has_best_settings(history, candidates, a)
-  require explains(history, candidates, b), has_best_settings(history, candidates, b)
+pub proof fn has_one_answer(
+  history: [Day],
+  candidates: [Settings],
+  a: Outcome,
+  b: Outcome,
+  ahead: DaysAhead,
+) {
+  require explains(history, candidates, a, ahead), has_best_settings(history, candidates, a, ahead)
+  require explains(history, candidates, b, ahead), has_best_settings(history, candidates, b, ahead)
   claim identical(a, b)
 }
 

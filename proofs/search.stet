@@ -9,7 +9,7 @@ pub spec fn is_settled(error: F32, floor: F32, at: Int, least: F32, chosen: Int)
 }
 
 // What a search of one group is given.
-spec data Job { batch: Batch, group: List<Gains>, floors: List<Row> }
+spec data Job { batch: Batch, group: List<Gains>, floors: List<Row>, ahead: DaysAhead }
 
 spec fn key_of(floor: F32, position: Int) -> u32 {
   opaque
@@ -46,7 +46,14 @@ spec fn accounts_for(lowest: [Keys; tile], k: Int, key: u32) -> Bool {
 }
 
 // Lane k's best is still `start`, or it's a better result that a candidate really has.
-spec fn Best.is_real(self, k: Int, start: F32, batch: Batch, group: [Gains]) -> Bool {
+spec fn Best.is_real(
+  self,
+  k: Int,
+  start: F32,
+  batch: Batch,
+  group: [Gains],
+  ahead: DaysAhead,
+) -> Bool {
   opaque
 
   require 0 <= k < width
@@ -56,7 +63,7 @@ spec fn Best.is_real(self, k: Int, start: F32, batch: Batch, group: [Gains]) -> 
     and at < group.size
     and if error < start {
       identical(error, error_of(batch, k, group[at]))
-        and identical(@tomorrow[k], tomorrow_of(batch, k, group[at]))
+        and identical(@units[k], units_of(batch, k, group[at], ahead))
     } else {
       error == start and at == 0
     }
@@ -146,7 +153,8 @@ proof fn one_round(
     0 < job.group.size,
     job.group.size == job.floors.size <= group_size,
     are_floors(job.floors)
-  require was.is_real(k, start, job.batch, job.group), now.is_real(k, start, job.batch, job.group)
+  require was.is_real(k, start, job.batch, job.group, job.ahead),
+    now.is_real(k, start, job.batch, job.group, job.ahead)
   require was.has_lost_none(k, old_keys, from, job), was.position[k] <= from
   require limit == limit_of(was.squared_error[k]),
     selects(old_keys, keys, keys.size, k, from, limit, next)
@@ -213,7 +221,7 @@ spec fn Fit.takes(self, was: Fit, best: Best, k: Int, before: F32, first: Int) -
   if best.squared_error[k] == before { return identical(self, was) }
   @candidate == first + best.position[k]
     and identical(@squared_error, best.squared_error[k])
-    and identical(@tomorrow, best.tomorrow[k])
+    and identical(@units, best.units[k])
     and @scored_days == was.scored_days
 }
 
@@ -227,6 +235,7 @@ proof fn one_more_group(
   candidates: [Gains],
   group: [Gains],
   floors: [Row],
+  ahead: DaysAhead,
 ) {
   require 0 <= k < width,
     0 <= first,
@@ -237,11 +246,11 @@ proof fn one_more_group(
       and identical(floors[at], floor_of(batch, candidates, first + at))
   }
 
-  require was.is_best(batch, k, candidates, first), was.candidate <= first
-  require best.is_real(k, was.squared_error, batch, group)
-  require every at in 0..group.size { best.settles(k, at, Job { batch, group, floors }) }
+  require was.is_best(batch, k, candidates, first, ahead), was.candidate <= first
+  require best.is_real(k, was.squared_error, batch, group, ahead)
+  require every at in 0..group.size { best.settles(k, at, Job { batch, group, floors, ahead }) }
   require now.takes(was, best, k, was.squared_error, first)
-  claim now.is_best(batch, k, candidates, first + group.size)
+  claim now.is_best(batch, k, candidates, first + group.size, ahead)
 
   prove every at in 0..first + group.size {
     is_settled(
