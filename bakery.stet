@@ -218,7 +218,13 @@ pub fn forecast_all(
 
 // Returns an order or a flag for each product, in the same order. The need is the forecast plus a
 // margin, which is the one of its recent misses that would have given the product its cover.
-pub fn order_all(products: [Product], candidates: [Settings] = default_grid) -> List<OrderOutcome> {
+// The orders are for tomorrow unless `ahead` says otherwise, but the misses are always those of
+// forecasting one day ahead, so further out they may give less cover.
+pub fn order_all(
+  products: [Product],
+  candidates: [Settings] = default_grid,
+  ahead: DaysAhead = horizon.tomorrow,
+) -> List<OrderOutcome> {
   require not candidates.is_empty()
   tested claim same as plain.order_all
   claim terminates
@@ -227,7 +233,7 @@ pub fn order_all(products: [Product], candidates: [Settings] = default_grid) -> 
   // Each answer has just the forecast or the flag that `forecast_all` gives.
   spec histories = products.map(product => product.history)
   claim every at, answer in result {
-    identical(model.carried_by(answer), forecast_all(histories, candidates)[at])
+    identical(model.carried_by(answer), forecast_all(histories, candidates, ahead)[at])
   }
 
   // Nobody is told to bake more trays than they can, or one that the need doesn't call for. Short
@@ -252,30 +258,31 @@ pub fn order_all(products: [Product], candidates: [Settings] = default_grid) -> 
   // The need and the trays are those that the plain version gives for that forecast.
   claim every at, product in products {
     if result[at] is :ordered(order) {
-      model.is_order_for(product, order)
-        and identical(order, plain.order_for(product, order.forecast))
+      model.is_order_for(product, order, ahead)
+        and identical(order, plain.order_for(product, order.forecast, ahead))
     }
   }
 
   // So if a product's floors hold, its whole answer is what the plain version gives it alone.
   claim every at, product in products {
     if candidates.size <= 24 or floors_hold(histories, at, candidates) {
-      identical(result[at], plain.order(product, candidates))
+      identical(result[at], plain.order(product, candidates, ahead))
     }
   }
 
-  forecasts = forecast_all(parallel.map(products, product => copy product.history), candidates)
-  parallel.filled_by(products.size, at => order_outcome(products[at], forecasts[at]))
+  forecasts =
+    forecast_all(parallel.map(products, product => copy product.history), candidates, ahead)
+  parallel.filled_by(products.size, at => order_outcome(products[at], forecasts[at], ahead))
 }
 
-fn order_outcome(product: Product, answer: Outcome) -> OrderOutcome {
+fn order_outcome(product: Product, answer: Outcome, ahead: DaysAhead) -> OrderOutcome {
   proved require answer is not :fitted(_)
     or sales.scored_among_first(product.history, product.history.size) > 0
   claim identical(model.carried_by(result), answer)
-  claim if result is :ordered(order) { model.is_order_for(product, order) }
+  claim if result is :ordered(order) { model.is_order_for(product, order, ahead) }
 
   match answer {
-    :fitted(forecast) => :ordered(trays.order_for(product, forecast))
+    :fitted(forecast) => :ordered(trays.order_for(product, forecast, ahead))
     :too_short(days) => :too_short(days)
     :unseen_weekday => :unseen_weekday
     :stale(days) => :stale(days)

@@ -136,30 +136,30 @@ pub spec fn has_best_settings(
   }
 }
 
-// The misses on the scored ones of a history's first days, oldest first.
-pub spec fn misses(history: [Day], shares: Gains, count: Int, only_like_tomorrow: Bool) -> [F32] {
+// The misses on the scored ones of a history's first days, oldest first, and on just one weekday if
+// it's given.
+pub spec fn misses(history: [Day], shares: Gains, count: Int, only: Int?) -> [F32] {
   require 0 <= count <= history.size
   decreases count
   claim result.size <= count
 
   if count == 0 { return [] }
   last = count - 1
-  (earlier, before) =
-    (misses(history, shares, last, only_like_tomorrow), after(history, shares, last))
-  if only_like_tomorrow and last % 7 != history.size % 7 { return earlier }
+  (earlier, before) = (misses(history, shares, last, only), after(history, shares, last))
+  if only is some(weekday) and last % 7 != weekday { return earlier }
   units = counts_as(history, last) else return earlier
   season = before.seasons[last % 7] else return earlier
   earlier + [(F32(units) - season) - (before.level + before.trend)]
 }
 
 // The misses that a margin is chosen among.
-pub spec fn recent_misses(history: [Day], shares: Gains) -> [F32] {
+pub spec fn recent_misses(history: [Day], shares: Gains, ahead: DaysAhead) -> [F32] {
   opaque
 
   claim result.size <= 52
 
-  own = misses(history, shares, history.size, true)
-  pool = if own.size >= 13 { own } else { misses(history, shares, history.size, false) }
+  own = misses(history, shares, history.size, asked_day(history, ahead) % 7)
+  pool = if own.size >= 13 { own } else { misses(history, shares, history.size, none) }
   pool[max(0, pool.size - 52)..]
 }
 
@@ -172,8 +172,8 @@ pub spec fn margin(taken: [F32], cover: Int) -> F32 {
 }
 
 // The order's need and trays are the right ones for its forecast.
-pub spec fn is_order_for(product: Product, answer: Order) -> Bool {
-  taken = recent_misses(product.history, gains(answer.forecast.settings))
+pub spec fn is_order_for(product: Product, answer: Order, ahead: DaysAhead) -> Bool {
+  taken = recent_misses(product.history, gains(answer.forecast.settings), ahead)
   if taken.size == 0 { return false }
   wanted = answer.forecast.units + margin(taken, product.cover)
   most = most_sold_among_first(product.history, product.history.size)

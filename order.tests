@@ -1,8 +1,9 @@
 import random
 import ./bakery
 import ./bench/made_up
+import ./horizon { DaysAhead, tomorrow }
 import ./plain
-import ./samples { days, weeks_beginning }
+import ./samples { croissants, days, weeks_beginning }
 import ./smoothing { Settings, default_grid }
 
 const one_week = days("80 62 x 40 38 44 55")
@@ -13,20 +14,33 @@ const unmoving = Settings { level: 0.0, trend: 0.0, season: 0.0 }
 const last_step = Settings { level: 1.0, trend: 1.0, season: 0.0 }
 
 // The products' answers, which the plain version has to give too.
-fn answers(products: [Product], candidates: [Settings] = default_grid) -> List<OrderOutcome> {
-  all = bakery.order_all(products, candidates)
-  expect all == plain.order_all(products, candidates)
+fn answers(
+  products: [Product],
+  candidates: [Settings] = default_grid,
+  ahead: DaysAhead = tomorrow,
+) -> List<OrderOutcome> {
+  all = bakery.order_all(products, candidates, ahead)
+  expect all == plain.order_all(products, candidates, ahead)
   all
 }
 
-fn ordered(product: Product, candidates: [Settings] = default_grid) -> Order {
-  answer = answers([product], candidates)[0]
+fn ordered(
+  product: Product,
+  candidates: [Settings] = default_grid,
+  ahead: DaysAhead = tomorrow,
+) -> Order {
+  answer = answers([product], candidates, ahead)[0]
   :ordered(order) = answer else panic("expected an order, but got {answer}")
   order
 }
 
-fn needs(history: [Day], covers: [Int], settings: Settings = unmoving) -> List<Int> {
-  covers.map(cover => Int(ordered(Product(history, cover, 1), [settings]).need))
+fn needs(
+  history: [Day],
+  covers: [Int],
+  settings: Settings = unmoving,
+  ahead: DaysAhead = tomorrow,
+) -> List<Int> {
+  covers.map(cover => Int(ordered(Product(history, cover, 1), [settings], ahead).need))
 }
 
 test "numbers that are out of range are refused" {
@@ -129,7 +143,41 @@ test "a flagged product gets its flag and no order" {
   expect answers([]).is_empty()
 }
 
-test "each product gets the plain version's order, with the forecasting call's answer" (seed: u32) {
+test "an order is for tomorrow unless it says otherwise" {
+  products = [Product(croissants, 90, 24)]
+  expect bakery.order_all(products) == answers(products, ahead: DaysAhead(1))
+}
+
+test "an order for a later day follows the trend" {
+  (count, units, need, trays) = each((2, "169.13", 192, 8), (4, "113.66", 137, 6))
+  order = ordered(Product(croissants, 90, 24), ahead: DaysAhead(count))
+  expect order.forecast.units.to_fixed(2) == units and order.need == need and order.trays == trays
+  expect order.forecast.typical_error.to_fixed(2) == "8.12"
+  expect order.forecast.settings == Settings { level: 0.5, trend: 0.2, season: 0.5 }
+}
+
+test "the margin goes by the misses of the weekday asked about" {
+  history = List.filled_by(14 * 7, at => Day.sold(if at % 7 == 2 { u32(100 + at / 7) } else { 20 }))
+  expect ordered(Product(history, 50, 1), [unmoving], DaysAhead(3)).forecast.units == 100.0
+  expect needs(history, [1, 50, 80], ahead: DaysAhead(3)) == [101, 107, 112]
+  expect needs(history, [1, 50, 80], ahead: DaysAhead(1)) == [20, 20, 20]
+
+  // The same weekday is 7 days ahead once it's today's.
+  expect needs(history + days("20 20 x"), [1, 50, 80], ahead: DaysAhead(7)) == [101, 107, 112]
+}
+
+test "a later weekday that sells out is ordered at what it counts as" {
+  history = days("80 62! x 40 38 44 55").repeat(3)
+  products = [Product(history, 90, 12), Product(history, 90, 12, 5)]
+  (at, trays) = each((0, 6), (1, 5))
+  order = ordered(products[at], ahead: DaysAhead(2))
+  expect order.forecast.units == 69.0 and order.need == 69 and order.trays == trays
+}
+
+test "each product gets the plain version's order, with the forecasting call's answer" (
+  seed: u32,
+  ahead: DaysAhead,
+) {
   var rng = random.new(seed)
   products = List.filled_by(rng.below(20), _ => {
     var history = made_up.history(edit rng, rng.below(if rng.chance(0.1) { 450 } else { 120 }))
@@ -138,8 +186,8 @@ test "each product gets the plain version's order, with the forecasting call's a
   })
 
   candidates = [default_grid[rng.below(default_grid.size)], last_step]
-  forecasts = bakery.forecast_all(products.map(product => product.history), candidates)
-  for at, answer in answers(products, candidates) {
+  forecasts = bakery.forecast_all(products.map(product => product.history), candidates, ahead)
+  for at, answer in answers(products, candidates, ahead) {
     if answer is :ordered(order) {
       expect forecasts[at] == :fitted(order.forecast)
     } else {
@@ -152,10 +200,11 @@ test "more cover never gets fewer trays, whatever the sales" (
   a: List<Day>,
   b: List<Day>,
   tray: u8,
+  ahead: DaysAhead,
 ) {
   covers = [1, 10, 33, 50, 51, 80, 98, 99]
   products = covers.map(cover => Product(a + b + a + b, cover, 1 + Int(tray)))
-  trays = answers(products, [default_grid[100]]).map(answer => {
+  trays = answers(products, [default_grid[100]], ahead).map(answer => {
     if answer is :ordered(order) { Int(order.trays) } else { -1 }
   })
 

@@ -8,7 +8,7 @@ import ./history {
   Day, Weekday, asked_day, most_among_first, most_sold_among_first, scored_among_first,
   was_last_open, was_open_before,
 }
-import ./horizon { DaysAhead, tomorrow }
+import ./horizon { DaysAhead }
 import ./model as right
 import ./order as orders { Order, OrderOutcome, Product }
 import ./outcome { Forecast, Outcome }
@@ -201,27 +201,28 @@ pub fn forecast_all(
 }
 
 // The misses that a margin is chosen among, oldest first.
-fn recent_misses(history: [Day], settings: Settings) -> List<F32> {
-  claim identical(result, right.recent_misses(history, gains(settings)))
+fn recent_misses(history: [Day], settings: Settings, ahead: DaysAhead) -> List<F32> {
+  claim identical(result, right.recent_misses(history, gains(settings), ahead))
 
-  var model = Model {}, all = List<F32>(), like_tomorrow = List<F32>()
+  weekday = (history.size - 1 + ahead.count) % 7
+  var model = Model {}, all = List<F32>(), same_weekday = List<F32>()
   for at, amount in demands(history) {
     invariant identical(model.state(), right.after(history, gains(settings), at))
     invariant model.scored_days <= at
-    invariant identical(all, right.misses(history, gains(settings), at, false))
-    invariant identical(like_tomorrow, right.misses(history, gains(settings), at, true))
+    invariant identical(all, right.misses(history, gains(settings), at, none))
+    invariant identical(same_weekday, right.misses(history, gains(settings), at, weekday))
 
     units = amount else continue
     if model.season[at % 7] is some(season) {
       miss = (F32(units) - season) - (model.level + model.trend)
       all.push(miss)
-      if at % 7 == history.size % 7 { like_tomorrow.push(miss) }
+      if at % 7 == weekday { same_weekday.push(miss) }
     }
 
     model.observe(at % 7, F32(units), settings)
   }
 
-  if like_tomorrow.size >= 13 { like_tomorrow.last_items(52) } else { all.last_items(52) }
+  if same_weekday.size >= 13 { same_weekday.last_items(52) } else { all.last_items(52) }
 }
 
 fn most_units(history: [Day]) -> u32 {
@@ -236,12 +237,12 @@ fn most_units(history: [Day]) -> u32 {
 }
 
 // The order for a product that has this forecast.
-pub fn order_for(product: Product, fit: Forecast) -> Order {
+pub fn order_for(product: Product, fit: Forecast, ahead: DaysAhead) -> Order {
   proved require scored_among_first(product.history, product.history.size) > 0
-  claim identical(result.forecast, fit) and right.is_order_for(product, result)
+  claim identical(result.forecast, fit) and right.is_order_for(product, result, ahead)
 
   proof right.scored_days_have_misses(product.history, gains(fit.settings), product.history.size)
-  misses = recent_misses(product.history, fit.settings).sorted()
+  misses = recent_misses(product.history, fit.settings, ahead).sorted()
   rank = min((product.cover * (misses.size + 1) + 99) / 100, misses.size)
   wanted = (fit.units + misses[rank - 1]).round()
   need = wanted.to_int_clamped(0, 3 * Int(most_units(product.history)))
@@ -252,11 +253,11 @@ pub fn order_for(product: Product, fit: Forecast) -> Order {
   Order { forecast: fit, need, trays }
 }
 
-pub fn order(product: Product, candidates: [Settings]) -> OrderOutcome {
+pub fn order(product: Product, candidates: [Settings], ahead: DaysAhead) -> OrderOutcome {
   require not candidates.is_empty()
 
-  match forecast(product.history, candidates, tomorrow) {
-    :fitted(fit) => :ordered(order_for(product, fit))
+  match forecast(product.history, candidates, ahead) {
+    :fitted(fit) => :ordered(order_for(product, fit, ahead))
     :too_short(days) => :too_short(days)
     :unseen_weekday => :unseen_weekday
     :stale(days) => :stale(days)
@@ -264,8 +265,12 @@ pub fn order(product: Product, candidates: [Settings]) -> OrderOutcome {
   }
 }
 
-pub fn order_all(products: [Product], candidates: [Settings]) -> List<OrderOutcome> {
+pub fn order_all(
+  products: [Product],
+  candidates: [Settings],
+  ahead: DaysAhead,
+) -> List<OrderOutcome> {
   require not candidates.is_empty()
 
-  products.map(product => order(product, candidates))
+  products.map(product => order(product, candidates, ahead))
 }

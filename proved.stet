@@ -15,6 +15,7 @@ pub proof fn more_cover_never_bakes_less(
   changed: [Product],
   candidates: [Settings],
   at: Size,
+  ahead: DaysAhead,
 ) {
   require not candidates.is_empty(), at < products.size, changed.size == products.size
   require every i, product in products { changed[i].history == product.history }
@@ -24,15 +25,17 @@ pub proof fn more_cover_never_bakes_less(
 
   require now.cover >= was.cover, now.tray_size == was.tray_size, now.max_trays == was.max_trays
 
-  spec before = bakery.order_all(products, candidates)[at]
-  spec after = bakery.order_all(changed, candidates)[at]
+  spec before = bakery.order_all(products, candidates, ahead)[at]
+  spec after = bakery.order_all(changed, candidates, ahead)[at]
   claim if before is :ordered(less) {
     after is :ordered(more) and more.need >= less.need and more.trays >= less.trays
   }
 
   prove products.map(product => product.history) == changed.map(product => product.history)
   prove identical(model.carried_by(before), model.carried_by(after))
-  if before is :ordered(less) and after is :ordered(more) { order_grows(was, now, less, more) }
+  if before is :ordered(less) and after is :ordered(more) {
+    order_grows(was, now, less, more, ahead)
+  }
 }
 
 // Each day that the product was on sale counts as its weekday's usual amount.

@@ -1,6 +1,7 @@
 // Turns a product's forecast into trays, with a margin from the misses that its settings made.
 import ./demand { closed }
 import ./history { Day, most_sold, scored_among_first, week }
+import ./horizon { DaysAhead }
 import ./model
 import ./order { Count, Cover, Order, Product }
 import ./outcome { Forecast }
@@ -12,17 +13,17 @@ const max_misses = 52
 // A weekday with fewer misses than this goes by those of all weekdays.
 const min_weekday_misses = 13
 
-// The forecast has to be the product's own.
-pub fn order_for(product: Product, forecast: Forecast) -> Order {
+// The forecast has to be the product's own, for the same days ahead.
+pub fn order_for(product: Product, forecast: Forecast, ahead: DaysAhead) -> Order {
   proved require scored_among_first(product.history, product.history.size) > 0
-  claim identical(result.forecast, forecast) and model.is_order_for(product, result)
+  claim identical(result.forecast, forecast) and model.is_order_for(product, result, ahead)
 
   proof model.scored_days_have_misses(
     product.history,
     gains(forecast.settings),
     product.history.size,
   )
-  misses = recent_misses(product.history, gains(forecast.settings))
+  misses = recent_misses(product.history, gains(forecast.settings), ahead)
   wanted = forecast.units + margin(misses, product.cover)
   need = wanted.round().to_int_clamped(0, 3 * Int(most_sold(product.history)))
   Order { forecast, need, trays: trays_for(product, need) }
@@ -30,18 +31,19 @@ pub fn order_for(product: Product, forecast: Forecast) -> Order {
 
 // Runs the chosen settings once more, since the search only keeps the sum of their squared misses.
 // To give the misses that were scored, it has to do the same float operations as `lanes.smooth`.
-fn recent_misses(history: [Day], shares: Gains) -> List<F32> {
-  claim identical(result, model.recent_misses(history, shares))
+fn recent_misses(history: [Day], shares: Gains, ahead: DaysAhead) -> List<F32> {
+  claim identical(result, model.recent_misses(history, shares, ahead))
 
+  asked_weekday = ahead.day_after(history.size) % week
   var level: F32 = 0.0, trend: F32 = 0.0, seasons: [F32?; week] = [none; week]
-  var all = List<F32>(), like_tomorrow = List<F32>()
+  var all = List<F32>(), same_weekday = List<F32>()
   for at, units in demand.of_days(history) {
     spec state = model.after(history, shares, at)
 
     invariant identical(level, state.level) and identical(trend, state.trend)
     invariant identical(seasons, state.seasons)
-    invariant identical(all, model.misses(history, shares, at, false))
-    invariant identical(like_tomorrow, model.misses(history, shares, at, true))
+    invariant identical(all, model.misses(history, shares, at, none))
+    invariant identical(same_weekday, model.misses(history, shares, at, asked_weekday))
 
     if units == closed { continue }
     (sales, weekday) = (F32(u32(units)), at % week)
@@ -56,10 +58,10 @@ fn recent_misses(history: [Day], shares: Gains) -> List<F32> {
     trend += shares.trend * miss
     seasons[weekday] = season + shares.season * miss
     all.push(miss)
-    if weekday == history.size % week { like_tomorrow.push(miss) }
+    if weekday == asked_weekday { same_weekday.push(miss) }
   }
 
-  pool = if like_tomorrow.size >= min_weekday_misses { like_tomorrow } else { all }
+  pool = if same_weekday.size >= min_weekday_misses { same_weekday } else { all }
   pool.last_items(max_misses)
 }
 

@@ -30,7 +30,7 @@ fn compare_orders(title: Str, products: [bakery.Product]) -> Bool {
   start = Clock.monotonic()
   outcomes = bakery.order_all(products)
   middle = Clock.monotonic()
-  expected = plain.order_all(products, bakery.default_grid)
+  expected = plain.order_all(products, bakery.default_grid, tomorrow)
   end = Clock.monotonic()
 
   ordered = outcomes.count(outcome => outcome is :ordered(_))

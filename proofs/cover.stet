@@ -2,14 +2,12 @@
 part of proved
 
 // A miss that wasn't finite would have left the error so, and couldn't be ranked.
-proof fn misses_are_finite(history: [Day], shares: Gains, count: Int, only_like_tomorrow: Bool) {
+proof fn misses_are_finite(history: [Day], shares: Gains, count: Int, only: Int?) {
   require 0 <= count <= history.size, model.after(history, shares, count).squared_error.is_finite()
   decreases count
-  claim every miss in model.misses(history, shares, count, only_like_tomorrow) { miss.is_finite() }
+  claim every miss in model.misses(history, shares, count, only) { miss.is_finite() }
 
-  if count > 0 {
-    misses_are_finite(history, shares, count - 1, only_like_tomorrow)
-  }
+  if count > 0 { misses_are_finite(history, shares, count - 1, only) }
 }
 
 proof fn margin_grows(taken: [F32], less: Int, more: Int) {
@@ -43,10 +41,10 @@ proof fn need_grows(units: F32, less: F32, more: F32, most: u32) {
   clamping_keeps_order(low, high, 3 * Int(most))
 }
 
-proof fn order_grows(was: Product, now: Product, less: Order, more: Order) {
+proof fn order_grows(was: Product, now: Product, less: Order, more: Order, ahead: DaysAhead) {
   require now.history == was.history, identical(less.forecast, more.forecast)
   require now.cover >= was.cover, now.tray_size == was.tray_size, now.max_trays == was.max_trays
-  require model.is_order_for(was, less), model.is_order_for(now, more)
+  require model.is_order_for(was, less, ahead), model.is_order_for(now, more, ahead)
 
   spec history = was.history
   spec shares = gains(less.forecast.settings)
@@ -55,11 +53,11 @@ proof fn order_grows(was: Product, now: Product, less: Order, more: Order) {
 
   claim more.need >= less.need and more.trays >= less.trays
 
-  spec taken = model.recent_misses(history, shares)
+  spec taken = model.recent_misses(history, shares, ahead)
 
-  // The misses are either tomorrow's weekday's or those of all weekdays.
-  misses_are_finite(history, shares, history.size, true)
-  misses_are_finite(history, shares, history.size, false)
+  // The misses are either those of the weekday asked about or those of all weekdays.
+  misses_are_finite(history, shares, history.size, asked_day(history, ahead) % 7)
+  misses_are_finite(history, shares, history.size, none)
   margin_grows(taken, was.cover, now.cover)
   need_grows(
     less.forecast.units,

@@ -116,7 +116,7 @@ pub proof fn has_one_answer(
 pub proof fn scored_days_have_misses(history: [Day], shares: Gains, count: Int) {
   require 0 <= count <= history.size
   decreases count
-  claim misses(history, shares, count, false).size == scored_among_first(history, count)
+  claim misses(history, shares, count, none).size == scored_among_first(history, count)
 
   if count == 0 { return }
   scored_days_have_misses(history, shares, count - 1)
