@@ -3,7 +3,7 @@
 // Usage: bench [PRODUCTS DAYS]
 import random
 import ../bakery
-import ../horizon { tomorrow }
+import ../horizon { DaysAhead, tomorrow }
 import ../plain
 import ./chain
 import ./made_up
@@ -13,11 +13,12 @@ fn compare(
   title: Str,
   histories: [List<bakery.Day>],
   candidates: [bakery.Settings] = bakery.default_grid,
+  ahead: DaysAhead = tomorrow,
 ) -> Bool {
   start = Clock.monotonic()
-  outcomes = bakery.forecast_all(histories, candidates)
+  outcomes = bakery.forecast_all(histories, candidates, ahead)
   middle = Clock.monotonic()
-  expected = plain.forecast_all(histories, candidates, tomorrow)
+  expected = plain.forecast_all(histories, candidates, ahead)
   end = Clock.monotonic()
 
   fitted = outcomes.count(outcome => outcome is :fitted(_))
@@ -26,11 +27,11 @@ fn compare(
   are_same(outcomes, expected)
 }
 
-fn compare_orders(title: Str, products: [bakery.Product]) -> Bool {
+fn compare_orders(title: Str, products: [bakery.Product], ahead: DaysAhead = tomorrow) -> Bool {
   start = Clock.monotonic()
-  outcomes = bakery.order_all(products)
+  outcomes = bakery.order_all(products, ahead: ahead)
   middle = Clock.monotonic()
-  expected = plain.order_all(products, bakery.default_grid, tomorrow)
+  expected = plain.order_all(products, bakery.default_grid, ahead)
   end = Clock.monotonic()
 
   ordered = outcomes.count(outcome => outcome is :ordered(_))
@@ -100,5 +101,8 @@ fn main() -> u8 {
     and compare("standing orders, wide grid", standing, wide)
     and compare_orders("a shop's orders", sold_out_shop)
     and compare_orders("odd sales' orders", odd_products)
+    and compare("full histories, 7 days ahead", full, ahead: DaysAhead(7))
+    and compare("odd sales, 2 days ahead", odd, ahead: DaysAhead(2))
+    and compare_orders("a shop's orders, 4 days ahead", sold_out_shop, DaysAhead(4))
   if agree { 0 } else { 1 }
 }

@@ -3,6 +3,7 @@
 # AVX-512, on 2,000 products, 730 days and 300 settings, and checks each answer and the time.
 # It also checks the answers for 100 products with a caller's own 729 settings, and the orders
 # for a shop that often sells out. A chain has 300 of those, which have to take under a minute.
+# Some of the forecasts and orders are checked again for a later day.
 set -e
 
 work=$(mktemp -d)
@@ -14,6 +15,9 @@ for flag in "" --no-avx512; do
   cat "$work/report"
 
   ms=$(sed -n 's/^full histories: \([0-9]*\) ms,.* of 2000 fitted$/\1/p' "$work/report")
+  test "$ms" -lt 5000
+
+  ms=$(sed -n 's/^full histories, 7 days ahead: \([0-9]*\) ms,.* of 2000 fitted$/\1/p' "$work/report")
   test "$ms" -lt 5000
 done
 
