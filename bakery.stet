@@ -292,7 +292,7 @@ fn order_outcome(product: Product, answer: Outcome, ahead: DaysAhead) -> OrderOu
 
 // No floor of this product's is above the error that it stands for, in any batch that these
 // histories could make. FLOORS.md argues that this is always so, but it isn't proved.
-spec fn floors_hold(histories: [List<Day>], product: Int, candidates: [Settings]) -> Bool {
+internal spec fn floors_hold(histories: [List<Day>], product: Int, candidates: [Settings]) -> Bool {
   opaque
 
   require 0 <= product < histories.size

@@ -233,6 +233,17 @@ test "each day ahead gets its own weekday's usual amount" {
   expect forecast.units == F32(units) and forecast.typical_error == 0.0
 }
 
+test "any weekly pattern is continued to any day ahead, whichever weekday today is" (
+  usual: [u32; 7],
+  extra: u8,
+  ahead: DaysAhead,
+) {
+  size = 14 + Int(extra) % 14
+  history = List.filled_by(size, at => Day.sold(usual[at % 7]))
+  forecast = fitted(ahead_by(ahead.count, history, [halves]))
+  expect forecast.units == F32(usual[(size - 1 + ahead.count) % 7])
+}
+
 test "it's the weekday asked about that has to have been seen" {
   expect ahead_by(3, three_weeks) == :unseen_weekday
 

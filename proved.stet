@@ -38,6 +38,25 @@ pub proof fn more_cover_never_bakes_less(
   }
 }
 
+// A product's forecasts for different days have the same settings and the same typical error. Like
+// the choice of settings itself, that's proved for a long list only if its floors hold.
+pub proof fn every_day_has_the_same_fit(
+  histories: [List<Day>],
+  candidates: [Settings],
+  at: Size,
+  one: DaysAhead,
+  other: DaysAhead,
+) {
+  require not candidates.is_empty(), at < histories.size
+  require candidates.size <= 24 or bakery.floors_hold(histories, at, candidates)
+
+  spec first = bakery.forecast_all(histories, candidates, one)[at]
+  spec second = bakery.forecast_all(histories, candidates, other)[at]
+  claim if first is :fitted(a) and second is :fitted(b) {
+    identical(a.settings, b.settings) and identical(a.typical_error, b.typical_error)
+  }
+}
+
 // Each day that the product was on sale counts as its weekday's usual amount.
 spec fn follows(history: [Day], usual: [u32; 7]) -> Bool {
   every at in 0..history.size {

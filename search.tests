@@ -58,6 +58,21 @@ test "nor for a chain's shop, with the default settings" {
   expect_plain_outcomes(chain.shop(edit rng, 6), default_grid, DaysAhead(each(1, 7)))
 }
 
+test "every day ahead gets the same settings and typical error" (seed: u32) {
+  var rng = random.new(seed)
+  histories = [made_up.history(edit rng, 14 + rng.below(40)), made_up.odd_history(edit rng, 40)]
+  candidates = many_candidates(edit rng)
+  week = List.filled_by(7, at => bakery.forecast_all(histories, candidates, DaysAhead(at + 1)))
+  for product in 0..histories.size {
+    fits = week.filter_map(outcomes => {
+      :fitted(forecast) = outcomes[product] else return none
+      (forecast.settings, forecast.typical_error)
+    })
+
+    expect fits.all(fit => fit == fits[0])
+  }
+}
+
 test "when all the candidates tie, the first wins" {
   steady = days("5 5 5 5 5 9 9  5 5 5 5 5 9 9")
   last_day_differs = days("5 5 5 5 5 9 9  5 5 5 5 5 9 30")
