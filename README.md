@@ -1,8 +1,8 @@
 # bakery
-A Stet package that forecasts tomorrow's demand for each of a bakery's products, by Holt-Winters
-smoothing with a weekly season. Of 300 smoothing settings, it finds those that best fit each
-product's past sales, and returns them with their forecast and typical error. It can also say how many
-trays to bake.
+A Stet package that forecasts the demand for each of a bakery's products, tomorrow or up to a week
+ahead, by Holt-Winters smoothing with a weekly season. Of 300 smoothing settings, it finds those that
+best fit each product's past sales, and returns them with their forecast and typical error. It can also
+say how many trays to bake.
 
 ## Using it
 Add this folder to your project with `stet add DIR shop/bakery`, and then:
@@ -71,10 +71,46 @@ range. A flagged product gets the flag that `forecast_all` gives it. Any other g
   fit, so you can see that you'll be short.
 
 The margin is one of the chosen settings' past misses, so it may be negative. It goes by the latest 52
-on tomorrow's weekday, or of all weekdays if tomorrow's has fewer than 13. Of those n misses it's the
-k-th smallest, where k is cover × (n + 1) / 100, rounded up, and n at most.
+on the weekday asked about, or of all weekdays if that one has fewer than 13. Of those n misses it's
+the k-th smallest, where k is cover × (n + 1) / 100, rounded up, and n at most.
 
 demo/main.stet prints a small shop's trays: `stet build demo/main.stet -o tmp/demo && tmp/demo`.
+
+## Up to a week ahead
+Both calls are for tomorrow, unless you pass `ahead`, which holds for the whole call. Histories still
+end today.
+
+```stet
+import shop/bakery { Day, DaysAhead, Product }
+
+fn main() {
+  week: List<Day> = [:sold(80), :sold(62), :closed, :sold(40), :sold(38), :sold(44), :sold(55)]
+  sourdough = Product(week + week + week, cover: 90, tray_size: 12)
+
+  // It's from 1, for tomorrow, to 7.
+  ahead = DaysAhead(2) catch problem {
+    Console.print("refused: {problem}")
+    return
+  }
+
+  for outcome in bakery.order_all([sourdough], ahead: ahead) {
+    match outcome {
+      :ordered(order) => Console.print("start {order.trays} trays, for a need of {order.need}")
+      else => Console.print("no order: {outcome}")
+    }
+  }
+}
+```
+```text
+start 6 trays, for a need of 62
+```
+
+`DaysAhead(n)` fails with `InvalidDaysAhead { count: n }` for any other number, so the calls themselves
+never fail. There are two limits:
+- **The days in between are assumed open.** The trend takes a step for each, even if you're usually
+  closed on some of them.
+- **The misses are for one day ahead.** The settings, the typical error and the margin all go by them.
+  So further out, the typical error may be too low, and you may get less cover than you ask for.
 
 ## What sales can't tell it
 - **A sold-out day's demand is only an estimate.** Nobody counted the customers who left with nothing,
@@ -86,10 +122,12 @@ demo/main.stet prints a small shop's trays: `stet build demo/main.stet -o tmp/de
   row look like a new level. After two years of 20 a day, two days of 500 give 543 ± 18.
 
 ## How it forecasts
-- **The model** is additive: level + trend + the weekday's season. It's computed in F32. A forecast
-  below zero is given as 0, and none is rounded to whole units.
-- **Closed days** teach it nothing. The weekdays move on, and the level and the trend wait. Use
-  `:closed` for any day when the product wasn't on offer, and `:sold(0)` when nobody bought it.
+- **The model** is additive: level + days ahead × trend + the season of the weekday asked about. It's
+  computed in F32, which multiplies, adds the level and then adds the season. A forecast below zero is
+  given as 0, and none is rounded to whole units.
+- **Closed days** in a history teach it nothing. The weekdays move on, and the level and the trend
+  wait. Use `:closed` for any day when the product wasn't on offer, and `:sold(0)` when nobody
+  bought it.
 - **A sold-out day,** `:sold_out(units)`, counts as the larger of two numbers. One is its units plus
   their square root, rounded down, and 4,294,967,295 at most. The other is the middle one of what the
   days 7, 14 and 21 days earlier count as, skipping any that's closed or before the history: the lower
@@ -105,8 +143,8 @@ demo/main.stet prints a small shop's trays: `stet build demo/main.stet -o tmp/de
 | Flag, in the order they're checked | When |
 |-|-|
 | `:too_short(days)` | Fewer than 7 days can be scored, and `days` is the shortfall in scored days, so it stays at 7 through the first week. A daily product needs 14 days, and one that's only sold on Saturdays needs 8 Saturdays. |
-| `:unseen_weekday` | The product has never been on sale on tomorrow's weekday. |
-| `:stale(days)` | It was last on sale on tomorrow's weekday `days` before tomorrow, and that's more than 91, so 98, 105 and so on. `:sold(0)` counts as on sale, and other weekdays don't count. Once that weekday has been open again, the whole history is used, old sales included. |
+| `:unseen_weekday` | The product has never been on sale on the weekday asked about. |
+| `:stale(days)` | It was last on sale on that weekday `days` before the day asked about, and that's more than 91, so 98, 105 and so on. `:sold(0)` counts as on sale, and other weekdays don't count. Once that weekday has been open again, the whole history is used, old sales included. |
 | `:unstable` | The best fit is wild: its units or its typical error is more than three times the most that the product really sold on any day, worked out in F32. A worse fit never takes its place. Or else the errors overflowed with every setting. |
 
 ## Speed
@@ -144,7 +182,8 @@ To measure it yourself: `stet build bench/nightly.stet -o tmp/nightly && tmp/nig
 `tmp/nightly orders`. bench/main.stet times other sales, beside the plain version.
 
 ## What's proved
-For every call of `forecast_all` with at least one setting, with or without sold-out days:
+For every call of `forecast_all` with at least one setting, for any days ahead, with or without
+sold-out days:
 - It ends without a panic, unless memory runs out, and there's one outcome for each history.
 - A forecast's settings are from the list. Its units and its typical error are exactly what the
   plain version (plain.stet) gives that product alone with those settings, whatever shares its batch.
@@ -155,30 +194,32 @@ For every call of `forecast_all` with at least one setting, with or without sold
   `days` are right. A product with 14 open days is never too short.
 - Any other product is `:unstable` if every setting overflows. Short of that, it gets a forecast
   unless some setting in the list gives a wild fit. That it's the best fit needs the condition below.
-- There's no forecast for a weekday on which the product hasn't been on sale in the last 91 days.
+- There's no forecast for a day if the product wasn't on sale on its weekday in the 91 days before it.
 - A product that sells the same amounts each week is never unstable, and any forecast for it is
-  exactly its usual amount for tomorrow's weekday, however its closed days fall (proved.stet).
+  exactly its usual amount for the weekday asked about, however its closed days fall (proved.stet).
   Amounts above 16,777,216 are rounded to F32 first, and a sold-out day's amount is what it counts as.
 
-For every call of `order_all` with at least one setting:
+For every call of `order_all` with at least one setting, for any days ahead:
 - It ends without a panic, unless memory runs out, and there's one answer for each product.
 - Each answer has exactly the forecast or the flag that `forecast_all` gives for the same list of
-  histories.
+  histories and the same days ahead.
 - The trays are never more than `max_trays`, and one tray fewer wouldn't hold the need. Unless they're
   at `max_trays`, they hold all of it.
 - The need is from 0 to three times the most really sold in a day.
 - The need and the trays are exactly what "Orders" says for that forecast, and what the plain version
   makes of it.
-- In two calls with the same histories and settings, a product with more cover, and the same tray size
-  and `max_trays`, never gets a smaller need or fewer trays (proved.stet).
+- In two calls with the same histories, settings and days ahead, a product with more cover, and the
+  same tray size and `max_trays`, never gets a smaller need or fewer trays (proved.stet).
 
-`Product(…)` fails exactly when a number is out of range, and otherwise keeps what it's given.
+`Product(…)` and `DaysAhead(…)` fail exactly when a number is out of range, and otherwise keep what
+they're given.
 
 **The choice of settings is proved on one condition:** that none of the product's floors is above
 the error that it stands for, in any batch that it could be put in. If so, no settings in the list fit
 better, a tie goes to the first, `:unstable` is given exactly when the table says, and the whole
-outcome or order is the plain version's. Up to 24 settings have no floors, so they need no condition.
-For a longer list, such as the default one, the condition is only argued by hand and tested. A floor
+outcome or order is the plain version's. A product's forecasts for different days ahead then have the
+same settings and typical error too (proved.stet). Up to 24 settings have no floors, so they need no
+condition. For a longer list, such as the default one, it's only argued by hand and tested. A floor
 that was too high couldn't break the rules above. But it could give a product the wrong one of a tie,
 or a fit that's worse by any amount, and make its settings depend on what shares its batch. That fit
 would then be the one that's judged wild or not, so the product could get a forecast in place of
@@ -197,11 +238,13 @@ To read a file without its proofs, run `stet doc FILE --code`.
 - Each product gets the plain version's outcome and order with more than 24 settings. That's tested on
   generated batches, and by test/full_size.sh on the built vector code at full size, with and without
   AVX-512.
+- With more than 24 settings, every day ahead gets the same settings and typical error.
+- A call without `ahead` is for 1 day ahead.
 - The plain version agrees with the textbook's equations in F64, on sales with no closed days.
 - For sales that vary, closing before the first sale or for whole weeks changes nothing, unless it
-  makes tomorrow's weekday stale.
-- A cover is about what you get. That's only tried at 80, on made-up demand that's steady, by baking
-  each order for half a year.
+  makes tomorrow's weekday stale. That's only tried for tomorrow.
+- A cover is about what you get. That's only tried at 80 and for tomorrow, on made-up demand that's
+  steady, by baking each order for half a year.
 - `grid` and `default_grid` have every combination, in order.
 - The speed. test/full_size.sh checks the time, and floors.tests that the floors rule out most
   settings.
