@@ -182,52 +182,53 @@ To measure it yourself: `stet build bench/nightly.stet -o tmp/nightly && tmp/nig
 `tmp/nightly orders`. bench/main.stet times other sales, beside the plain version.
 
 ## What's proved
-For every call of `forecast_all` with at least one setting, for any days ahead, with or without
-sold-out days:
-- It ends without a panic, unless memory runs out, and there's one outcome for each history.
-- A forecast's settings are from the list. Its units and its typical error are exactly what the
-  plain version (plain.stet) gives that product alone with those settings, whatever shares its batch.
-  That includes the whole count of scored days, which the typical error is divided by.
-- Neither the units nor the typical error is ever negative, infinite or NaN.
-- Neither is more than three times the most that the product really sold in a day, worked out in F32.
+These rules hold for any days ahead and any list of settings that isn't empty, with or without sold-out
+days. The *plain version* (plain.stet) takes one product at a time, and tries every setting.
+
+**Both calls**
+- They end without a panic, unless memory runs out, and give one answer for each product.
+- `Product(…)` and `DaysAhead(…)` fail exactly when a number is out of range, and otherwise keep what
+  they're given.
+
+**Forecasts**
+- A forecast's settings are from the list. For those settings, its units and its typical error are
+  exactly the plain version's, whatever else is in the call.
+- Neither number is ever negative, infinite or NaN, or more than three times the most that the product
+  really sold in a day, worked out in F32.
 - `:too_short`, `:unseen_weekday` and `:stale` are given exactly when the table above says, and their
   `days` are right. A product with 14 open days is never too short.
-- Any other product is `:unstable` if every setting overflows. Short of that, it gets a forecast
-  unless some setting in the list gives a wild fit. That it's the best fit needs the condition below.
 - There's no forecast for a day if the product wasn't on sale on its weekday in the 91 days before it.
-- A product that sells the same amounts each week is never unstable, and any forecast for it is
-  exactly its usual amount for the weekday asked about, however its closed days fall (proved.stet).
-  Amounts above 16,777,216 are rounded to F32 first, and a sold-out day's amount is what it counts as.
+- A product with none of those three flags gets a forecast or `:unstable`. It's always `:unstable` if
+  every setting overflows, and otherwise only if some setting in the list gives a wild fit.
+- A product that sells the same amounts each week is never `:unstable`. Any forecast for it is exactly
+  its usual amount for the weekday asked about, however its closed days fall. Amounts above 16,777,216
+  are rounded to F32. A sold-out day goes by what it counts as, so selling out at the usual 80 counts as
+  88, which isn't the same amount.
 
-For every call of `order_all` with at least one setting, for any days ahead:
-- It ends without a panic, unless memory runs out, and there's one answer for each product.
-- Each answer has exactly the forecast or the flag that `forecast_all` gives for the same list of
-  histories and the same days ahead.
+**Orders**
+- Each answer has exactly the forecast or the flag that `forecast_all` gives for the same histories,
+  settings and days ahead.
+- For that forecast, the need and the trays are exactly what "Orders" says, and the plain version's.
+- The need is from 0 to three times the most really sold in a day.
 - The trays are never more than `max_trays`, and one tray fewer wouldn't hold the need. Unless they're
   at `max_trays`, they hold all of it.
-- The need is from 0 to three times the most really sold in a day.
-- The need and the trays are exactly what "Orders" says for that forecast, and what the plain version
-  makes of it.
-- In two calls with the same histories, settings and days ahead, a product with more cover, and the
-  same tray size and `max_trays`, never gets a smaller need or fewer trays (proved.stet).
+- Raising a product's cover, and changing nothing else, never gets it a smaller need or fewer trays.
 
-`Product(…)` and `DaysAhead(…)` fail exactly when a number is out of range, and otherwise keep what
-they're given.
+**The choice of settings: proved for up to 24 settings, but not for the default 300**
+- No settings in the list fit better than the chosen ones, and a tie goes to the first.
+- `:unstable` is given exactly when the table says.
+- A product's whole answer is what the plain version gives it alone.
+- Its forecasts for different days ahead have the same settings and the same typical error.
 
-**The choice of settings is proved on one condition:** that none of the product's floors is above
-the error that it stands for, in any batch that it could be put in. If so, no settings in the list fit
-better, a tie goes to the first, `:unstable` is given exactly when the table says, and the whole
-outcome or order is the plain version's. A product's forecasts for different days ahead then have the
-same settings and typical error too (proved.stet). Up to 24 settings have no floors, so they need no
-condition. For a longer list, such as the default one, it's only argued by hand and tested. A floor
-that was too high couldn't break the rules above. But it could give a product the wrong one of a tie,
-or a fit that's worse by any amount, and make its settings depend on what shares its batch. That fit
-would then be the one that's judged wild or not, so the product could get a forecast in place of
-`:unstable`, or the reverse.
+With more than 24 settings, the search skips those whose *floor*, a lower bound on their error, rules
+them out. These four rules are then proved only if no floor is too high, which is argued by hand and
+tested. If one were too high, a product could get the wrong one of a tie, or a fit that's worse by any
+amount. Its answer could also depend on the other products, or be `:unstable` when it shouldn't, or the
+reverse. The other rules above would still hold.
 
 The proofs take Stet's own library and its parallel loops on trust. The claims are at the top of
-`forecast_all` and `order_all`. demand.stet says what a day counts as, model.stet says what the right
-answer is, layout.stet says where a batch keeps each day, and the lemmas are in proofs/.
+`forecast_all` and `order_all`, and in proved.stet. demand.stet says what a day counts as, model.stet
+says what the right answer is, layout.stet says where a batch keeps each day, and the lemmas are in proofs/.
 To read a file without its proofs, run `stet doc FILE --code`.
 
 ## What's only tested
@@ -241,10 +242,11 @@ To read a file without its proofs, run `stet doc FILE --code`.
 - With more than 24 settings, every day ahead gets the same settings and typical error.
 - A call without `ahead` is for 1 day ahead.
 - The plain version agrees with the textbook's equations in F64, on sales with no closed days.
-- For sales that vary, closing before the first sale or for whole weeks changes nothing, unless it
-  makes tomorrow's weekday stale. That's only tried for tomorrow.
-- A cover is about what you get. That's only tried at 80 and for tomorrow, on made-up demand that's
-  steady, by baking each order for half a year.
+- For sales that vary and never sell out, closing before the first sale or for whole weeks changes
+  nothing, unless it makes tomorrow's weekday stale. That's only tried for tomorrow. With sold-out days,
+  closed weeks can change a forecast a lot, since such a day only goes by the three weeks before it.
+- A cover is about what you get. That's only tried at 80, for tomorrow and with one fixed setting, on
+  made-up demand that's steady, by baking each order for half a year.
 - `grid` and `default_grid` have every combination, in order.
 - The speed. test/full_size.sh checks the time, and floors.tests that the floors rule out most
   settings.
