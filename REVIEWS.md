@@ -44,3 +44,62 @@ Each of these follows the rules as you gave them, and comes with no flag.
 ### Not covered
 That a floor is never too high is still only argued and tested, as you chose. I didn't check FLOORS.md's
 argument line by line.
+
+## 2027-01-07, a second review, at 50e29a8
+I found one bug, which stops a program that orders from being shipped. I found no wrong forecast or order.
+
+### Bug: a program that calls `order_all` can't be released
+- **Input.** In an empty project, run `stet add DIR shop/bakery`, and save README.md's program under
+  "Orders" as src/main.stet. Then run `stet check --fix`, `stet accept` and `stet release`. This was with
+  stet 20270105-b000e3838.
+- **The right answer** is a release in out/. SPEC.md asks for a package that ordering programs import,
+  this is README.md's own program, and a release is how a Stet program ships. It has no claims of its own.
+- **What it did.** After about two minutes it exits with 1, and builds nothing:
+
+      The release wasn't built.
+      release: FAILED: 4 claims aren't proved (deps/shop.bakery/bakery.stet:279,
+      deps/shop.bakery/proofs/bakery.stet:136, deps/shop.bakery/proofs/bakery.stet:142 and 1 more).
+
+  The fourth is proofs/model.stet:68.
+- **How far it goes.** The program under "Up to a week ahead" fails the same way, and so does one in a
+  project from `stet new DIR tool`. It already failed at 2b5f787, before days ahead were added. Programs
+  that only call `forecast_all` are released, with or without `ahead`.
+- **What doesn't help:** `--thorough`, `--fresh`, `--no-tests`, running `stet prove deps` first, or copying
+  proofs/found/ into the program. `stet build` works, and prints the right order, but isn't for shipping.
+- **Nothing here shows it.** In this folder, `stet prove --thorough`, `stet release` and a release of the
+  demo all pass. So does `stet prove deps` in the failing program. I didn't work out whether the package
+  or the toolchain is at fault.
+
+### What else I tried
+- FLOORS.md, read against floors.stet and probes.stet. I worked through the sum for r and the telescoping
+  sums, and they're right. I saw no gap in the allowances for rounding, but didn't derive their constants.
+- Floors where bench/hunt.stet doesn't go: 420,000 histories in batches of mixed lengths, up to 65,540
+  days, with spikes, steps, waves and late weekdays. For a quarter of them, the hunt also changed closures
+  and sell-outs. The closest floor was 0.99995 of its error.
+- 187,000 products with 25 to 700 settings that nearly tie, with and without AVX-512. Each got the plain
+  version's answer.
+- 60 shops' orders, called from a parallel loop, from tasks and one product at a time, were all the same.
+- The nightly run has the same answers as at 2b5f787, in about the same time and memory.
+- Fifteen kinds of sales, such as standing orders and dead lines. The slowest 2,000 took 0.3 s on one core.
+- A caller can't get around `Product(…)` or `DaysAhead(…)` to pass a number that's out of range.
+- Baking each order for two years, with the default settings, at covers from 10 to 99. In the second year,
+  steady demand of 10 to 500 a day never got more than a point less cover than was asked for.
+
+### For the owner to decide
+These add to the six above. Each follows the rules as they stand, and comes with no flag. The settings are
+the default ones, and trays hold 12.
+
+7. **Should a margin shrink when sales do?** It goes by misses up to a year old, whatever sold then. Take a
+   year that goes 160, 180, 200, 220, 240, over and over, and then 26 weeks that sell 0 every day. The
+   forecast is 0, but at cover 90 the need is 41, which is 4 trays. After 52 such weeks it's still 1 tray.
+   With 26 weeks of 20 instead, the need is 60.
+8. **Should one big day set a weekday's orders for a year?** From cover 97 up, the margin is the largest
+   miss. Take a year of 100, a Christmas Eve of 600, and then 100 again. That weekday needs 606 at cover 97
+   when it comes 27 weeks later, and 602 a year later. At cover 96, it needs 106 and 100.
+9. **Is less cover acceptable on a new product's busiest day?** For its first 14 weeks, the margin goes by
+   all weekdays. With made-up demand of about 200 on Saturdays and 40 on other days, a cover of 90 was
+   enough on 74% of the Saturdays in weeks 3 to 13 with trays of 1, or 80% with trays of 12. For the rest of
+   the year it was 92%, with trays of 1. README.md's warning about short histories doesn't cover this.
+10. **Should a new product's first week count for so much?** It sets the seasons. An opening day of 200
+    and then 13 days of 40 give 189.33 ± 60.54, and a need of 193 at cover 90. A steady rise of 10, 12 and so
+    on to 36 gives 24.22 ± 5.31, where the next is 38.
