@@ -28,4 +28,33 @@ awk -v work="$work" '
 ' README.md
 
 test -f "$work/example3.stet"
-for program in "$work"/example*.stet; do ship "$(basename "$program" .stet)"; done
+
+# A release only looks at the code that a program reaches, so this one reaches all of it. Its numbers
+# depend on its arguments, so that no proof can lean on them.
+cat > "$work/every_call.stet" <<'END'
+import shop/bakery { Day, DaysAhead, Product, Weight }
+
+fn main() {
+  one = 1 + Env.args().size
+  history = List.filled(14 * one, Day.sold(30))
+  weight = Weight.of(1.0 / F32(one)) else return
+  settings = bakery.grid([weight], [weight], [weight]) + bakery.default_grid
+  ahead = DaysAhead(7 * one)
+  product = Product(history, cover: 90 * one, tray_size: 12 * one, max_trays: 5 * one)
+
+  for outcome in bakery.forecast_all([history], settings, ahead) {
+    if outcome is :fitted(forecast) { Console.print("{forecast.units}") }
+  }
+
+  for outcome in bakery.order_all([product], settings, ahead) {
+    if outcome is :ordered(order) { Console.print("{order.trays}") }
+  }
+}
+END
+printf '30\n3\n' > "$work/every_call.text"
+
+for name in $(sed -n 's/^pub fn \([a-z_]*\).*/\1/p' bakery.stet); do
+  grep -q "bakery\.$name(" "$work/every_call.stet" || { echo "no call of $name is released"; exit 1; }
+done
+
+for program in "$work"/*.stet; do ship "$(basename "$program" .stet)"; done
