@@ -37,6 +37,8 @@ None.
     error.
 18. If my product sells the same amounts each week, any forecast is exactly its usual amount for the
     weekday that I asked about.
+19. A program that makes any of the package's calls can be released, with nothing extra for me to write
+    or copy.
 
 ## Other rules
 - Misses are scored before a negative forecast is raised to 0, so a dying product's typical error
