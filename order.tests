@@ -115,6 +115,42 @@ test "that limit is exact, where F32 would round it" {
   expect needs(history, [99], last_step) == [3 * Int(units)]
 }
 
+// A year of about 200 a day.
+const busy_year = List.filled_by(364, at => Day.sold(u32(160 + 20 * (at % 5))))
+
+fn sold_for(count: Size, units: u32) -> List<Day> { List.filled(count, Day.sold(units)) }
+
+test "a product that nobody has bought for 91 days isn't baked" {
+  (count, need, trays) = each((182, 0, 0), (91, 0, 0), (90, 44, 4))
+  order = ordered(Product(busy_year + sold_for(count, 0), 90, 12))
+  expect order.need == need and order.trays == trays
+  if count == 182 {
+    expect order.forecast.units.to_fixed(2) == "0.00"
+    expect order.forecast.typical_error.to_fixed(2) == "31.37"
+  }
+}
+
+test "old misses can't take a need past twice the recent sales" {
+  slower = ordered(Product(busy_year + sold_for(182, 20), 90, 12))
+  expect slower.forecast.units.to_fixed(2) == "19.11" and slower.need == 40 and slower.trays == 4
+
+  spiked = ordered(Product(sold_for(364, 100) + days("600") + sold_for(188, 100), 97, 12))
+  expect spiked.forecast.units.to_fixed(2) == "105.80" and spiked.need == 200 and spiked.trays == 17
+}
+
+test "nor can what sold-out days count as, so a need may be below its forecast" {
+  history = sold_for(56, 20) + sold_for(14, 200) + List.filled(364, Day.sold_out(20))
+  order = ordered(Product(history, 90, 12))
+  expect order.forecast.units.to_fixed(2) == "200.69" and order.need == 40 and order.trays == 4
+}
+
+test "the 91 days are counted back from the day asked about" {
+  (count, need) = each((1, 100), (6, 100), (7, 20))
+  product = Product(sold_for(14, 100) + sold_for(85, 10), 99, 12)
+  order = ordered(product, [unmoving], DaysAhead(count))
+  expect order.forecast.units == 100.0 and order.need == need
+}
+
 test "a need below zero is 0, which takes no trays" {
   order = ordered(Product(days("5 50 50 50 50 50 50  5 0 50 50 50 50 50"), 1, 12), [unmoving])
   expect order.need == 0 and order.trays == 0
