@@ -255,6 +255,19 @@ pub fn order_all(
     }
   }
 
+  // A need is never more than twice what was really sold in a day, in the 91 days before the day
+  // asked about. So nothing is baked of a product that nobody bought in that time.
+  claim every at, product in products {
+    if result[at] is :ordered(order) {
+      asked = product.history.size - 1 + ahead.count
+      any day in max(0, asked - 91)..product.history.size {
+        product.history[day] is :sold(units) | :sold_out(units)
+          and order.need <= 2 * Int(units)
+          and (units > 0 or order.trays == 0)
+      }
+    }
+  }
+
   // The need and the trays are those that the plain version gives for that forecast.
   claim every at, product in products {
     if result[at] is :ordered(order) {

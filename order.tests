@@ -151,6 +151,25 @@ test "the 91 days are counted back from the day asked about" {
   expect order.forecast.units == 100.0 and order.need == need
 }
 
+test "however sales rise, fall, sell out or stop, a need is within twice the recent ones" (
+  seed: u32,
+  ahead: DaysAhead,
+) {
+  var rng = random.new(seed), history = List<Day>()
+  for _ in 0..3 {
+    (count, usual) = (rng.below(110), rng.below(6).pow(4))
+    var stretch = List.filled_by(count, _ => Day.sold(u32(usual + rng.below(usual + 1))))
+    if rng.chance(0.3) { made_up.sell_out(edit rng, edit stretch, 1.0) }
+    history += stretch + List.filled(rng.below(10), Day.closed)
+  }
+
+  product = made_up.product(edit rng, history)
+  :ordered(order) = answers([product], [default_grid[rng.below(300)]], ahead)[0] else return
+  expect history.last_items(92 - ahead.count).any(day => {
+    day is :sold(units) | :sold_out(units) and order.need <= 2 * Int(units)
+  })
+}
+
 test "a need below zero is 0, which takes no trays" {
   order = ordered(Product(days("5 50 50 50 50 50 50  5 0 50 50 50 50 50"), 1, 12), [unmoving])
   expect order.need == 0 and order.trays == 0
