@@ -25,8 +25,8 @@ None.
 11. Asking for more cover never gets me fewer trays.
 12. My order carries exactly the forecast or flag that the forecasting call gives. Its need and its
     trays are the plain version's.
-13. My need is from 0 to exactly three times the most that I've really sold in a day, and isn't cut
-    to fit my most trays.
+13. My need is from 0 to exactly twice the most that I really sold in a day, in the 91 days before the
+    day that I ask about, and isn't cut to fit my most trays.
 14. Every rule here also holds with sold-out days. Such a day is an open day, and except in rules 8
     and 13, it's treated as one that sold what it counts as.
 15. Every rule here holds for any day from 1 to 7 days ahead. Any other number of days is refused,
@@ -45,6 +45,8 @@ None.
   can be a little high.
 - Rule 8's limit is applied after a negative forecast is raised to 0, so a fit that's far below zero
   is only flagged if its typical error is over the limit.
+- Closed days count toward rule 13's 91, so after a long closure, the need's limit goes by just the
+  days since reopening.
 - Ties are exact ties of the F32 sum of squared errors, with no tolerance.
 - A cover, a tray size or a most trays that's out of range is refused when the product is made, so it
   can't cost the other products their orders. If several are wrong, the first in that order is named.

@@ -66,13 +66,18 @@ bake 8 trays, for a need of 88
 range. A flagged product gets the flag that `forecast_all` gives it. Any other gets an order:
 - **`forecast`** is the one that `forecast_all` gives.
 - **`need`** is the forecast's units plus a margin, added in F32 and rounded to a whole unit, a half
-  going up. It's kept from 0 to exactly three times the most really sold in a day.
+  going up. It's kept from 0 to exactly twice the most really sold on any of the 91 days before the
+  day asked about, so it can be below the forecast. A sold-out day goes by its units there.
 - **`trays`** is the fewest that hold the need, or `max_trays` if that's fewer. The need isn't cut to
   fit, so you can see that you'll be short.
 
 The margin is one of the chosen settings' past misses, so it may be negative. It goes by the latest 52
 on the weekday asked about, or of all weekdays if that one has fewer than 13. Of those n misses it's
 the k-th smallest, where k is cover × (n + 1) / 100, rounded up, and n at most.
+
+**Within the need's limit, old misses can still make it too high for up to a year,** as after sales have
+fallen. From cover 97 up the margin is the largest miss, so one big day is enough: a single 600 among
+sales of 100 still gives its weekday a need of 200 half a year later.
 
 demo/main.stet prints a small shop's trays: `stet build demo/main.stet -o tmp/demo && tmp/demo`.
 
@@ -131,8 +136,8 @@ never fail. There are two limits:
 - **A sold-out day,** `:sold_out(units)`, counts as the larger of two numbers. One is its units plus
   their square root, rounded down, and 4,294,967,295 at most. The other is the middle one of what the
   days 7, 14 and 21 days earlier count as, skipping any that's closed or before the history: the lower
-  of two, or 0 with none. It's then treated as a day that sold that amount, except that the limit of
-  three times the largest sales goes by the units really sold.
+  of two, or 0 with none. It's then treated as a day that sold that amount, except that the limits on
+  a forecast and on a need go by the units really sold.
 - **Starting values.** The trend starts at 0. The first open day of each weekday sets that weekday's
   season, and isn't scored.
 - **The best fit** has the least squared error when it forecasts each of the other open days from the
@@ -209,7 +214,8 @@ days. The *plain version* (plain.stet) takes one product at a time, and tries ev
 - Each answer has exactly the forecast or the flag that `forecast_all` gives for the same histories,
   settings and days ahead.
 - For that forecast, the need and the trays are exactly what "Orders" says, and the plain version's.
-- The need is from 0 to three times the most really sold in a day.
+- The need is from 0 to twice the most really sold in a day, in the 91 days before the day asked about.
+  So a product that nobody bought in that time gets no trays.
 - The trays are never more than `max_trays`, and one tray fewer wouldn't hold the need. Unless they're
   at `max_trays`, they hold all of it.
 - Raising a product's cover, and changing nothing else, never gets it a smaller need or fewer trays.

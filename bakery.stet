@@ -217,7 +217,8 @@ pub fn forecast_all(
 }
 
 // Returns an order or a flag for each product, in the same order. The need is the forecast plus a
-// margin, which is the one of its recent misses that would have given the product its cover.
+// margin, which is the one of its recent misses that would have given the product its cover. It's
+// at most twice the largest real sales in the 91 days before the day asked about.
 // The orders are for tomorrow unless `ahead` says otherwise, but the misses are always those of
 // forecasting one day ahead, so further out they may give less cover.
 pub fn order_all(
@@ -243,15 +244,6 @@ pub fn order_all(
       (if product.max_trays is some(limit) { order.trays <= limit })
         and (order.trays - 1) * product.tray_size < order.need
         and (order.need <= order.trays * product.tray_size or product.max_trays == order.trays)
-    }
-  }
-
-  // A need is never more than three times what was really sold in a day.
-  claim every at, product in products {
-    if result[at] is :ordered(order) {
-      any day in product.history {
-        day is :sold(units) | :sold_out(units) and order.need <= 3 * Int(units)
-      }
     }
   }
 

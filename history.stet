@@ -8,8 +8,7 @@ pub type Weekday = Int where 0 <= it < week
 // The fewest days that settings may be judged on.
 pub const min_scored_days = 7
 
-// A weekday's sales are out of date once the latest are more than this many days before the day
-// asked about.
+// Sales are out of date once they're more than this many days before the day asked about.
 pub const max_age = 91
 
 // One calendar day of one product. A history is a list of these, oldest first and with no day left
@@ -84,25 +83,27 @@ pub spec fn most_among_first(history: [Day], count: Int) -> F32 {
   }
 }
 
-// The same without F32's rounding.
-pub spec fn most_sold_among_first(history: [Day], count: Int) -> u32 {
-  require 0 <= count <= history.size
-  decreases count
-  claim result == 0 or any at in 0..count {
+// The most really sold on any of the days in first..end, without F32's rounding.
+pub spec fn most_sold_between(history: [Day], first: Int, end: Int) -> u32 {
+  require 0 <= first <= end <= history.size
+  decreases end
+  claim result == 0 or any at in first..end {
     history[at] is :sold(units) | :sold_out(units) and units == result
   }
 
-  if count == 0 { return 0 }
-  before = most_sold_among_first(history, count - 1)
-  if history[count - 1] is :sold(units) | :sold_out(units) { max(before, units) } else { before }
+  if end == first { return 0 }
+  before = most_sold_between(history, first, end - 1)
+  if history[end - 1] is :sold(units) | :sold_out(units) { max(before, units) } else { before }
 }
 
-pub fn most_sold(history: [Day]) -> u32 {
-  claim result == most_sold_among_first(history, history.size)
+// The most really sold on any of the `max_age` days before the day asked about.
+pub fn most_sold_lately(history: [Day], ahead: DaysAhead) -> u32 {
+  claim result == most_sold_between(history, max(0, asked_day(history, ahead) - 91), history.size)
 
+  first = max(0, ahead.day_after(history.size) - max_age)
   var most: u32 = 0
-  for day in history {
-    if day is :sold(units) | :sold_out(units) { most = max(most, units) }
+  for at in first..history.size {
+    if history[at] is :sold(units) | :sold_out(units) { most = max(most, units) }
   }
 
   most

@@ -4,7 +4,7 @@ part proofs/model
 
 import ./demand { counts_as }
 import ./history {
-  Day, asked_day, most_among_first, most_sold_among_first, scored_among_first, was_last_open,
+  Day, asked_day, most_among_first, most_sold_between, scored_among_first, was_last_open,
   was_open_before, was_open_lately,
 }
 import ./horizon { DaysAhead }
@@ -171,14 +171,18 @@ pub spec fn margin(taken: [F32], cover: Int) -> F32 {
   taken.sorted()[min((cover * (taken.size + 1)).ceil_div(100), taken.size) - 1]
 }
 
+// Twice the most really sold in a day, in the 91 days before the day asked about.
+pub spec fn need_limit(history: [Day], ahead: DaysAhead) -> Int {
+  2 * Int(most_sold_between(history, max(0, asked_day(history, ahead) - 91), history.size))
+}
+
 // The order's need and trays are the right ones for its forecast.
 pub spec fn is_order_for(product: Product, answer: Order, ahead: DaysAhead) -> Bool {
   taken = recent_misses(product.history, gains(answer.forecast.settings), ahead)
   if taken.size == 0 { return false }
   wanted = answer.forecast.units + margin(taken, product.cover)
-  most = most_sold_among_first(product.history, product.history.size)
   enough = answer.need.ceil_div(product.tray_size)
-  answer.need == wanted.round().to_int_clamped(0, 3 * Int(most))
+  answer.need == wanted.round().to_int_clamped(0, need_limit(product.history, ahead))
     and answer.trays == min(enough, product.max_trays else enough)
 }
 

@@ -52,7 +52,8 @@ pub fn Product.new(
 pub data Order {
   forecast: Forecast,
 
-  // The units that give the product its cover. The trays hold fewer if they're at their limit.
+  // The units that give the product its cover, up to twice its largest recent sales. The trays hold
+  // fewer if they're at their limit.
   need: Count,
 
   trays: Count,

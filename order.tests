@@ -97,22 +97,22 @@ test "a sold-out day's miss goes by what it counts as" {
   expect needs(List.filled(13, Day.sold(50)) + days("50!"), [99]) == [57]
 }
 
-test "the need stops at three times the most that was really sold" {
+test "the need stops at twice the most that was really sold" {
   history = days("10 0 0 0 0 0 0  10 0 0 0 0 0 10")
   order = ordered(Product(history, 99, 1), [last_step])
-  expect order.forecast.units == 30.0 and order.need == 30
+  expect order.forecast.units == 30.0 and order.need == 20
 
   sold_out = history[..13] + days("10!")
   expect answers([Product(sold_out, 99, 1)], [last_step]) == [:unstable]
 
   // The forecast is 26 and the margin 13.
-  expect needs(List.filled(13, Day.sold(0)) + days("10!"), [99], last_step) == [30]
+  expect needs(List.filled(13, Day.sold(0)) + days("10!"), [99], last_step) == [20]
 }
 
 test "that limit is exact, where F32 would round it" {
   units: u32 = each(16_777_219, 4_294_967_295)
   history = List.filled(13, Day.sold(0)) + [Day.sold(units)]
-  expect needs(history, [99], last_step) == [3 * Int(units)]
+  expect needs(history, [99], last_step) == [2 * Int(units)]
 }
 
 // A year of about 200 a day.

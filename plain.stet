@@ -5,8 +5,8 @@
 // as well as model.stet.
 import ./demand { counts_as }
 import ./history {
-  Day, Weekday, asked_day, most_among_first, most_sold_among_first, scored_among_first,
-  was_last_open, was_open_before,
+  Day, Weekday, asked_day, most_among_first, most_sold_between, scored_among_first, was_last_open,
+  was_open_before,
 }
 import ./horizon { DaysAhead }
 import ./model as right
@@ -225,15 +225,18 @@ fn recent_misses(history: [Day], settings: Settings, ahead: DaysAhead) -> List<F
   if same_weekday.size >= 13 { same_weekday.last_items(52) } else { all.last_items(52) }
 }
 
-fn most_units(history: [Day]) -> u32 {
-  claim result == most_sold_among_first(history, history.size)
+fn need_limit(history: [Day], ahead: DaysAhead) -> Int {
+  claim result == right.need_limit(history, ahead)
 
+  asked = history.size - 1 + ahead.count
   var most: u32 = 0
-  for day in history {
-    if day is :sold(units) | :sold_out(units) and units > most { most = units }
+  for at, day in history {
+    invariant most == most_sold_between(history, min(at, max(0, asked - 91)), at)
+
+    if asked - at <= 91 and day is :sold(units) | :sold_out(units) and units > most { most = units }
   }
 
-  most
+  2 * Int(most)
 }
 
 // The order for a product that has this forecast.
@@ -245,7 +248,7 @@ pub fn order_for(product: Product, fit: Forecast, ahead: DaysAhead) -> Order {
   misses = recent_misses(product.history, fit.settings, ahead).sorted()
   rank = min((product.cover * (misses.size + 1) + 99) / 100, misses.size)
   wanted = (fit.units + misses[rank - 1]).round()
-  need = wanted.to_int_clamped(0, 3 * Int(most_units(product.history)))
+  need = wanted.to_int_clamped(0, need_limit(product.history, ahead))
 
   var trays = need / product.tray_size
   if need % product.tray_size > 0 { trays += 1 }

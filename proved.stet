@@ -3,7 +3,7 @@ part proofs/cover
 
 import ./bakery { Day, DaysAhead, Order, Product, Settings }
 import ./demand { counts_as }
-import ./history { asked_day, most_among_first, most_sold_among_first, scored_among_first }
+import ./history { asked_day, most_among_first, scored_among_first }
 import ./model
 import ./plain
 import ./smoothing { Gains, gains }

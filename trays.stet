@@ -1,6 +1,6 @@
 // Turns a product's forecast into trays, with a margin from the misses that its settings made.
 import ./demand { closed }
-import ./history { Day, most_sold, scored_among_first, week }
+import ./history { Day, most_sold_lately, scored_among_first, week }
 import ./horizon { DaysAhead }
 import ./model
 import ./order { Count, Cover, Order, Product }
@@ -25,7 +25,7 @@ pub fn order_for(product: Product, forecast: Forecast, ahead: DaysAhead) -> Orde
   )
   misses = recent_misses(product.history, gains(forecast.settings), ahead)
   wanted = forecast.units + margin(misses, product.cover)
-  need = wanted.round().to_int_clamped(0, 3 * Int(most_sold(product.history)))
+  need = wanted.round().to_int_clamped(0, 2 * Int(most_sold_lately(product.history, ahead)))
   Order { forecast, need, trays: trays_for(product, need) }
 }
 

@@ -30,15 +30,15 @@ proof fn clamping_keeps_order(less: F32, more: F32, limit: Size) {
   claim less.to_int_clamped(0, limit) <= more.to_int_clamped(0, limit)
 }
 
-proof fn need_grows(units: F32, less: F32, more: F32, most: u32) {
+proof fn need_grows(units: F32, less: F32, more: F32, limit: Size) {
   require units.is_finite(), less <= more
 
   spec low = (units + less).round()
   spec high = (units + more).round()
-  claim low.to_int_clamped(0, 3 * Int(most)) <= high.to_int_clamped(0, 3 * Int(most))
+  claim low.to_int_clamped(0, limit) <= high.to_int_clamped(0, limit)
 
   rounding_keeps_order(units + less, units + more)
-  clamping_keeps_order(low, high, 3 * Int(most))
+  clamping_keeps_order(low, high, limit)
 }
 
 proof fn order_grows(was: Product, now: Product, less: Order, more: Order, ahead: DaysAhead) {
@@ -63,6 +63,6 @@ proof fn order_grows(was: Product, now: Product, less: Order, more: Order, ahead
     less.forecast.units,
     model.margin(taken, was.cover),
     model.margin(taken, now.cover),
-    most_sold_among_first(history, history.size),
+    model.need_limit(history, ahead),
   )
 }
