@@ -267,6 +267,15 @@ test "that includes a day when the shop is usually closed" {
   expect fitted(answer).settings == Settings { level: 0.5, trend: 0.2, season: 0.5 }
 }
 
+test "a day in between takes no step unless the product was on sale a week before it" {
+  rising = List.filled(7, Day.sold(50)) + days("52 54 56 58 60 62 64")
+  expect fitted(ahead_by(7, rising + closed_for(7), [last_step])).units == 66.0
+
+  (count, units) = each((1, 76), (2, 78), (3, 78), (4, 80), (5, 80), (6, 82), (7, 84))
+  answer = ahead_by(count, rising + days("66 x 61! x 70 72 74"), [last_step])
+  expect rounded(answer) == "{units}.00 ± 0.58"
+}
+
 test "a weekday's age is counted back from the day asked about" {
   without_second = days("80 x x 40 38 44 55")
   expect rounded(ahead_by(2, three_weeks + without_second.repeat(12))) == "62.00 ± 0.00"

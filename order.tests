@@ -211,6 +211,19 @@ test "an order for a later day follows the trend" {
   expect order.forecast.settings == Settings { level: 0.5, trend: 0.2, season: 0.5 }
 }
 
+test "a Saturday loaf gets the same order however early it's asked for" {
+  count = each(1..=7)
+  weeks = List.filled_by(20 * 7, at => if at % 7 == 0 {
+    Day.sold(u32(120 - at / 7 * 5))
+  } else {
+    Day.closed
+  })
+
+  order = ordered(Product(weeks[..weeks.size + 1 - count], 90, 12), ahead: DaysAhead(count))
+  expect order.forecast.units.to_fixed(2) == "20.09" and order.need == 20 and order.trays == 2
+  expect order.forecast.typical_error.to_fixed(2) == "2.05"
+}
+
 test "the margin goes by the misses of the weekday asked about" {
   history = List.filled_by(14 * 7, at => Day.sold(if at % 7 == 2 { u32(100 + at / 7) } else { 20 }))
   expect ordered(Product(history, 50, 1), [unmoving], DaysAhead(3)).forecast.units == 100.0
