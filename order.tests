@@ -224,6 +224,28 @@ test "a Saturday loaf gets the same order however early it's asked for" {
   expect order.forecast.typical_error.to_fixed(2) == "2.05"
 }
 
+test "waiting through a product's usual closed days doesn't change its order" (
+  seed: u32,
+  ahead: DaysAhead,
+) {
+  var rng = random.new(seed)
+  var history = made_up.history(edit rng, 70 + rng.below(50))
+  made_up.sell_out(edit rng, edit history, 0.2)
+
+  // It's never on sale on the weekdays that it waits through, and half the time on just one.
+  (wait, is_weekly) = (rng.below(ahead.count), rng.chance(0.5))
+  for at in 0..history.size {
+    count = (at - history.size).floor_mod(7) + 1
+    if count <= wait or (is_weekly and count != ahead.count) { history[at] = :closed }
+  }
+
+  early = made_up.product(edit rng, history)
+  var late = copy early
+  late.history += List.filled(wait, Day.closed)
+  expect bakery.order_all([early], ahead: ahead)
+    == bakery.order_all([late], ahead: DaysAhead(ahead.count - wait))
+}
+
 test "the margin goes by the misses of the weekday asked about" {
   history = List.filled_by(14 * 7, at => Day.sold(if at % 7 == 2 { u32(100 + at / 7) } else { 20 }))
   expect ordered(Product(history, 50, 1), [unmoving], DaysAhead(3)).forecast.units == 100.0

@@ -57,6 +57,62 @@ pub proof fn every_day_has_the_same_fit(
   }
 }
 
+// Both calls ask about the same day with the same sales, as `late` only adds closed days to `early`,
+// and the product is only ever on sale on that day's weekday.
+spec fn asks_weekly_product_again(early: [Day], far: DaysAhead, late: [Day], near: DaysAhead) -> Bool {
+  asked = asked_day(early, far)
+  early.size <= late.size
+    and asked_day(late, near) == asked
+    and (every at, day in late { day == (early.get(at) else :closed) })
+    and every at, day in early { day is :closed or at % 7 == asked % 7 }
+}
+
+// A product that's sold on one weekday gets the same forecast or flag however early it's asked for.
+// For a long list of settings, that's proved only if its floors hold.
+pub proof fn asking_early_keeps_the_forecast(
+  early: [List<Day>],
+  late: [List<Day>],
+  candidates: [Settings],
+  at: Size,
+  far: DaysAhead,
+  near: DaysAhead,
+) {
+  require not candidates.is_empty(), at < early.size, at < late.size
+  require asks_weekly_product_again(early[at], far, late[at], near)
+  require candidates.size <= 24
+    or (bakery.floors_hold(early, at, candidates) and bakery.floors_hold(late, at, candidates))
+  claim identical(
+    bakery.forecast_all(early, candidates, far)[at],
+    bakery.forecast_all(late, candidates, near)[at],
+  )
+}
+
+// It gets the same need and trays too.
+pub proof fn asking_early_keeps_the_order(
+  early: [Product],
+  late: [Product],
+  candidates: [Settings],
+  at: Size,
+  far: DaysAhead,
+  near: DaysAhead,
+) {
+  require not candidates.is_empty(), at < early.size, at < late.size
+
+  spec was = early[at]
+  spec now = late[at]
+  spec early_sales = early.map(product => product.history)
+  spec late_sales = late.map(product => product.history)
+
+  require now.cover == was.cover, now.tray_size == was.tray_size, now.max_trays == was.max_trays
+  require asks_weekly_product_again(was.history, far, now.history, near)
+  require candidates.size <= 24
+    or (bakery.floors_hold(early_sales, at, candidates) and bakery.floors_hold(late_sales, at, candidates))
+  claim identical(
+    bakery.order_all(early, candidates, far)[at],
+    bakery.order_all(late, candidates, near)[at],
+  )
+}
+
 // Each day that the product was on sale counts as its weekday's usual amount.
 spec fn follows(history: [Day], usual: [u32; 7]) -> Bool {
   every at in 0..history.size {
