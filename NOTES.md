@@ -39,6 +39,9 @@ None.
     weekday that I asked about.
 19. A program that makes any of the package's calls can be released, with nothing extra for me to write
     or copy.
+20. If I sell a product on one weekday only, and ask about the same day with the same sales, I get the
+    same answer however many days ahead I ask.
+21. A forecast for tomorrow takes exactly one step of trend, whichever days were closed.
 
 ## Other rules
 - Misses are scored before a negative forecast is raised to 0, so a dying product's typical error

@@ -112,8 +112,9 @@ start 6 trays, for a need of 62
 
 `DaysAhead(n)` fails with `InvalidDaysAhead { count: n }` for any other number, so the calls themselves
 never fail. There are two limits:
-- **The days in between are assumed open.** The trend takes a step for each, even if you're usually
-  closed on some of them.
+- **The coming week is assumed to have the same open days as the last.** The trend takes one step for
+  the day asked about, and one more for each day in between if the product was on sale exactly seven days
+  before that one, even if it sold none or sold out. So just after a holiday, it takes fewer steps.
 - **The misses are for one day ahead.** The settings, the typical error and the margin all go by them.
   So further out, the typical error may be too low, and you may get less cover than you ask for.
 
@@ -127,9 +128,9 @@ never fail. There are two limits:
   row look like a new level. After two years of 20 a day, two days of 500 give 543 ± 18.
 
 ## How it forecasts
-- **The model** is additive: level + days ahead × trend + the season of the weekday asked about. It's
-  computed in F32, which multiplies, adds the level and then adds the season. A forecast below zero is
-  given as 0, and none is rounded to whole units.
+- **The model** is additive: level + steps × trend + the season of the weekday asked about, where
+  tomorrow is one step. It's computed in F32, which multiplies, adds the level and then adds the season.
+  A forecast below zero is given as 0, and none is rounded to whole units.
 - **Closed days** in a history teach it nothing. The weekdays move on, and the level and the trend
   wait. Use `:closed` for any day when the product wasn't on offer, and `:sold(0)` when nobody
   bought it.

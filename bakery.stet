@@ -13,7 +13,7 @@ import parallel
 import ./batch { Batch, width }
 import ./history as sales
 import ./horizon
-import ./lanes
+import ./lanes { Target }
 import ./layout { Lanes }
 import ./model
 import ./order as orders
@@ -342,7 +342,8 @@ fn batch_outcomes(
   }
 
   batch = Batch(histories, products)
-  fits = search.best_fits(batch, gains, ahead)
+  target = Target(batch, histories, products, ahead)
+  fits = search.best_fits(batch, gains, target)
   var all = [Outcome.unstable; width]
   for lane, product in products {
     // The lanes so far have their right outcomes.
@@ -362,6 +363,7 @@ fn batch_outcomes(
       fit,
       all[lane],
       ahead,
+      target,
     )
   }
 

@@ -260,8 +260,8 @@ test "the trend takes a step for each day ahead" {
   expect rounded(ahead_by(count, rising, [last_step])) == "{units}.00 ± 0.76"
 }
 
-test "that includes a day when the shop is usually closed" {
-  (count, units) = each((2, "169.13"), (4, "113.66"))
+test "that leaves out a day when the shop is usually closed" {
+  (count, units) = each((2, "169.13"), (4, "110.77"))
   answer = ahead_by(count, croissants)
   expect rounded(answer) == "{units} ± 8.12"
   expect fitted(answer).settings == Settings { level: 0.5, trend: 0.2, season: 0.5 }
@@ -274,6 +274,19 @@ test "a day in between takes no step unless the product was on sale a week befor
   (count, units) = each((1, 76), (2, 78), (3, 78), (4, 80), (5, 80), (6, 82), (7, 84))
   answer = ahead_by(count, rising + days("66 x 61! x 70 72 74"), [last_step])
   expect rounded(answer) == "{units}.00 ± 0.58"
+}
+
+test "a day that sold nothing takes its step, and each product in a batch has its own" {
+  rising = List.filled(7, Day.sold(0)) + days("0 2 4 6 8 10 12")
+  histories = [rising, rising + closed_for(7), days("x x x") + rising + days("x 14 x x x x x")]
+  outcomes = forecast_all(histories, [last_step], DaysAhead(3))
+  expect outcomes.map(result => fitted(result).units) == [18.0, 14.0, 18.0]
+}
+
+test "a steep trend is only wild by the steps that it takes" {
+  jump = List.filled(7, Day.sold(0)) + days("0 0 0 0 0 0 0  x 0 x 0 0 0 10")
+  expect fitted(ahead_by(4, jump, [last_step])).units == 30.0
+  expect ahead_by(5, jump, [last_step]) == :unstable
 }
 
 test "a weekday's age is counted back from the day asked about" {

@@ -61,6 +61,33 @@ pub spec fn was_open_before(history: [Day], weekday: Int, count: Int) -> Bool {
   any at in 0..count { at % 7 == weekday and history[at] is not :closed }
 }
 
+// The steps of trend to the day that's `count` days ahead: one for itself, and one for each day in
+// between if the product was on sale exactly seven days before that one.
+pub spec fn steps_to(history: [Day], count: Int) -> Int {
+  decreases count
+  claim 1 <= result <= max(1, count)
+
+  if count <= 1 { return 1 }
+  day_before = history.size - 1 + (count - 1)
+  was_on_sale = history.get(day_before - 7) is some(:sold(_) | :sold_out(_))
+  steps_to(history, count - 1) + Int(was_on_sale)
+}
+
+// How many steps the trend takes to the day asked about. It's learned for each open day, and the
+// coming week is taken to have the same open days as the last.
+pub fn trend_steps(history: [Day], ahead: DaysAhead) -> Size {
+  claim result == steps_to(history, ahead.count)
+
+  var steps: Size = 1
+  for day in history.size..ahead.day_after(history.size) {
+    invariant steps == steps_to(history, day - history.size + 1)
+
+    if day >= week and history[day - week] is not :closed { steps += 1 }
+  }
+
+  steps
+}
+
 // The most really sold on any of the history's first days, or 0 if they were all closed.
 pub spec fn most_among_first(history: [Day], count: Int) -> F32 {
   require 0 <= count <= history.size

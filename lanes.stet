@@ -5,7 +5,7 @@
 part proofs/lanes, proofs/lane_model
 
 import ./batch { Batch, Row, no_sales, width }
-import ./history { Weekday, week }
+import ./history { Day, Weekday, steps_to, trend_steps, week }
 import ./horizon { DaysAhead }
 import ./layout { Lanes }
 import ./model { State }
@@ -25,11 +25,37 @@ pub data Trials { level: Tile = zeros, trend: Tile = zeros, season: Tile = zeros
 
 pub data Results { squared_error: Tile = zeros, units: Tile = zeros }
 
-pub simd fn smooth(batch: Batch, gains: Trials, ahead: DaysAhead, edit results: Results) {
+// The day to forecast: its weekday in the batch, and how many steps each lane's trend takes to it.
+pub data Target { weekday: Weekday, steps: Row }
+
+pub spec fn Target.is_for(self, batch: Batch, k: Int, history: [Day], ahead: DaysAhead) -> Bool {
+  require 0 <= k < width
+
+  @weekday == ahead.day_after(batch.days) % week
+    and identical(@steps[k], F32(steps_to(history, ahead.count)))
+}
+
+// The histories and the products are those that the batch was made from.
+pub fn Target.new(
+  batch: Batch,
+  histories: [List<Day>],
+  products: [Size],
+  ahead: DaysAhead,
+) -> Target {
+  require products.size <= width
+  proved require every product in products { product < histories.size }
+  claim every k, product in products { result.is_for(batch, k, histories[product], ahead) }
+
+  var steps = [F32(0); width]
+  for k, product in products { steps[k] = F32(trend_steps(histories[product], ahead)) }
+  Target { weekday: ahead.day_after(batch.days) % week, steps }
+}
+
+pub simd fn smooth(batch: Batch, gains: Trials, target: Target, edit results: Results) {
   claim every j in 0..tile {
     every k in 0..width {
       identical(results.squared_error[j][k], error_of(batch, k, gains.at(j, k)))
-        and identical(results.units[j][k], units_of(batch, k, gains.at(j, k), ahead))
+        and identical(results.units[j][k], units_of(batch, k, gains.at(j, k), target))
     }
   }
 
@@ -107,12 +133,12 @@ pub simd fn smooth(batch: Batch, gains: Trials, ahead: DaysAhead, edit results: 
     }
   }
 
-  proof ends_right(Tiles { level, trend, seasons, squared_error }, batch, gains, ahead)
+  proof ends_right(Tiles { level, trend, seasons, squared_error }, batch, gains, target)
   for j in 0..tile {
-    season = seasons[ahead.day_after(batch.days) % week][j]
+    season = seasons[target.weekday][j]
     for k in 0..width {
       results.squared_error[j][k] = squared_error[j][k]
-      results.units[j][k] = (level[j][k] + F32(ahead.count) * trend[j][k]) + season[k]
+      results.units[j][k] = (level[j][k] + target.steps[k] * trend[j][k]) + season[k]
     }
   }
 }

@@ -4,7 +4,7 @@ part proofs/model
 
 import ./demand { counts_as }
 import ./history {
-  Day, asked_day, most_among_first, most_sold_between, scored_among_first, was_last_open,
+  Day, asked_day, most_among_first, most_sold_between, scored_among_first, steps_to, was_last_open,
   was_open_before, was_open_lately,
 }
 import ./horizon { DaysAhead }
@@ -55,7 +55,7 @@ pub spec fn squared_error(history: [Day], shares: Gains) -> F32 {
 pub spec fn projection(history: [Day], shares: Gains, ahead: DaysAhead) -> F32? {
   end = after(history, shares, history.size)
   season = end.seasons[asked_day(history, ahead) % 7] else return none
-  (end.level + F32(ahead.count) * end.trend) + season
+  (end.level + F32(steps_to(history, ahead.count)) * end.trend) + season
 }
 
 pub spec fn overflows(history: [Day], candidates: [Settings]) -> Bool {

@@ -204,7 +204,7 @@ test "an order is for tomorrow unless it says otherwise" {
 }
 
 test "an order for a later day follows the trend" {
-  (count, units, need, trays) = each((2, "169.13", 192, 8), (4, "113.66", 137, 6))
+  (count, units, need, trays) = each((2, "169.13", 192, 8), (4, "110.77", 134, 6))
   order = ordered(Product(croissants, 90, 24), ahead: DaysAhead(count))
   expect order.forecast.units.to_fixed(2) == units and order.need == need and order.trays == trays
   expect order.forecast.typical_error.to_fixed(2) == "8.12"

@@ -5,8 +5,8 @@
 // as well as model.stet.
 import ./demand { counts_as }
 import ./history {
-  Day, Weekday, asked_day, most_among_first, most_sold_between, scored_among_first, was_last_open,
-  was_open_before,
+  Day, Weekday, asked_day, most_among_first, most_sold_between, scored_among_first, steps_to,
+  was_last_open, was_open_before,
 }
 import ./horizon { DaysAhead }
 import ./model as right
@@ -147,7 +147,7 @@ pub fn forecast(history: [Day], candidates: [Settings], ahead: DaysAhead) -> Out
   season = best.season[asked % 7] else return :unseen_weekday
   age = asked - last_open_on_weekday(history, ahead)
   if age > 91 { return :stale(age) }
-  projected = (best.level + F32(ahead.count) * best.trend) + season
+  projected = (best.level + F32(trend_steps(history, ahead)) * best.trend) + season
   if not (best.squared_error.is_finite() and projected.is_finite()) { return :unstable }
 
   units = if projected > 0.0 { projected } else { 0.0 }
@@ -156,6 +156,20 @@ pub fn forecast(history: [Day], candidates: [Settings], ahead: DaysAhead) -> Out
   if units > limit or typical_error > limit { return :unstable }
 
   :fitted(Forecast { units, typical_error, settings })
+}
+
+// One for the day asked about, and one for each day in between that was open a week earlier.
+fn trend_steps(history: [Day], ahead: DaysAhead) -> Int {
+  claim result == steps_to(history, ahead.count)
+
+  var steps = 1
+  for between in 1..ahead.count {
+    invariant steps == steps_to(history, between)
+
+    if history.get(history.size - 1 + between - 7) is some(day) and day != :closed { steps += 1 }
+  }
+
+  steps
 }
 
 fn most_sales(history: [Day]) -> F32 {

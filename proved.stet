@@ -3,7 +3,7 @@ part proofs/cover
 
 import ./bakery { Day, DaysAhead, Order, Product, Settings }
 import ./demand { counts_as }
-import ./history { asked_day, most_among_first, scored_among_first }
+import ./history { asked_day, most_among_first, scored_among_first, steps_to }
 import ./model
 import ./plain
 import ./smoothing { Gains, gains }
@@ -57,9 +57,14 @@ pub proof fn every_day_has_the_same_fit(
   }
 }
 
-// Both calls ask about the same day with the same sales, as `late` only adds closed days to `early`,
-// and the product is only ever on sale on that day's weekday.
-spec fn asks_weekly_product_again(early: [Day], far: DaysAhead, late: [Day], near: DaysAhead) -> Bool {
+// Both calls ask about the same day with the same sales, as `late` only adds closed days to
+// `early`, and the product is only ever on sale on that day's weekday.
+spec fn asks_weekly_product_again(
+  early: [Day],
+  far: DaysAhead,
+  late: [Day],
+  near: DaysAhead,
+) -> Bool {
   asked = asked_day(early, far)
   early.size <= late.size
     and asked_day(late, near) == asked
@@ -106,7 +111,9 @@ pub proof fn asking_early_keeps_the_order(
   require now.cover == was.cover, now.tray_size == was.tray_size, now.max_trays == was.max_trays
   require asks_weekly_product_again(was.history, far, now.history, near)
   require candidates.size <= 24
-    or (bakery.floors_hold(early_sales, at, candidates) and bakery.floors_hold(late_sales, at, candidates))
+    or (bakery.floors_hold(early_sales, at, candidates)
+      and bakery.floors_hold(late_sales, at, candidates))
+
   claim identical(
     bakery.order_all(early, candidates, far)[at],
     bakery.order_all(late, candidates, near)[at],
@@ -157,7 +164,7 @@ pub proof fn closures_keep_the_pattern(
       end.squared_error,
       usual[asked_day(history, ahead) % 7],
       scored,
-      ahead,
+      steps_to(history, ahead.count),
     )
   }
 }
@@ -195,11 +202,11 @@ proof fn ends_at_rest(
   error: F32,
   units: u32,
   scored: Size,
-  ahead: DaysAhead,
+  steps: Size,
 ) {
   require level == 0.0, trend == 0.0, season == F32(units), error == 0.0, scored >= 7
 
-  spec projected = (level + F32(ahead.count) * trend) + season
+  spec projected = (level + F32(steps) * trend) + season
   claim (if projected > 0.0 { projected } else { 0.0 }) == F32(units)
   claim (error / F32(scored)).sqrt() == 0.0
 }
@@ -230,7 +237,8 @@ proof fn is_never_wild(history: [Day], usual: [u32; 7], settings: Settings, ahea
       counts_within_limit(history, at)
     }
 
-    rests_within_limit(end.level, end.trend, season, end.squared_error, F32(scored), most, ahead)
+    spec steps = steps_to(history, ahead.count)
+    rests_within_limit(end.level, end.trend, season, end.squared_error, F32(scored), most, steps)
   }
 }
 
@@ -265,9 +273,9 @@ proof fn rests_within_limit(
   error: F32,
   scored: F32,
   most: F32,
-  ahead: DaysAhead,
+  steps: Size,
 ) {
   require level == 0.0, trend == 0.0, error == 0.0, season <= 3.0 * most, most >= 0.0
-  claim not ((level + F32(ahead.count) * trend) + season > 3.0 * most)
+  claim not ((level + F32(steps) * trend) + season > 3.0 * most)
   claim not ((error / scored).sqrt() > 3.0 * most)
 }

@@ -6,8 +6,7 @@ import masks
 import ./batch { Batch, Row, width }
 import ./floors { Floors, are_floors, is_floor }
 import ./history { min_scored_days }
-import ./horizon { DaysAhead }
-import ./lanes { Results, Trials, error_of, tile, units_of }
+import ./lanes { Results, Target, Trials, error_of, tile, units_of }
 import ./smoothing { Gains }
 
 // A product's best settings. If they all overflowed, squared_error is infinite. It means nothing
@@ -48,7 +47,7 @@ pub spec fn Fit.is_best(
   k: Int,
   candidates: [Gains],
   count: Int,
-  ahead: DaysAhead,
+  target: Target,
 ) -> Bool {
   opaque
 
@@ -56,15 +55,15 @@ pub spec fn Fit.is_best(
 
   gains = candidates.get(@candidate) else return false
   is_real = identical(@squared_error, error_of(batch, k, gains))
-    and identical(@units, units_of(batch, k, gains, ahead))
+    and identical(@units, units_of(batch, k, gains, target))
   @squared_error >= 0.0 and (is_real or not @squared_error.is_finite()) and every at in 0..count {
     (error, floor) = (error_of(batch, k, candidates[at]), floor_of(batch, candidates, at)[k])
     is_settled(error, floor, at, @squared_error, @candidate)
   }
 }
 
-// Returns each lane's best fit. The days ahead only affect its units.
-pub simd fn best_fits(batch: Batch, candidates: [Gains], ahead: DaysAhead) -> [Fit; width] {
+// Returns each lane's best fit. The target only affects its units.
+pub simd fn best_fits(batch: Batch, candidates: [Gains], target: Target) -> [Fit; width] {
   proved require not candidates.is_empty()
   proved require every days in batch.scored_days { 0 <= days <= batch.days }
   claim every k, fit in result {
@@ -72,7 +71,7 @@ pub simd fn best_fits(batch: Batch, candidates: [Gains], ahead: DaysAhead) -> [F
   }
 
   claim every k, fit in result {
-    fit.scored_days < 7 or fit.is_best(batch, k, candidates, candidates.size, ahead)
+    fit.scored_days < 7 or fit.is_best(batch, k, candidates, candidates.size, target)
   }
 
   var fits = [no_fit; width]
@@ -90,7 +89,7 @@ pub simd fn best_fits(batch: Batch, candidates: [Gains], ahead: DaysAhead) -> [F
     }
 
     invariant every k, fit in fits {
-      fit.scored_days < 7 or fit.is_best(batch, k, candidates, done, ahead)
+      fit.scored_days < 7 or fit.is_best(batch, k, candidates, done, target)
     }
 
     group = candidates[first..min(first + group_size, candidates.size)]
@@ -113,7 +112,7 @@ pub simd fn best_fits(batch: Batch, candidates: [Gains], ahead: DaysAhead) -> [F
     }
 
     before = copy best.squared_error
-    best.search(batch, group, floors, ahead)
+    best.search(batch, group, floors, target)
     spec was = fits
     for k in 0..width {
       if best.squared_error[k] == before[k] { continue }
@@ -126,10 +125,10 @@ pub simd fn best_fits(batch: Batch, candidates: [Gains], ahead: DaysAhead) -> [F
     }
 
     prove every k, fit in fits {
-      fit.scored_days < 7 or fit.is_best(batch, k, candidates, done, ahead)
+      fit.scored_days < 7 or fit.is_best(batch, k, candidates, done, target)
     } by {
       if fit.scored_days >= 7 {
-        one_more_group(was[k], fit, best, k, first, batch, candidates, group, floors, ahead)
+        one_more_group(was[k], fit, best, k, first, batch, candidates, group, floors, target)
       }
     }
   }
@@ -145,13 +144,13 @@ type Best {
 }
 
 // Tries each candidate in a group that could beat or tie a lane's best.
-simd fn Best.search(edit self, batch: Batch, group: [Gains], floors: [Row], ahead: DaysAhead) {
+simd fn Best.search(edit self, batch: Batch, group: [Gains], floors: [Row], target: Target) {
   require 0 < floors.size <= group_size, group.size == floors.size
-  spec job = Job { batch, group, floors, ahead }
+  spec job = Job { batch, group, floors, target }
   spec starts = old @squared_error
   proved require are_floors(floors)
   proved require every k in 0..width { @position[k] == 0 and @squared_error[k] >= 0.0 }
-  claim every k in 0..width { @is_real(k, starts[k], batch, group, ahead) }
+  claim every k in 0..width { @is_real(k, starts[k], batch, group, target) }
   claim every k in 0..width {
     every at in 0..group.size { @settles(k, at, job) }
   }
@@ -176,7 +175,7 @@ simd fn Best.search(edit self, batch: Batch, group: [Gains], floors: [Row], ahea
 
   // Each round raises every lane's `from`, so the keys run out before the rounds do.
   for _round in 0..Int(no_key) {
-    invariant every k in 0..width { @is_real(k, starts[k], batch, group, ahead) }
+    invariant every k in 0..width { @is_real(k, starts[k], batch, group, target) }
     invariant every k in 0..width { @has_lost_none(k, keys, from[k], job) }
     invariant every k in 0..width { @position[k] <= from[k] and _round <= from[k] }
 
@@ -216,9 +215,9 @@ simd fn Best.search(edit self, batch: Batch, group: [Gains], floors: [Row], ahea
     }
 
     load_trials(group, positions, edit trials)
-    lanes.smooth(batch, trials, ahead, edit results)
+    lanes.smooth(batch, trials, target, edit results)
     for j in 0..tile {
-      invariant every k in 0..width { @is_real(k, starts[k], batch, group, ahead) }
+      invariant every k in 0..width { @is_real(k, starts[k], batch, group, target) }
       invariant every k in 0..width {
         @matches(k, was.squared_error[k], was.position[k]) and @position[k] <= next[3][k]
       }
@@ -229,9 +228,9 @@ simd fn Best.search(edit self, batch: Batch, group: [Gains], floors: [Row], ahea
 
       spec before = self
       @consider(positions[j], results.squared_error[j], results.units[j])
-      prove every k in 0..width { @is_real(k, starts[k], batch, group, ahead) } by {
+      prove every k in 0..width { @is_real(k, starts[k], batch, group, target) } by {
         lanes.error_is_not_negative(batch, k, group[positions[j][k]])
-        prove before.is_real(k, starts[k], batch, group, ahead)
+        prove before.is_real(k, starts[k], batch, group, target)
       }
     }
 

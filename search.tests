@@ -4,7 +4,7 @@ import ./bakery
 import ./bench/chain
 import ./bench/made_up
 import ./history { Day }
-import ./horizon { tomorrow }
+import ./horizon { DaysAhead, tomorrow }
 import ./plain
 import ./samples { days }
 import ./smoothing { Settings, Weight, default_grid, gains, grid }
@@ -15,8 +15,10 @@ fn expect_plain_outcomes(histories: [List<Day>], candidates: [Settings], ahead: 
 }
 
 fn fits_of(histories: [List<Day>], candidates: [Settings]) -> List<Fit> {
-  batch = Batch(histories, List<Size>.filled_by(histories.size, lane => lane))
-  copy best_fits(batch, candidates.map(gains), tomorrow)[..histories.size]
+  products = List<Size>.filled_by(histories.size, lane => lane)
+  batch = Batch(histories, products)
+  target = Target(batch, histories, products, tomorrow)
+  copy best_fits(batch, candidates.map(gains), target)[..histories.size]
 }
 
 // Enough candidates to need floors, in no order. There are repeats and near repeats, so ties are

@@ -62,6 +62,7 @@ proof fn fit_keeps_rules(
   fit: search.Fit,
   answer: Outcome,
   ahead: DaysAhead,
+  target: Target,
 ) {
   spec all = Lanes { histories, products, days: batch.days }
 
@@ -78,7 +79,8 @@ proof fn fit_keeps_rules(
   }
 
   require fit.scored_days == sales.scored_among_first(history, history.size)
-  require fit.scored_days < 7 or fit.is_best(batch, lane, gains, gains.size, ahead)
+  require fit.scored_days < 7 or fit.is_best(batch, lane, gains, gains.size, target)
+  require target.is_for(batch, lane, history, ahead)
   require comes_from(history, fit, candidates, answer, ahead)
 
   claim keeps_rules(histories, products[lane], candidates, answer, ahead)
@@ -87,7 +89,7 @@ proof fn fit_keeps_rules(
   prove every each in gains {
     identical(lanes.error_of(batch, lane, each), model.squared_error(history, each))
   } by {
-    lanes.gives_the_model(all, batch, lane, each, ahead)
+    lanes.gives_the_model(all, batch, lane, each, ahead, target)
   }
 
   prove every at, settings in candidates {
@@ -106,7 +108,7 @@ proof fn fit_keeps_rules(
 
   if not fit.squared_error.is_finite() { return }
   spec chosen = gains[fit.candidate]
-  lanes.gives_the_model(all, batch, lane, chosen, ahead)
+  lanes.gives_the_model(all, batch, lane, chosen, ahead, target)
   model.seasons_start_when_open(history, chosen, history.size)
   model.forecast_is_finite(history, chosen, ahead)
   prove model.projection(history, chosen, ahead) is some(units) and identical(units, fit.units)

@@ -157,13 +157,23 @@ proof fn ignores_padding(lanes: Lanes, k: Int, gains: Gains, day: Int) {
 }
 
 // A lane ends with its own history's error and forecast, whatever the other lanes hold.
-pub proof fn gives_the_model(lanes: Lanes, batch: Batch, k: Int, gains: Gains, ahead: DaysAhead) {
+pub proof fn gives_the_model(
+  lanes: Lanes,
+  batch: Batch,
+  k: Int,
+  gains: Gains,
+  ahead: DaysAhead,
+  target: Target,
+) {
   require lanes.is_valid(), lanes.are_in(batch), 0 <= k < lanes.products.size, gains.are_shares()
 
   spec history = lanes.histories[lanes.products[k]]
+
+  require target.is_for(batch, k, history, ahead)
+
   claim identical(error_of(batch, k, gains), model.squared_error(history, gains))
   claim if model.projection(history, gains, ahead) is some(units) {
-    identical(units_of(batch, k, gains, ahead), units)
+    identical(units_of(batch, k, gains, target), units)
   }
 
   follows(lanes, batch, k, gains, lanes.days)

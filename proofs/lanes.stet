@@ -67,13 +67,13 @@ pub spec fn error_of(batch: Batch, k: Int, gains: Gains) -> F32 {
   lane(batch, k, gains, batch.late_starts.size, batch.sales.size).squared_error
 }
 
-pub spec fn units_of(batch: Batch, k: Int, gains: Gains, ahead: DaysAhead) -> F32 {
+pub spec fn units_of(batch: Batch, k: Int, gains: Gains, target: Target) -> F32 {
   opaque
 
   require 0 <= k < width
 
   end = lane(batch, k, gains, batch.late_starts.size, batch.sales.size)
-  (end.level + F32(ahead.count) * end.trend) + end.seasons[ahead.day_after(batch.days) % week]
+  (end.level + target.steps[k] * end.trend) + end.seasons[target.weekday]
 }
 
 // The variables of `smooth`.
@@ -223,14 +223,14 @@ proof fn takes_row(
   claim now.are_at(j + 1, tile, batch, gains, starts, row)
 }
 
-proof fn ends_right(tiles: Tiles, batch: Batch, gains: Trials, ahead: DaysAhead) {
+proof fn ends_right(tiles: Tiles, batch: Batch, gains: Trials, target: Target) {
   require tiles.are_at(0, tile, batch, gains, batch.late_starts.size, batch.sales.size)
   claim every j in 0..tile {
     every k in 0..width {
-      season = tiles.seasons[ahead.day_after(batch.days) % week][j][k]
-      units = (tiles.level[j][k] + F32(ahead.count) * tiles.trend[j][k]) + season
+      season = tiles.seasons[target.weekday][j][k]
+      units = (tiles.level[j][k] + target.steps[k] * tiles.trend[j][k]) + season
       identical(tiles.squared_error[j][k], error_of(batch, k, gains.at(j, k)))
-        and identical(units, units_of(batch, k, gains.at(j, k), ahead))
+        and identical(units, units_of(batch, k, gains.at(j, k), target))
     }
   }
 }

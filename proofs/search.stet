@@ -9,7 +9,7 @@ pub spec fn is_settled(error: F32, floor: F32, at: Int, least: F32, chosen: Int)
 }
 
 // What a search of one group is given.
-spec data Job { batch: Batch, group: List<Gains>, floors: List<Row>, ahead: DaysAhead }
+spec data Job { batch: Batch, group: List<Gains>, floors: List<Row>, target: Target }
 
 spec fn key_of(floor: F32, position: Int) -> u32 {
   opaque
@@ -52,7 +52,7 @@ spec fn Best.is_real(
   start: F32,
   batch: Batch,
   group: [Gains],
-  ahead: DaysAhead,
+  target: Target,
 ) -> Bool {
   opaque
 
@@ -63,7 +63,7 @@ spec fn Best.is_real(
     and at < group.size
     and if error < start {
       identical(error, error_of(batch, k, group[at]))
-        and identical(@units[k], units_of(batch, k, group[at], ahead))
+        and identical(@units[k], units_of(batch, k, group[at], target))
     } else {
       error == start and at == 0
     }
@@ -153,8 +153,8 @@ proof fn one_round(
     0 < job.group.size,
     job.group.size == job.floors.size <= group_size,
     are_floors(job.floors)
-  require was.is_real(k, start, job.batch, job.group, job.ahead),
-    now.is_real(k, start, job.batch, job.group, job.ahead)
+  require was.is_real(k, start, job.batch, job.group, job.target),
+    now.is_real(k, start, job.batch, job.group, job.target)
   require was.has_lost_none(k, old_keys, from, job), was.position[k] <= from
   require limit == limit_of(was.squared_error[k]),
     selects(old_keys, keys, keys.size, k, from, limit, next)
@@ -235,7 +235,7 @@ proof fn one_more_group(
   candidates: [Gains],
   group: [Gains],
   floors: [Row],
-  ahead: DaysAhead,
+  target: Target,
 ) {
   require 0 <= k < width,
     0 <= first,
@@ -246,11 +246,11 @@ proof fn one_more_group(
       and identical(floors[at], floor_of(batch, candidates, first + at))
   }
 
-  require was.is_best(batch, k, candidates, first, ahead), was.candidate <= first
-  require best.is_real(k, was.squared_error, batch, group, ahead)
-  require every at in 0..group.size { best.settles(k, at, Job { batch, group, floors, ahead }) }
+  require was.is_best(batch, k, candidates, first, target), was.candidate <= first
+  require best.is_real(k, was.squared_error, batch, group, target)
+  require every at in 0..group.size { best.settles(k, at, Job { batch, group, floors, target }) }
   require now.takes(was, best, k, was.squared_error, first)
-  claim now.is_best(batch, k, candidates, first + group.size, ahead)
+  claim now.is_best(batch, k, candidates, first + group.size, target)
 
   prove every at in 0..first + group.size {
     is_settled(
