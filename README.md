@@ -226,9 +226,11 @@ days. The *plain version* (plain.stet) takes one product at a time, and tries ev
 - `:unstable` is given exactly when the table says.
 - A product's whole answer is what the plain version gives it alone.
 - Its forecasts for different days ahead have the same settings and the same typical error.
+- A product that's only ever on sale on one weekday gets the same forecast, flag, need and trays for
+  that day with the same sales, however many days ahead you ask.
 
 With more than 24 settings, the search skips those whose *floor*, a lower bound on their error, rules
-them out. These four rules are then proved only if no floor is too high, which is argued by hand and
+them out. These five rules are then proved only if no floor is too high, which is argued by hand and
 tested. If one were too high, a product could get the wrong one of a tie, or a fit that's worse by any
 amount. Its answer could also depend on the other products, or be `:unstable` when it shouldn't, or the
 reverse. The other rules above would still hold.
@@ -246,12 +248,14 @@ To read a file without its proofs, run `stet doc FILE --code`.
 - Each product gets the plain version's outcome and order with more than 24 settings. That's tested on
   generated batches, and by test/full_size.sh on the built vector code at full size, with and without
   AVX-512.
-- With more than 24 settings, every day ahead gets the same settings and typical error.
+- With more than 24 settings, every day ahead gets the same settings and typical error, and a product
+  that's sold on one weekday gets the same order however early you ask.
 - A call without `ahead` is for 1 day ahead.
 - The plain version agrees with the textbook's equations in F64, on sales with no closed days.
-- For sales that vary and never sell out, closing before the first sale or for whole weeks changes
-  nothing, unless it makes tomorrow's weekday stale. That's only tried for tomorrow. With sold-out days,
-  closed weeks can change a forecast a lot, since such a day only goes by the three weeks before it.
+- For sales that vary and never sell out, closing before the first sale or for whole weeks doesn't change
+  tomorrow's forecast, unless it makes that weekday stale. It can change a later day's steps of trend, and
+  the need's limit. With sold-out days, closed weeks can change any forecast a lot, since such a day only
+  goes by the three weeks before it.
 - A cover is about what you get. That's only tried at 80, for tomorrow and with one fixed setting, on
   made-up demand that's steady, by baking each order for half a year.
 - A program that uses the package can be released. test/release.sh releases the three above, and one

@@ -1,9 +1,11 @@
 // Rules about what a baker would expect, which don't restate the model's equations.
-part proofs/cover
+part proofs/cover, proofs/waiting
 
-import ./bakery { Day, DaysAhead, Order, Product, Settings }
+import ./bakery { Day, DaysAhead, Order, Outcome, Product, Settings }
 import ./demand { counts_as }
-import ./history { asked_day, most_among_first, scored_among_first, steps_to }
+import ./history {
+  asked_day, most_among_first, scored_among_first, most_sold_between, steps_to, was_open_lately,
+}
 import ./model
 import ./plain
 import ./smoothing { Gains, gains }
@@ -90,6 +92,11 @@ pub proof fn asking_early_keeps_the_forecast(
     bakery.forecast_all(early, candidates, far)[at],
     bakery.forecast_all(late, candidates, near)[at],
   )
+
+  spec first = plain.forecast(early[at], candidates, far)
+  spec second = plain.forecast(late[at], candidates, near)
+  answer_still_holds(early[at], far, late[at], near, candidates, first)
+  model.has_one_answer(late[at], candidates, first, second, near)
 }
 
 // It gets the same need and trays too.
@@ -118,6 +125,11 @@ pub proof fn asking_early_keeps_the_order(
     bakery.order_all(early, candidates, far)[at],
     bakery.order_all(late, candidates, near)[at],
   )
+
+  asking_early_keeps_the_forecast(early_sales, late_sales, candidates, at, far, near)
+  if bakery.order_all(early, candidates, far)[at] is :ordered(order) {
+    order_still_holds(was, far, now, near, order)
+  }
 }
 
 // Each day that the product was on sale counts as its weekday's usual amount.
