@@ -124,6 +124,10 @@ never fail. There are two limits:
 - **A short history can't deliver a very high cover.** The margin is never more than the largest of
   its n misses, which is enough on about n days in n + 1. So 7 misses give about 88% at most, 13 give
   93% and 52 give 98%, whatever you ask for.
+- **A new product's first week weighs heavily on its early forecasts,** since it sets each weekday's
+  season. An opening day of 200 and then 13 days of 40 give 189 ± 61.
+- **A new product's busiest weekday gets less cover than you ask for during its first 14 weeks.** Until
+  then, the margin goes by the misses of all weekdays, and the quieter ones miss by less.
 - **Take a special order off that day's sales.** Otherwise it counts as ordinary demand, and two in a
   row look like a new level. After two years of 20 a day, two days of 500 give 543 ± 18.
 

@@ -1,4 +1,7 @@
 # Reviews
+Each review describes the package as it was at its commit. The owner has since answered questions 1 to 10:
+the rules changed for 1, 7 and 8, README.md warns of 9 and 10, and 2 to 6 are accepted as they are. The
+second review's bug is fixed.
 
 ## 2027-01-07, at 10b83d2
 I found no bug in the code, and one wrong promise in README.md. Histories below are oldest first, 10! is
