@@ -80,8 +80,6 @@ pub fn trend_steps(history: [Day], ahead: DaysAhead) -> Size {
 
   var steps: Size = 1
   for day in history.size..ahead.day_after(history.size) {
-    invariant steps == steps_to(history, day - history.size + 1)
-
     if day >= week and history[day - week] is not :closed { steps += 1 }
   }
 

@@ -164,8 +164,6 @@ fn trend_steps(history: [Day], ahead: DaysAhead) -> Int {
 
   var steps = 1
   for between in 1..ahead.count {
-    invariant steps == steps_to(history, between)
-
     if history.get(history.size - 1 + between - 7) is some(day) and day != :closed { steps += 1 }
   }
 

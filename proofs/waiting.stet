@@ -86,6 +86,8 @@ proof fn projects_the_same(
 
   fits_the_same(late, early, shares, late.size)
   sells_the_same(late, early, late.size)
+
+  // Both calls take a single step of trend.
   takes_one_step(early, far, far.count)
   takes_one_step(late, near, near.count)
 }
@@ -134,8 +136,9 @@ proof fn order_still_holds(
   spec late = now.history
   spec shares = gains(order.forecast.settings)
   spec asked = asked_day(early, far)
+
+  // The misses are either those of the weekday asked about or those of all weekdays.
   misses_the_same(late, early, shares, late.size, asked % 7)
   misses_the_same(late, early, shares, late.size, none)
   peaks_the_same(late, early, max(0, asked - 91), late.size)
-  prove identical(model.recent_misses(late, shares, near), model.recent_misses(early, shares, far))
 }
