@@ -262,10 +262,12 @@ To read a file without its proofs, run `stet doc FILE --code`.
   goes by the three weeks before it.
 - A cover is about what you get. That's only tried at 80, for tomorrow and with one fixed setting, on
   made-up demand that's steady, by baking each order for half a year.
-- A program that uses the package can be released. test/release.sh releases the three above, and one
-  that makes every call, each from an empty project. None of them has claims of its own. A claim of
-  yours that rests on what `forecast_all` claims of its numbers or flags may not be provable there, and
-  nor is `must not panic`. Use `tested claim` and `must only panic explicitly` instead.
+- A program that uses the package can be released. slow/release.sh releases the three above, and one
+  that makes every call, each from an empty project. It takes minutes, so `stet test --scripts` leaves it
+  out: run it by hand after a change to the code or its claims.
+  None of those programs has claims of its own. One of yours that rests on what `forecast_all` claims of
+  its numbers may not be provable in your project, and `must not panic` isn't. `tested claim` and
+  `must only panic explicitly` both work.
 - `grid` and `default_grid` have every combination, in order.
 - The speed. test/full_size.sh checks the time, and floors.tests that the floors rule out most
   settings.

@@ -1,19 +1,23 @@
 #!/bin/sh
 # Ships programs as a user would: each is released from an empty project that has added this package.
 # That proves some of the package's claims again, and can fail where its own proofs all pass.
+# It takes minutes unless stet's cache has these proofs. Run it from the package's folder.
 set -e
 
 package=$PWD
 work=$(mktemp -d)
 trap 'rm -rf "$work"' EXIT
 
+mkdir -p "$work/empty/src"
+head -n 1 package.stet > "$work/empty/package.stet"
+(cd "$work/empty" && stet add "$package" shop/bakery)
+
 # Releases NAME.stet, and checks that the released program prints NAME.text.
 ship() (
-  mkdir -p "$work/$1/src"
+  cp -R "$work/empty" "$work/$1"
   cd "$work/$1"
-  head -n 1 "$package/package.stet" > package.stet
   cp "../$1.stet" src/main.stet
-  { stet add "$package" shop/bakery && stet release; } > log 2>&1 || { cat log; exit 1; }
+  stet release > log 2>&1 || { cat log; exit 1; }
   out/main > printed
   diff "../$1.text" printed
   echo "$1 was released"
