@@ -1,19 +1,15 @@
 import random
 import sim
 import ./bench/made_up
-import ./samples { croissants, days, fitted, weeks_beginning }
-
-const halves = Settings { level: 0.5, trend: 0.5, season: 0.5 }
-const overreacting = Settings { level: 0.3, trend: 1.0, season: 1.0 }
-
-fn alone(history: [Day], candidates: [Settings] = default_grid) -> Outcome {
-  forecast_all([copy history], candidates)[0]
+import ./samples {
+  closed_for, croissants, days, fitted, halves, last_step, one_week, overflowing, overreacting,
+  sold_for, sold_out_for, three_weeks, unmoving, weeks_beginning,
 }
 
-// A product's outcome, which the plain version has to give too.
-fn agreed(history: [Day], candidates: [Settings] = default_grid) -> Outcome {
-  answer = alone(history, candidates)
-  expect answer == plain.forecast(history, candidates, horizon.tomorrow)
+// A product's outcome in a call of its own, which the plain version has to give too.
+fn agreed(history: [Day], candidates: [Settings] = default_grid, ahead: Int = 1) -> Outcome {
+  answer = forecast_all([copy history], candidates, DaysAhead(ahead))[0]
+  expect answer == plain.forecast(history, candidates, DaysAhead(ahead))
   answer
 }
 
@@ -22,26 +18,24 @@ fn rounded(answer: Outcome) -> Text {
   "{forecast.units.to_fixed(2)} ± {forecast.typical_error.to_fixed(2)}"
 }
 
-fn closed_for(count: Size) -> List<Day> { List.filled(count, Day.closed) }
-
 expect forecast_all([]).is_empty()
 
 test "a weekly pattern is continued, whichever weekday tomorrow is" {
   pattern: List<u32> = [20, 22, 25, 24, 40, 90, 60]
   size = each(14..22)
-  forecast = fitted(alone(List.filled_by(size, at => Day.sold(pattern[at % 7]))))
+  forecast = fitted(agreed(List.filled_by(size, at => Day.sold(pattern[at % 7]))))
   expect forecast.units == F32(pattern[size % 7])
   expect forecast.typical_error == 0.0
 }
 
 test "a steady rise is continued" {
-  forecast = fitted(alone(List.filled_by(140, at => Day.sold(u32(50 + 2 * at)))))
+  forecast = fitted(agreed(List.filled_by(140, at => Day.sold(u32(50 + 2 * at)))))
   expect forecast.units.is_near(330.0, 0.1)
 }
 
 test "a fall that would pass zero stops there" {
   falling = days("90 90 90 90 90 90 90  90 90 75 60 45 30 15 0")
-  expect fitted(alone(falling, [Settings { level: 1.0, trend: 1.0, season: 0.0 }])).units == 0.0
+  expect fitted(agreed(falling, [last_step])).units == 0.0
 }
 
 test "each product in a batch gets its own outcome" {
@@ -50,7 +44,7 @@ test "each product in a batch gets its own outcome" {
     days("1 2 3 4 5 6 7  1 2 3 4 5 6"),
     days("1 2 3 4 5 6 7  1 2 3 4 5 6 7"),
     days("x 2 3 4 5 6 7  x 2 3 4 5 6 7  x 2 3 4 5 6 7"),
-    List.filled(100, Day.closed),
+    closed_for(100),
   ])
 
   expect outcomes == [
@@ -71,40 +65,39 @@ test "the best settings win from any place in the list, and a tie goes to the fi
     Settings { level: if at < first_best { 0.5 } else { 1.0 }, trend: 0.0, season: F32(at) / 16.0 }
   })
 
-  expect fitted(alone(jump, candidates)).settings == candidates[first_best]
+  expect fitted(agreed(jump, candidates)).settings == candidates[first_best]
 }
 
 test "settings that overflow are passed over, and spoil no other lane" {
-  long = List.filled_by(4000, at => Day.sold(u32(at * at % 11)))
-  expect fitted(alone(long, [overreacting, halves, overreacting])).settings == halves
+  expect fitted(agreed(overflowing, [overreacting, halves, overreacting])).settings == halves
 
-  outcomes = forecast_all([long, List.filled(14, Day.sold(5))], [overreacting])
+  outcomes = forecast_all([overflowing, sold_for(14, 5)], [overreacting])
   expect outcomes[0] == :unstable
   expect fitted(outcomes[1]).units == 5.0
 }
 
 test "closed days aren't days without demand" {
-  holiday = List.filled(each(0..16), Day.closed)
-  forecast = fitted(alone(List.filled(14, Day.sold(30)) + holiday))
+  holiday = closed_for(each(0..16))
+  forecast = fitted(agreed(sold_for(14, 30) + holiday))
   expect forecast.units == 30.0 and forecast.typical_error == 0.0
 }
 
 test "a closed day doesn't shift the weekdays" {
-  expect fitted(alone(days("70 1 2 3 4 5 6  70 1 x 3 4 5 6  70 1 2 x x 5 6"))).units == 70.0
+  expect fitted(agreed(days("70 1 2 3 4 5 6  70 1 x 3 4 5 6  70 1 2 x x 5 6"))).units == 70.0
 }
 
 test "a product that's only baked on Saturdays is forecast for Saturdays" {
   weeks = List.filled_by(8 * 7, at => if at % 7 == 0 { Day.sold(12) } else { Day.closed })
-  expect fitted(alone(weeks)).units == 12.0
-  expect alone(weeks + [Day.sold(12)]) == :unseen_weekday
+  expect fitted(agreed(weeks)).units == 12.0
+  expect agreed(weeks + [Day.sold(12)]) == :unseen_weekday
 }
 
 test "last season's sales don't pass for today's" {
-  stollen = List.filled(35, Day.sold(40)) + days("20 10 5 2 1 0 0") + closed_for(323)
+  stollen = sold_for(35, 40) + days("20 10 5 2 1 0 0") + closed_for(323)
   expect agreed(stollen) == :stale(329)
-  expect agreed(stollen + List.filled(6, Day.sold(40))) == :stale(336)
+  expect agreed(stollen + sold_for(6, 40)) == :stale(336)
 
-  reopened = agreed(stollen + List.filled(7, Day.sold(40)))
+  reopened = agreed(stollen + sold_for(7, 40))
   expect rounded(reopened) == "40.23 ± 7.27"
   expect fitted(reopened).settings == Settings { level: 0.9, trend: 0.0, season: 0.05 }
 }
@@ -114,9 +107,6 @@ test "nor does one Sunday two years ago, whatever has sold on other weekdays" {
   for _ in 0..103 { history += days("x 20 20 20 20 20 20") }
   expect agreed(history) == :stale(728)
 }
-
-const one_week = days("80 62 x 40 38 44 55")
-const three_weeks = one_week + one_week + one_week
 
 test "a weekday is stale after more than 91 days, and not at 91" {
   expect rounded(agreed(three_weeks + closed_for(84))) == "80.00 ± 0.00"
@@ -132,7 +122,7 @@ test "a short history and an unseen weekday are flagged before a stale one" {
 test "a day that sold nothing clears the flag, and the whole history counts again" {
   history = three_weeks + closed_for(91) + days("0 x x x x x x")
   expect rounded(agreed(history)) == "74.48 ± 22.19"
-  expect fitted(alone(history)).settings == Settings { level: 0.02, trend: 0.0, season: 0.05 }
+  expect fitted(agreed(history)).settings == Settings { level: 0.02, trend: 0.0, season: 0.05 }
 }
 
 fn about_twenty(count: Size) -> List<Day> {
@@ -151,8 +141,6 @@ test "a stale weekday is flagged before a wild fit, or one that overflows" {
   expect agreed(about_twenty(4000) + closed_for(98), [overreacting]) == :stale(105)
 }
 
-const last_step = Settings { level: 1.0, trend: 1.0, season: 0.0 }
-
 test "exactly three times a product's own largest sales is forecast, and more isn't" {
   thirty = days("10 0 0 0 0 0 0  10 0 0 0 0 0 10")
   thirty_one = days("10 0 0 0 0 1 0  10 0 0 0 0 0 10")
@@ -160,8 +148,7 @@ test "exactly three times a product's own largest sales is forecast, and more is
   expect fitted(answer).units == 30.0 and rounded(answer) == "30.00 ± 3.78"
   expect agreed(thirty_one, [last_step]) == :unstable
 
-  outcomes =
-    forecast_all([thirty, thirty_one, List.filled(each(14, 70), Day.sold(1000))], [last_step])
+  outcomes = forecast_all([thirty, thirty_one, sold_for(each(14, 70), 1000)], [last_step])
   expect outcomes[0] == answer and outcomes[1] == :unstable
 }
 
@@ -181,7 +168,7 @@ test "a forecast far below zero counts as 0 units" {
 test "a worse fit doesn't take a wild one's place" {
   // The best fit would be 35 ± 5.
   history = days("10 0 10 10 10 10 0  10 0 5 0 0 5 10")
-  worse = List.filled(each(1, 30), Settings { level: 0.0, trend: 0.0, season: 0.0 })
+  worse = List.filled(each(1, 30), unmoving)
   expect rounded(agreed(history, worse)) == "10.00 ± 7.07"
   expect agreed(history, worse + [last_step]) == :unstable
 }
@@ -192,7 +179,7 @@ test "the largest sales count from a day that's old and isn't scored" {
 }
 
 test "a product that nobody buys is forecast at 0, though its limit is 0" {
-  expect rounded(agreed(List.filled(14, Day.sold(0)))) == "0.00 ± 0.00"
+  expect rounded(agreed(sold_for(14, 0))) == "0.00 ± 0.00"
 }
 
 test "selling out raises a forecast, and running out early doesn't lower it" {
@@ -204,14 +191,14 @@ test "settings are fitted to what the sold-out days count as" {
   answer = agreed(weeks_beginning(days("100 60 5! 90 5! 99! 0!")))
   expect rounded(answer) == "87.02 ± 9.85"
   expect fitted(answer).settings == Settings { level: 0.02, trend: 0.0, season: 0.3 }
-  expect answer == alone(weeks_beginning(days("100 60 60 90 60 108 90")))
+  expect answer == agreed(weeks_beginning(days("100 60 60 90 60 108 90")))
   expect rounded(agreed(weeks_beginning(days("100 x x x 5!")))) == "93.80 ± 18.62"
 }
 
 test "a sold-out day is an open day, for every flag" {
-  expect agreed(List.filled(13, Day.sold_out(9))) == :too_short(1)
-  expect rounded(agreed(List.filled(14, Day.sold_out(9)) + closed_for(84))) == "12.00 ± 0.00"
-  expect agreed(List.filled(14, Day.sold_out(9)) + closed_for(91)) == :stale(98)
+  expect agreed(sold_out_for(13, 9)) == :too_short(1)
+  expect rounded(agreed(sold_out_for(14, 9) + closed_for(84))) == "12.00 ± 0.00"
+  expect agreed(sold_out_for(14, 9) + closed_for(91)) == :stale(98)
 }
 
 test "the limit goes by what was really sold, on sold-out days too" {
@@ -220,16 +207,9 @@ test "the limit goes by what was really sold, on sold-out days too" {
   expect fitted(agreed(days("4 0 0 0 0 0 0  4 0 0 0 0 0 10!"), [last_step])).units == 30.0
 }
 
-// A product's outcome for some days ahead, which the plain version has to give too.
-fn ahead_by(count: Int, history: [Day], candidates: [Settings] = default_grid) -> Outcome {
-  answer = forecast_all([copy history], candidates, DaysAhead(count))[0]
-  expect answer == plain.forecast(history, candidates, DaysAhead(count))
-  answer
-}
-
 test "each day ahead gets its own weekday's usual amount" {
   (count, units) = each((1, 80), (2, 62), (4, 40), (5, 38), (6, 44), (7, 55))
-  forecast = fitted(ahead_by(count, three_weeks))
+  forecast = fitted(agreed(three_weeks, ahead: count))
   expect forecast.units == F32(units) and forecast.typical_error == 0.0
 }
 
@@ -240,74 +220,74 @@ test "any weekly pattern is continued to any day ahead, whichever weekday today 
 ) {
   size = 14 + Int(extra) % 14
   history = List.filled_by(size, at => Day.sold(usual[at % 7]))
-  forecast = fitted(ahead_by(ahead.count, history, [halves]))
+  forecast = fitted(agreed(history, [halves], ahead: ahead.count))
   expect forecast.units == F32(usual[(size - 1 + ahead.count) % 7])
 }
 
 test "it's the weekday asked about that has to have been seen" {
-  expect ahead_by(3, three_weeks) == :unseen_weekday
+  expect agreed(three_weeks, ahead: 3) == :unseen_weekday
 
   closed_tomorrow = three_weeks + days("80 62")
-  expect ahead_by(1, closed_tomorrow) == :unseen_weekday
-  expect rounded(ahead_by(2, closed_tomorrow)) == "40.00 ± 0.00"
-  expect ahead_by(4, one_week) == :too_short(7)
-  expect ahead_by(7, []) == :too_short(7)
+  expect agreed(closed_tomorrow, ahead: 1) == :unseen_weekday
+  expect rounded(agreed(closed_tomorrow, ahead: 2)) == "40.00 ± 0.00"
+  expect agreed(one_week, ahead: 4) == :too_short(7)
+  expect agreed([], ahead: 7) == :too_short(7)
 }
 
 test "the trend takes a step for each day ahead" {
-  rising = List.filled(7, Day.sold(50)) + days("52 54 56 58 60 62 64")
+  rising = sold_for(7, 50) + days("52 54 56 58 60 62 64")
   (count, units) = each((1, 66), (2, 68), (7, 78))
-  expect rounded(ahead_by(count, rising, [last_step])) == "{units}.00 ± 0.76"
+  expect rounded(agreed(rising, [last_step], ahead: count)) == "{units}.00 ± 0.76"
 }
 
 test "that leaves out a day when the shop is usually closed" {
   (count, units) = each((2, "169.13"), (4, "110.77"))
-  answer = ahead_by(count, croissants)
+  answer = agreed(croissants, ahead: count)
   expect rounded(answer) == "{units} ± 8.12"
   expect fitted(answer).settings == Settings { level: 0.5, trend: 0.2, season: 0.5 }
 }
 
 test "a day in between takes no step unless the product was on sale a week before it" {
-  rising = List.filled(7, Day.sold(50)) + days("52 54 56 58 60 62 64")
-  expect fitted(ahead_by(7, rising + closed_for(7), [last_step])).units == 66.0
+  rising = sold_for(7, 50) + days("52 54 56 58 60 62 64")
+  expect fitted(agreed(rising + closed_for(7), [last_step], ahead: 7)).units == 66.0
 
   (count, units) = each((1, 76), (2, 78), (3, 78), (4, 80), (5, 80), (6, 82), (7, 84))
-  answer = ahead_by(count, rising + days("66 x 61! x 70 72 74"), [last_step])
+  answer = agreed(rising + days("66 x 61! x 70 72 74"), [last_step], ahead: count)
   expect rounded(answer) == "{units}.00 ± 0.58"
 }
 
 test "a day that sold nothing takes its step, and each product in a batch has its own" {
-  rising = List.filled(7, Day.sold(0)) + days("0 2 4 6 8 10 12")
+  rising = sold_for(7, 0) + days("0 2 4 6 8 10 12")
   histories = [rising, rising + closed_for(7), days("x x x") + rising + days("x 14 x x x x x")]
   outcomes = forecast_all(histories, [last_step], DaysAhead(3))
   expect outcomes.map(result => fitted(result).units) == [18.0, 14.0, 18.0]
 }
 
 test "a steep trend is only wild by the steps that it takes" {
-  jump = List.filled(7, Day.sold(0)) + days("0 0 0 0 0 0 0  x 0 x 0 0 0 10")
-  expect fitted(ahead_by(4, jump, [last_step])).units == 30.0
-  expect ahead_by(5, jump, [last_step]) == :unstable
+  jump = sold_for(7, 0) + days("0 0 0 0 0 0 0  x 0 x 0 0 0 10")
+  expect fitted(agreed(jump, [last_step], ahead: 4)).units == 30.0
+  expect agreed(jump, [last_step], ahead: 5) == :unstable
 }
 
 test "a weekday's age is counted back from the day asked about" {
   without_second = days("80 x x 40 38 44 55")
-  expect rounded(ahead_by(2, three_weeks + without_second.repeat(12))) == "62.00 ± 0.00"
-  expect ahead_by(2, three_weeks + without_second.repeat(13)) == :stale(98)
-  expect rounded(ahead_by(1, three_weeks + without_second.repeat(13))) == "80.00 ± 0.00"
+  expect rounded(agreed(three_weeks + without_second.repeat(12), ahead: 2)) == "62.00 ± 0.00"
+  expect agreed(three_weeks + without_second.repeat(13), ahead: 2) == :stale(98)
+  expect rounded(agreed(three_weeks + without_second.repeat(13), ahead: 1)) == "80.00 ± 0.00"
 
   // It can be more than the history's 99 days.
   first_day_only = days("9 1 1 1 1 1 1  x 1 1 1 1 1 1  x 1") + closed_for(83)
-  expect ahead_by(7, first_day_only) == :stale(105)
+  expect agreed(first_day_only, ahead: 7) == :stale(105)
 }
 
 test "a steep trend is wild from the day that it passes the limit, and a fall stops at 0" {
-  jump = List.filled(13, Day.sold(0)) + days("10")
-  expect fitted(ahead_by(2, jump, [last_step])).units == 30.0
-  expect ahead_by(3, jump, [last_step]) == :unstable
+  jump = sold_for(13, 0) + days("10")
+  expect fitted(agreed(jump, [last_step], ahead: 2)).units == 30.0
+  expect agreed(jump, [last_step], ahead: 3) == :unstable
 
-  fall = List.filled(13, Day.sold(50)) + days("40")
+  fall = sold_for(13, 50) + days("40")
   (count, units) = each((3, 10), (4, 0), (7, 0))
-  expect fitted(ahead_by(count, fall, [last_step])).units == F32(units)
+  expect fitted(agreed(fall, [last_step], ahead: count)).units == F32(units)
 }
 
 // Histories of all lengths, with many near the shortest that can be fitted. Some have sold out.
@@ -379,8 +359,8 @@ test "closing before the first sale, or for a few whole weeks, changes nothing" 
   var rng = random.new(seed)
   history = made_up.history(edit rng, 60)
   at = rng.below(61)
-  late_start = List.filled(rng.below(10), Day.closed) + history
-  holiday = history[..at] + List.filled(7 * rng.between(1, 3), Day.closed) + history[at..]
+  late_start = closed_for(rng.below(10)) + history
+  holiday = history[..at] + closed_for(7 * rng.between(1, 3)) + history[at..]
   outcomes = forecast_all([history, late_start, holiday], any_candidates())
   expect outcomes[1] == outcomes[0] and outcomes[2] == outcomes[0]
 }
@@ -397,12 +377,12 @@ test "a weekday that opens late starts from the level of its time" {
   // Sales have doubled by the time of the first Sunday, which sells 25 more than other days.
   no_sundays = days("x 50 50 50 50 50 50  x 100 100 100 100 100 100  x 100 100 100 100 100 100")
   history = no_sundays + days("125 100 100 100 100 100 100")
-  expect fitted(alone(history, [Settings { level: 1.0, trend: 0.0, season: 0.0 }])).units == 125.0
+  expect fitted(agreed(history, [Settings { level: 1.0, trend: 0.0, season: 0.0 }])).units == 125.0
 }
 
 test "outcomes come back in the order of the histories, across several batches" {
   count = each(15, 16, 17, 50)
-  histories = List.filled_by(count, at => List.filled(14 + at * 7 % 11, Day.sold(u32(at))))
+  histories = List.filled_by(count, at => sold_for(14 + at * 7 % 11, u32(at)))
   units = forecast_all(histories, [halves]).map(result => fitted(result).units)
   expect units == List.filled_by(count, at => F32(at))
 }

@@ -1,4 +1,4 @@
-import ./samples { days }
+import ./samples { days, sold_for }
 
 fn Batch.scored(self, lane: Size) -> List<F32> { @sales.map(row => row[lane]) }
 
@@ -47,7 +47,7 @@ test "every day is read, wherever a history starts and ends in a block" {
 }
 
 test "the largest order isn't taken for a closed day" {
-  expect Batch([List.filled(8, Day.sold(u32.max_value()))], [0]).scored(0) == [F32(u32.max_value())]
+  expect Batch([sold_for(8, u32.max_value())], [0]).scored(0) == [F32(u32.max_value())]
 }
 
 expect Batch([], []).sales.is_empty()

@@ -3,15 +3,11 @@ import ./bakery
 import ./bench/made_up
 import ./horizon { DaysAhead, tomorrow }
 import ./plain
-import ./samples { croissants, days, weeks_beginning }
+import ./samples {
+  closed_for, croissants, days, fitted, last_step, one_week, sold_for, sold_out_for, three_weeks,
+  unmoving, weeks_beginning,
+}
 import ./smoothing { Settings, default_grid }
-
-const one_week = days("80 62 x 40 38 44 55")
-const three_weeks = one_week + one_week + one_week
-
-// Each weekday is forecast at its first sales forever.
-const unmoving = Settings { level: 0.0, trend: 0.0, season: 0.0 }
-const last_step = Settings { level: 1.0, trend: 1.0, season: 0.0 }
 
 // The products' answers, which the plain version has to give too.
 fn answers(
@@ -83,18 +79,18 @@ test "a weekday goes by its own latest 52 misses, once it has 13" {
 
 test "until then it goes by the latest 52 of all weekdays" {
   // The misses are 49, 30 and then 51 of 0.
-  history = List.filled(7, Day.sold(50)) + days("99 80") + List.filled(51, Day.sold(50))
+  history = sold_for(7, 50) + days("99 80") + sold_for(51, 50)
   expect needs(history, [99]) == [80]
 }
 
 test "a closed day has no miss, and takes no miss's place" {
-  holiday = List.filled(21, Day.closed)
+  holiday = closed_for(21)
   expect needs(rising_weeks(13) + holiday, [1, 50, 80]) == [100, 100, 100]
   expect needs(rising_weeks(60) + holiday, [1, 50, 80]) == [108, 134, 150]
 }
 
 test "a sold-out day's miss goes by what it counts as" {
-  expect needs(List.filled(13, Day.sold(50)) + days("50!"), [99]) == [57]
+  expect needs(sold_for(13, 50) + days("50!"), [99]) == [57]
 }
 
 test "the need stops at twice the most that was really sold" {
@@ -106,19 +102,17 @@ test "the need stops at twice the most that was really sold" {
   expect answers([Product(sold_out, 99, 1)], [last_step]) == [:unstable]
 
   // The forecast is 26 and the margin 13.
-  expect needs(List.filled(13, Day.sold(0)) + days("10!"), [99], last_step) == [20]
+  expect needs(sold_for(13, 0) + days("10!"), [99], last_step) == [20]
 }
 
 test "that limit is exact, where F32 would round it" {
   units: u32 = each(16_777_219, 4_294_967_295)
-  history = List.filled(13, Day.sold(0)) + [Day.sold(units)]
+  history = sold_for(13, 0) + [Day.sold(units)]
   expect needs(history, [99], last_step) == [2 * Int(units)]
 }
 
 // A year of about 200 a day.
 const busy_year = List.filled_by(364, at => Day.sold(u32(160 + 20 * (at % 5))))
-
-fn sold_for(count: Size, units: u32) -> List<Day> { List.filled(count, Day.sold(units)) }
 
 test "a product that nobody has bought for 91 days isn't baked" {
   (count, need, trays) = each((182, 0, 0), (91, 0, 0), (90, 44, 4))
@@ -139,7 +133,7 @@ test "old misses can't take a need past twice the recent sales" {
 }
 
 test "nor can what sold-out days count as, so a need may be below its forecast" {
-  history = sold_for(56, 20) + sold_for(14, 200) + List.filled(364, Day.sold_out(20))
+  history = sold_for(56, 20) + sold_for(14, 200) + sold_out_for(364, 20)
   order = ordered(Product(history, 90, 12))
   expect order.forecast.units.to_fixed(2) == "200.69" and order.need == 40 and order.trays == 4
 }
@@ -160,7 +154,7 @@ test "however sales rise, fall, sell out or stop, a need is within twice the rec
     (count, usual) = (rng.below(110), rng.below(6).pow(4))
     var stretch = List.filled_by(count, _ => Day.sold(u32(usual + rng.below(usual + 1))))
     if rng.chance(0.3) { made_up.sell_out(edit rng, edit stretch, 1.0) }
-    history += stretch + List.filled(rng.below(10), Day.closed)
+    history += stretch + closed_for(rng.below(10))
   }
 
   product = made_up.product(edit rng, history)
@@ -177,22 +171,17 @@ test "a need below zero is 0, which takes no trays" {
 
 test "a half is rounded up" {
   halfway = Settings { level: 0.5, trend: 0.0, season: 0.0 }
-  order = ordered(Product(List.filled(13, Day.sold(10)) + days("11"), 50, 1), [halfway])
+  order = ordered(Product(sold_for(13, 10) + days("11"), 50, 1), [halfway])
   expect order.forecast.units == 10.5 and order.need == 11
 }
 
 test "a need can be more than a day's sales can" {
-  order = ordered(Product(List.filled(14, Day.sold_out(4_294_967_295)), 50, 2))
+  order = ordered(Product(sold_out_for(14, 4_294_967_295), 50, 2))
   expect order.need == 4_294_967_296 and order.trays == 2_147_483_648
 }
 
 test "a flagged product gets its flag and no order" {
-  histories = [
-    one_week,
-    three_weeks,
-    three_weeks + days("x x"),
-    three_weeks + List.filled(91, Day.closed),
-  ]
+  histories = [one_week, three_weeks, three_weeks + days("x x"), three_weeks + closed_for(91)]
   all = answers(histories.map(history => Product(history, 80, 12)))
   expect all is [:too_short(7), :ordered(Order { trays: 7, .. }), :unseen_weekday, :stale(98)]
   expect answers([]).is_empty()
@@ -241,7 +230,7 @@ test "waiting through a product's usual closed days doesn't change its order" (
 
   early = made_up.product(edit rng, history)
   var late = copy early
-  late.history += List.filled(wait, Day.closed)
+  late.history += closed_for(wait)
   expect bakery.order_all([early], ahead: ahead)
     == bakery.order_all([late], ahead: DaysAhead(ahead.count - wait))
 }

@@ -1,9 +1,7 @@
 import random
 import ./horizon { tomorrow }
-import ./samples { days, fitted }
+import ./samples { days, fitted, halves, overflowing, overreacting }
 import ./smoothing { default_grid }
-
-const halves = Settings { level: 0.5, trend: 0.5, season: 0.5 }
 
 test "a history that was worked by hand" {
   // Day 8 misses by 16, which leaves a level of 8, a trend of 4 and a season of 14 for its weekday.
@@ -62,6 +60,5 @@ test "it flags what it can't forecast" {
   expect forecast(days("x 2 3 4 5 6 7  x 2 3 4 5 6 7  x 2 3 4 5 6 7"), [halves], tomorrow)
     == :unseen_weekday
 
-  long = List.filled_by(4000, at => Day.sold(u32(at * at % 11)))
-  expect forecast(long, [Settings { level: 0.3, trend: 1.0, season: 1.0 }], tomorrow) == :unstable
+  expect forecast(overflowing, [overreacting], tomorrow) == :unstable
 }

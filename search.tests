@@ -6,7 +6,7 @@ import ./bench/made_up
 import ./history { Day }
 import ./horizon { DaysAhead, tomorrow }
 import ./plain
-import ./samples { days }
+import ./samples { days, overflowing, overreacting }
 import ./smoothing { Settings, Weight, default_grid, gains, grid }
 
 fn expect_plain_outcomes(histories: [List<Day>], candidates: [Settings], ahead: DaysAhead) {
@@ -93,10 +93,9 @@ test "the best candidate is found in any group, and beats its later copies" {
 }
 
 test "overflow makes a product unstable only if all of many candidates overflow" {
-  long = List.filled_by(4000, at => Day.sold(u32(at * at % 11)))
-  wild = List.filled(few_candidates + 1, Settings { level: 0.3, trend: 1.0, season: 1.0 })
-  expect bakery.forecast_all([long], wild) == [:unstable]
-  expect fits_of([long], wild + grid([0.5], [0.5], [0.5]))[0].candidate == wild.size
+  wild = List.filled(few_candidates + 1, overreacting)
+  expect bakery.forecast_all([overflowing], wild) == [:unstable]
+  expect fits_of([overflowing], wild + grid([0.5], [0.5], [0.5]))[0].candidate == wild.size
 }
 
 test "the lowest keys come out in order, from where a lane left off and up to its limit" {
