@@ -39,6 +39,8 @@ fn needs(
   covers.map(cover => Int(ordered(Product(history, cover, 1), [settings], ahead).need))
 }
 
+// --- A product's numbers have to be in range ---
+
 test "numbers that are out of range are refused" {
   cover = each(0, 100, -1, Int.max_value())
   expect Product(three_weeks, cover, 12) fails InvalidProduct.cover(_)
@@ -49,17 +51,38 @@ test "numbers that are out of range are refused" {
 
 expect "{InvalidProduct.cover(100)}" == "the cover must be from 1 to 99, not 100"
 
-test "the trays are the fewest that hold the need" {
-  (tray_size, trays) = each((12, 7), (16, 5), (1, 80), (Int.max_value(), 1))
-  order = ordered(Product(three_weeks, 90, tray_size))
-  expect order.need == 80 and order.trays == trays
+// --- An order is the plain version's, and carries the forecasting call's answer ---
+
+test "a flagged product gets its flag and no order" {
+  histories = [one_week, three_weeks, three_weeks + days("x x"), three_weeks + closed_for(91)]
+  all = answers(histories.map(history => Product(history, 80, 12)))
+  expect all is [:too_short(7), :ordered(Order { trays: 7, .. }), :unseen_weekday, :stale(98)]
+  expect answers([]).is_empty()
 }
 
-test "a limit cuts the trays, and not the need" {
-  (max_trays, trays) = each((5, 5), (0, 0), (7, 7), (Int.max_value(), 7))
-  order = ordered(Product(three_weeks, 90, 12, max_trays))
-  expect order.need == 80 and order.trays == trays
+test "each product gets the plain version's order, with the forecasting call's answer" (
+  seed: u32,
+  ahead: DaysAhead,
+) {
+  var rng = random.new(seed)
+  products = List.filled_by(rng.below(20), _ => {
+    var history = made_up.history(edit rng, rng.below(if rng.chance(0.1) { 450 } else { 120 }))
+    made_up.sell_out(edit rng, edit history, rng.float())
+    made_up.product(edit rng, history)
+  })
+
+  candidates = [default_grid[rng.below(default_grid.size)], last_step]
+  forecasts = bakery.forecast_all(products.map(product => product.history), candidates, ahead)
+  for at, answer in answers(products, candidates, ahead) {
+    if answer is :ordered(order) {
+      expect forecasts[at] == :fitted(order.forecast)
+    } else {
+      expect "{forecasts[at]}" == "{answer}"
+    }
+  }
 }
+
+// --- The margin is one of the past misses ---
 
 test "the margin is the miss at the cover's rank, and may be negative" {
   history = days("50 50 50 50 50 50 50  47 48 49 50 52 55 59")
@@ -83,6 +106,16 @@ test "until then it goes by the latest 52 of all weekdays" {
   expect needs(history, [99]) == [80]
 }
 
+test "the margin goes by the misses of the weekday asked about" {
+  history = List.filled_by(14 * 7, at => Day.sold(if at % 7 == 2 { u32(100 + at / 7) } else { 20 }))
+  expect ordered(Product(history, 50, 1), [unmoving], DaysAhead(3)).forecast.units == 100.0
+  expect needs(history, [1, 50, 80], ahead: DaysAhead(3)) == [101, 107, 112]
+  expect needs(history, [1, 50, 80], ahead: DaysAhead(1)) == [20, 20, 20]
+
+  // The same weekday is 7 days ahead once it's today's.
+  expect needs(history + days("20 20 x"), [1, 50, 80], ahead: DaysAhead(7)) == [101, 107, 112]
+}
+
 test "a closed day has no miss, and takes no miss's place" {
   holiday = closed_for(21)
   expect needs(rising_weeks(13) + holiday, [1, 50, 80]) == [100, 100, 100]
@@ -93,7 +126,20 @@ test "a sold-out day's miss goes by what it counts as" {
   expect needs(sold_for(13, 50) + days("50!"), [99]) == [57]
 }
 
-test "the need stops at twice the most that was really sold" {
+// --- The need is a whole number, from 0 to twice the most really sold lately ---
+
+test "a half is rounded up" {
+  halfway = Settings { level: 0.5, trend: 0.0, season: 0.0 }
+  order = ordered(Product(sold_for(13, 10) + days("11"), 50, 1), [halfway])
+  expect order.forecast.units == 10.5 and order.need == 11
+}
+
+test "a need below zero is 0, which takes no trays" {
+  order = ordered(Product(days("5 50 50 50 50 50 50  5 0 50 50 50 50 50"), 1, 12), [unmoving])
+  expect order.need == 0 and order.trays == 0
+}
+
+test "the need stops at twice the most that was really sold lately" {
   history = days("10 0 0 0 0 0 0  10 0 0 0 0 0 10")
   order = ordered(Product(history, 99, 1), [last_step])
   expect order.forecast.units == 30.0 and order.need == 20
@@ -109,6 +155,11 @@ test "that limit is exact, where F32 would round it" {
   units: u32 = each(16_777_219, 4_294_967_295)
   history = sold_for(13, 0) + [Day.sold(units)]
   expect needs(history, [99], last_step) == [2 * Int(units)]
+}
+
+test "a need can be more than a day's sales can" {
+  order = ordered(Product(sold_out_for(14, 4_294_967_295), 50, 2))
+  expect order.need == 4_294_967_296 and order.trays == 2_147_483_648
 }
 
 // A year of about 200 a day.
@@ -164,28 +215,56 @@ test "however sales rise, fall, sell out or stop, a need is within twice the rec
   })
 }
 
-test "a need below zero is 0, which takes no trays" {
-  order = ordered(Product(days("5 50 50 50 50 50 50  5 0 50 50 50 50 50"), 1, 12), [unmoving])
-  expect order.need == 0 and order.trays == 0
+// --- The trays hold the need, up to their limit ---
+
+test "the trays are the fewest that hold the need" {
+  (tray_size, trays) = each((12, 7), (16, 5), (1, 80), (Int.max_value(), 1))
+  order = ordered(Product(three_weeks, 90, tray_size))
+  expect order.need == 80 and order.trays == trays
 }
 
-test "a half is rounded up" {
-  halfway = Settings { level: 0.5, trend: 0.0, season: 0.0 }
-  order = ordered(Product(sold_for(13, 10) + days("11"), 50, 1), [halfway])
-  expect order.forecast.units == 10.5 and order.need == 11
+test "a limit cuts the trays, and not the need" {
+  (max_trays, trays) = each((5, 5), (0, 0), (7, 7), (Int.max_value(), 7))
+  order = ordered(Product(three_weeks, 90, 12, max_trays))
+  expect order.need == 80 and order.trays == trays
 }
 
-test "a need can be more than a day's sales can" {
-  order = ordered(Product(sold_out_for(14, 4_294_967_295), 50, 2))
-  expect order.need == 4_294_967_296 and order.trays == 2_147_483_648
+// --- More cover never bakes less, and a cover is about what you get ---
+
+test "more cover never gets fewer trays, whatever the sales" (
+  a: List<Day>,
+  b: List<Day>,
+  tray: u8,
+  ahead: DaysAhead,
+) {
+  covers = [1, 10, 33, 50, 51, 80, 98, 99]
+  products = covers.map(cover => Product(a + b + a + b, cover, 1 + Int(tray)))
+  trays = answers(products, [default_grid[100]], ahead).map(answer => {
+    if answer is :ordered(order) { Int(order.trays) } else { -1 }
+  })
+
+  expect trays.is_sorted()
 }
 
-test "a flagged product gets its flag and no order" {
-  histories = [one_week, three_weeks, three_weeks + days("x x"), three_weeks + closed_for(91)]
-  all = answers(histories.map(history => Product(history, 80, 12)))
-  expect all is [:too_short(7), :ordered(Order { trays: 7, .. }), :unseen_weekday, :stale(98)]
-  expect answers([]).is_empty()
+test "baking each order for half a year at cover 80 doesn't hide steady demand" {
+  var rng = random.new(each(1..4)), history = List<Day>(), days_with_enough = 0
+  for day in 0..14 + 182 {
+    demand = u32(rng.between(60, 100))
+    baked = if day < 14 {
+      100
+    } else {
+      u32(ordered(Product(history, 80, 1), [default_grid[61]]).trays)
+    }
+
+    history.push(if demand >= baked { :sold_out(baked) } else { :sold(demand) })
+    if day >= 14 and demand <= baked { days_with_enough += 1 }
+  }
+
+  expect ordered(Product(history, 80, 1)).forecast.units.is_near(80.0, 12.0)
+  expect 70 <= days_with_enough * 100 / 182 <= 90
 }
+
+// --- An order can be for a later day ---
 
 test "an order is for tomorrow unless it says otherwise" {
   products = [Product(croissants, 90, 24)]
@@ -198,6 +277,14 @@ test "an order for a later day follows the trend" {
   expect order.forecast.units.to_fixed(2) == units and order.need == need and order.trays == trays
   expect order.forecast.typical_error.to_fixed(2) == "8.12"
   expect order.forecast.settings == Settings { level: 0.5, trend: 0.2, season: 0.5 }
+}
+
+test "a later weekday that sells out is ordered at what it counts as" {
+  history = days("80 62! x 40 38 44 55").repeat(3)
+  products = [Product(history, 90, 12), Product(history, 90, 12, 5)]
+  (at, trays) = each((0, 6), (1, 5))
+  order = ordered(products[at], ahead: DaysAhead(2))
+  expect order.forecast.units == 69.0 and order.need == 69 and order.trays == trays
 }
 
 test "a Saturday loaf gets the same order however early it's asked for" {
@@ -233,77 +320,4 @@ test "waiting through a product's usual closed days doesn't change its order" (
   late.history += closed_for(wait)
   expect bakery.order_all([early], ahead: ahead)
     == bakery.order_all([late], ahead: DaysAhead(ahead.count - wait))
-}
-
-test "the margin goes by the misses of the weekday asked about" {
-  history = List.filled_by(14 * 7, at => Day.sold(if at % 7 == 2 { u32(100 + at / 7) } else { 20 }))
-  expect ordered(Product(history, 50, 1), [unmoving], DaysAhead(3)).forecast.units == 100.0
-  expect needs(history, [1, 50, 80], ahead: DaysAhead(3)) == [101, 107, 112]
-  expect needs(history, [1, 50, 80], ahead: DaysAhead(1)) == [20, 20, 20]
-
-  // The same weekday is 7 days ahead once it's today's.
-  expect needs(history + days("20 20 x"), [1, 50, 80], ahead: DaysAhead(7)) == [101, 107, 112]
-}
-
-test "a later weekday that sells out is ordered at what it counts as" {
-  history = days("80 62! x 40 38 44 55").repeat(3)
-  products = [Product(history, 90, 12), Product(history, 90, 12, 5)]
-  (at, trays) = each((0, 6), (1, 5))
-  order = ordered(products[at], ahead: DaysAhead(2))
-  expect order.forecast.units == 69.0 and order.need == 69 and order.trays == trays
-}
-
-test "each product gets the plain version's order, with the forecasting call's answer" (
-  seed: u32,
-  ahead: DaysAhead,
-) {
-  var rng = random.new(seed)
-  products = List.filled_by(rng.below(20), _ => {
-    var history = made_up.history(edit rng, rng.below(if rng.chance(0.1) { 450 } else { 120 }))
-    made_up.sell_out(edit rng, edit history, rng.float())
-    made_up.product(edit rng, history)
-  })
-
-  candidates = [default_grid[rng.below(default_grid.size)], last_step]
-  forecasts = bakery.forecast_all(products.map(product => product.history), candidates, ahead)
-  for at, answer in answers(products, candidates, ahead) {
-    if answer is :ordered(order) {
-      expect forecasts[at] == :fitted(order.forecast)
-    } else {
-      expect "{forecasts[at]}" == "{answer}"
-    }
-  }
-}
-
-test "more cover never gets fewer trays, whatever the sales" (
-  a: List<Day>,
-  b: List<Day>,
-  tray: u8,
-  ahead: DaysAhead,
-) {
-  covers = [1, 10, 33, 50, 51, 80, 98, 99]
-  products = covers.map(cover => Product(a + b + a + b, cover, 1 + Int(tray)))
-  trays = answers(products, [default_grid[100]], ahead).map(answer => {
-    if answer is :ordered(order) { Int(order.trays) } else { -1 }
-  })
-
-  expect trays.is_sorted()
-}
-
-test "baking each order for half a year doesn't hide demand" {
-  var rng = random.new(each(1..4)), history = List<Day>(), days_with_enough = 0
-  for day in 0..14 + 182 {
-    demand = u32(rng.between(60, 100))
-    baked = if day < 14 {
-      100
-    } else {
-      u32(ordered(Product(history, 80, 1), [default_grid[61]]).trays)
-    }
-
-    history.push(if demand >= baked { :sold_out(baked) } else { :sold(demand) })
-    if day >= 14 and demand <= baked { days_with_enough += 1 }
-  }
-
-  expect ordered(Product(history, 80, 1)).forecast.units.is_near(80.0, 12.0)
-  expect 70 <= days_with_enough * 100 / 182 <= 90
 }
