@@ -3,7 +3,7 @@ import sim
 import ./bench/made_up
 import ./samples {
   closed_for, croissants, days, fitted, halves, last_step, one_week, overflowing, overreacting,
-  sold_for, sold_out_for, three_weeks, unmoving, weeks_beginning,
+  rounded, sold_for, sold_out_for, three_weeks, unmoving, weeks_beginning,
 }
 
 // A product's outcome in a call of its own, which the plain version has to give too.
@@ -11,11 +11,6 @@ fn agreed(history: [Day], candidates: [Settings] = default_grid, ahead: Int = 1)
   answer = forecast_all([copy history], candidates, DaysAhead(ahead))[0]
   expect answer == plain.forecast(history, candidates, DaysAhead(ahead))
   answer
-}
-
-fn rounded(answer: Outcome) -> Text {
-  forecast = fitted(answer)
-  "{forecast.units.to_fixed(2)} ± {forecast.typical_error.to_fixed(2)}"
 }
 
 fn about_twenty(count: Size) -> List<Day> {

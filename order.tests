@@ -4,8 +4,8 @@ import ./bench/made_up
 import ./horizon { DaysAhead, tomorrow }
 import ./plain
 import ./samples {
-  closed_for, croissants, days, fitted, last_step, one_week, sold_for, sold_out_for, three_weeks,
-  unmoving, weeks_beginning,
+  closed_for, croissants, days, fitted, last_step, one_week, rounded, sold_for, sold_out_for,
+  three_weeks, unmoving, weeks_beginning,
 }
 import ./smoothing { Settings, default_grid }
 
@@ -39,6 +39,12 @@ fn needs(
   covers.map(cover => Int(ordered(Product(history, cover, 1), [settings], ahead).need))
 }
 
+// Tomorrow's order in words, with trays of 12.
+fn summary(history: [Day], cover: Int = 90, candidates: [Settings] = default_grid) -> Text {
+  order = ordered(Product(history, cover, 12), candidates)
+  "{rounded(:fitted(order.forecast))}, need {order.need}, {order.trays.with_noun("tray", "trays")}"
+}
+
 // --- A product's numbers have to be in range ---
 
 test "numbers that are out of range are refused" {
@@ -50,6 +56,17 @@ test "numbers that are out of range are refused" {
 }
 
 expect "{InvalidProduct.cover(100)}" == "the cover must be from 1 to 99, not 100"
+
+test "a wrong tray size is named before a wrong most trays" {
+  (tray_size, message) = each(
+    (0, "a tray must hold at least 1 unit, not 0"),
+    (12, "the most trays must be at least 0, not -1"),
+  )
+
+  var refusal: Text = ""
+  _ = Product(three_weeks, 90, tray_size, -1) catch problem { refusal = "{problem}" }
+  expect refusal == message
+}
 
 // --- An order is the plain version's, and carries the forecasting call's answer ---
 
@@ -189,6 +206,26 @@ test "nor can what sold-out days count as, so a need may be below its forecast" 
   expect order.forecast.units.to_fixed(2) == "200.69" and order.need == 40 and order.trays == 4
 }
 
+test "each product in a call has the limit of its own 91 days" {
+  counts: List<Size> = [24, 25, 26, 57, 58, 90, 91]
+  products = counts.map(count => Product(sold_for(7, 100) + sold_out_for(count, 5), 90, 12))
+  for at, answer in answers(products) {
+    :ordered(order) = answer else panic("expected an order, but got {answer}")
+    expect rounded(:fitted(order.forecast)) == "100.00 ± 0.00"
+    expect (order.need, order.trays) == if counts[at] < 91 { (100, 9) } else { (10, 1) }
+  }
+}
+
+test "after a long closure, the limit goes by just the days since reopening" {
+  history = sold_for(28, 100) + closed_for(98) + sold_for(7, 10)
+  expect summary(history, candidates: [unmoving]) == "100.00 ± 45.00, need 20, 2 trays"
+}
+
+test "one open day brings an old weekday's sales back into the forecast, but not the limit" {
+  history = weeks_beginning(days("500") + closed_for(103) + days("20"))
+  expect summary(history) == "467.98 ± 19.22, need 40, 4 trays"
+}
+
 test "the 91 days are counted back from the day asked about" {
   (count, need) = each((1, 100), (6, 100), (7, 20))
   product = Product(sold_for(14, 100) + sold_for(85, 10), 99, 12)
@@ -320,4 +357,31 @@ test "waiting through a product's usual closed days doesn't change its order" (
   late.history += closed_for(wait)
   expect bakery.order_all([early], ahead: ahead)
     == bakery.order_all([late], ahead: DaysAhead(ahead.count - wait))
+}
+
+// --- What sales can't tell it, which README.md warns of ---
+
+test "a product that sells out at 0 stays at no trays, until someone bakes one anyway" {
+  history = sold_for(14, 0) + sold_out_for(364, 0)
+  expect summary(history, cover: 99) == "0.00 ± 0.00, need 0, 0 trays"
+  expect summary(history + days("12! 0! 0! 0! 0! 0! 0!"), cover: 99)
+    == "1.00 ± 0.77, need 16, 2 trays"
+}
+
+test "a sold-out day doesn't look back past three closed weeks" {
+  (usual, ran_out) = (sold_for(28, 100), sold_out_for(7, 10))
+  expect summary(usual + ran_out) == "100.00 ± 0.00, need 100, 9 trays"
+  expect summary(usual + closed_for(21) + ran_out) == "11.65 ± 16.51, need 13, 2 trays"
+}
+
+test "a new product's opening day weighs heavily on its weekday" {
+  expect summary(days("200") + sold_for(13, 40)) == "189.33 ± 60.54, need 193, 17 trays"
+}
+
+test "two special orders in a row look like a new level" {
+  history = sold_for(730, 20) + sold_for(2, 500)
+  expect summary(history) == "543.15 ± 17.83, need 543, 46 trays"
+
+  limited = ordered(Product(history, 90, 12, max_trays: 10))
+  expect limited.need == 543 and limited.trays == 10
 }

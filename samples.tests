@@ -49,3 +49,8 @@ pub fn fitted(outcome: Outcome) -> Forecast {
   :fitted(forecast) = outcome else panic("expected a forecast, but got {outcome}")
   forecast
 }
+
+pub fn rounded(answer: Outcome) -> Text {
+  forecast = fitted(answer)
+  "{forecast.units.to_fixed(2)} ± {forecast.typical_error.to_fixed(2)}"
+}
