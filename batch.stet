@@ -3,7 +3,7 @@
 part proofs/batch
 
 import masks
-import ./demand { closed, peak_among_first }
+import ./demand { closed, peak_demand_among_first }
 import ./history { Day, Weekday, scored_among_first, week }
 import ./layout { Lanes }
 
@@ -37,7 +37,7 @@ pub type Batch {
   pub readonly days: Size,
 
   pub readonly scored_days: [Int; width] = [0; width],
-  pub readonly most_sales: Row = [0.0; width],
+  pub readonly peak_demand: Row = [0.0; width],
 }
   claim @weekdays.size == @sales.size <= @days
   claim every start in @late_starts { start.row < @sales.size }
@@ -59,9 +59,9 @@ pub fn Batch.new(histories: [List<Day>], products: [Size]) -> Batch {
     result.scored_days[k] == scored_among_first(histories[product], histories[product].size)
   }
 
-  // So are its largest sales, on any day, whether it's scored or not.
+  // So is its peak demand, on any day, whether it's scored or not.
   claim every k, product in products {
-    result.most_sales[k] == peak_among_first(histories[product], histories[product].size)
+    result.peak_demand[k] == peak_demand_among_first(histories[product], histories[product].size)
   }
 
   days = products.map(product => histories[product].size).max() else 0
@@ -84,7 +84,7 @@ pub fn Batch.new(histories: [List<Day>], products: [Size]) -> Batch {
     invariant done == min(first_day, days)
       and batch.is_done_to(all, done, progress)
       and are_counts(batch.scored_days, all, done)
-      and are_most(batch.most_sales, all, done)
+      and are_peak_demands(batch.peak_demand, all, done)
 
     // The block still has the days before, so it's closed wherever a history has yet to start.
     invariant done == days or every k in 0..width { is_read_to(block, all, k, done, 0) }
@@ -111,9 +111,9 @@ pub fn Batch.new(histories: [List<Day>], products: [Size]) -> Batch {
   }
 
   prove every k, product in products {
-    batch.most_sales[k] == peak_among_first(histories[product], histories[product].size)
+    batch.peak_demand[k] == peak_demand_among_first(histories[product], histories[product].size)
   } by {
-    layout.most_matches(all, k, days)
+    layout.peak_demand_matches(all, k, days)
   }
 
   batch
@@ -265,9 +265,9 @@ fn Batch.add(
   proved require first + days <= lanes.days
   proved require every day in 0..days { is_day(block[day], lanes, first + day) }
   proved require @is_done_to(lanes, first, progress) and are_counts(@scored_days, lanes, first)
-  proved require are_most(@most_sales, lanes, first)
+  proved require are_peak_demands(@peak_demand, lanes, first)
   claim @is_done_to(lanes, first + days, progress) and are_counts(@scored_days, lanes, first + days)
-  claim are_most(@most_sales, lanes, first + days)
+  claim are_peak_demands(@peak_demand, lanes, first + days)
 
   var done: Size = 0
   while done < days {
@@ -295,22 +295,22 @@ simd fn Batch.add_usual(
   proved require first + days.size <= lanes.days
   proved require every at, day in days { is_day(day, lanes, first + at) }
   proved require @is_done_to(lanes, first, progress) and are_counts(@scored_days, lanes, first)
-  proved require are_most(@most_sales, lanes, first)
+  proved require are_peak_demands(@peak_demand, lanes, first)
   claim if result is some((count, open)) {
     count < days.size
       and @is_done_to(lanes, first + count, progress)
       and are_counts_with_open(@scored_days, lanes, first + count)
-      and are_most(@most_sales, lanes, first + count + 1)
+      and are_peak_demands(@peak_demand, lanes, first + count + 1)
       and is_whole_row(@sales[progress.rows], open, lanes, first + count)
       and @weekdays[progress.rows] == progress.weekday
   } else {
     @is_done_to(lanes, first + days.size, progress)
       and are_counts(@scored_days, lanes, first + days.size)
-      and are_most(@most_sales, lanes, first + days.size)
+      and are_peak_demands(@peak_demand, lanes, first + days.size)
   }
 
   var rows = progress.rows, weekday = progress.weekday, was_scored = progress.was_scored
-  var counts = [u32(0); width], most = [F32(0); width], unusual: (Size, u16)? = none
+  var counts = [u32(0); width], peak = [F32(0); width], unusual: (Size, u16)? = none
   for at, day in days {
     invariant unusual is none and @sales.size == lanes.days and @weekdays.size == lanes.days
     invariant rows == lanes.rows_before(first + at) and weekday == (first + at) % 7
@@ -327,13 +327,13 @@ simd fn Batch.add_usual(
     }
 
     invariant every k in 0..width {
-      most[k] >= 0.0 and max(@most_sales[k], most[k]) == lanes.most_before(k, first + at)
+      peak[k] >= 0.0 and max(@peak_demand[k], peak[k]) == lanes.peak_demand_before(k, first + at)
     }
 
     spec today = first + at
     spec before = self
     spec counted = counts
-    spec was_most = most
+    spec was_peak = peak
     proof reads_day(day, lanes, today)
     var row = [F32(0); width]
     for k in 0..width {
@@ -342,15 +342,15 @@ simd fn Batch.add_usual(
       }
 
       invariant every i in 0..width {
-        is_more = i < k and lanes.sales(i, today) > was_most[i]
-        identical(most[i], if is_more { lanes.sales(i, today) } else { was_most[i] })
+        is_more = i < k and lanes.sales(i, today) > was_peak[i]
+        identical(peak[i], if is_more { lanes.sales(i, today) } else { was_peak[i] })
       }
 
       // Only `closed` wraps, and it isn't used. AVX2 can convert a u32, but not an Int.
       units = F32(u32.wrap(day[k]))
       row[k] = if day[k] == closed { no_sales } else { units }
       counts[k] += if row[k] == no_sales { 0 } else { 1 }
-      most[k] = if row[k] > most[k] { row[k] } else { most[k] }
+      peak[k] = if row[k] > peak[k] { row[k] } else { peak[k] }
     }
 
     @sales[rows] = row
@@ -371,7 +371,7 @@ simd fn Batch.add_usual(
 
   (progress.rows, progress.weekday, progress.was_scored) = (rows, weekday, was_scored)
   for k in 0..width { @scored_days[k] += counts[k] }
-  for k in 0..width { @most_sales[k] = max(@most_sales[k], most[k]) }
+  for k in 0..width { @peak_demand[k] = max(@peak_demand[k], peak[k]) }
   unusual
 }
 

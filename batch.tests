@@ -15,7 +15,7 @@ test "histories end together, and what's left over is closed" {
   expect batch.scored(each(2..width)) == [x, x, x]
   expect batch.weekdays == [0, 1, 2] and batch.days == 10
   expect batch.scored_days[..3] == [2, 2, 0]
-  expect batch.most_sales[..3] == [4.0, 8.0, 0.0]
+  expect batch.peak_demand[..3] == [4.0, 8.0, 0.0]
 }
 
 test "each weekday's first sales are set apart, however late they come" {

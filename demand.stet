@@ -29,13 +29,13 @@ spec fn middle(first: u32?, second: u32?, third: u32?) -> u32 {
 }
 
 // The most that any of the history's first days counts as, or 0 if they were all closed.
-pub spec fn peak_among_first(history: [Day], count: Int) -> F32 {
+pub spec fn peak_demand_among_first(history: [Day], count: Int) -> F32 {
   require 0 <= count <= history.size
   decreases count
   claim result >= 0.0
 
   if count == 0 { return 0.0 }
-  before = peak_among_first(history, count - 1)
+  before = peak_demand_among_first(history, count - 1)
   units = counts_as(history, count - 1) else return before
   if F32(units) > before { F32(units) } else { before }
 }

@@ -60,6 +60,6 @@ test "a batch counts each day as the plain version does, across its blocks" (
     }
 
     expect batch.sales.map(row => row[lane]).filter(units => units != no_sales) == scored
-    expect batch.most_sales[lane] == F32(peak)
+    expect batch.peak_demand[lane] == F32(peak)
   }
 }

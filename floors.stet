@@ -134,7 +134,7 @@ simd fn Floors.allow_for_runs(edit self, sizes: Sizes, batch: Batch) {
 
       gains = probes.probes[i]
       own = p0[i][k] + gains.trend * p_trend[i][k] + gains.season * p_season[i][k]
-      from_sales = reach * spread * 2.0 * batch.most_sales[k] * (late[k] + 1.0)
+      from_sales = reach * spread * 2.0 * batch.peak_demand[k] * (late[k] + 1.0)
       x[i][k] = 2.0 * from_sales + own * @r[i][k].sqrt() + rounding * days * @r[i][k]
 
       // Any positive shares would do. These lose about the least.

@@ -151,15 +151,15 @@ fn any_pair(seed: u32) -> List<List<Day>> {
 }
 
 // Returns f and Y.
-fn late_starts_and_most_sales(history: [Day]) -> (F64, F64) {
-  var was_open = [false; 7], was_scored = false, late = 0.0, most = 0.0
+fn late_starts_and_peak_demand(history: [Day]) -> (F64, F64) {
+  var was_open = [false; 7], was_scored = false, late = 0.0, peak = 0.0
   for at, day in history {
     :sold(units) = day else continue
     if was_open[at % 7] { was_scored = true } else if was_scored { late += 1.0 }
-    (was_open[at % 7], most) = (true, max(most, F64(units)))
+    (was_open[at % 7], peak) = (true, max(peak, F64(units)))
   }
 
-  (late, most)
+  (late, peak)
 }
 
 // Returns W, A, B and C for a probe, in the second lane.
@@ -175,7 +175,7 @@ fn norms(sums: Sums, i: Int) -> (F64, F64, F64, F64) {
 fn most_off(histories: [List<Day>], sums: Sums, i: Int, r: F64, beta: F64, gamma: F64) -> F64 {
   longest = max(histories[0].size, histories[1].size)
   (d, k) = (F64(longest), F64(longest / 7 + 1))
-  ((f, y), (w, a, b, c)) = (late_starts_and_most_sales(histories[1]), norms(sums, i))
+  ((f, y), (w, a, b, c)) = (late_starts_and_peak_demand(histories[1]), norms(sums, i))
   v = (d.sqrt() + 2.0 * f) * (2.0 * y + f * (2.0 * y + r + gamma * k.sqrt() * r))
     + gamma * k * r
     + 4.0 * r

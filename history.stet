@@ -86,8 +86,9 @@ pub fn trend_steps(history: [Day], ahead: DaysAhead) -> Size {
   steps
 }
 
-// The most really sold on any of the history's first days, or 0 if they were all closed.
-pub spec fn most_among_first(history: [Day], count: Int) -> F32 {
+// The most really sold on any of the history's first days, rounded to F32, or 0 if they were all
+// closed.
+pub spec fn rounded_most_sold(history: [Day], count: Int) -> F32 {
   require 0 <= count <= history.size
   decreases count
   claim result >= 0.0
@@ -100,7 +101,7 @@ pub spec fn most_among_first(history: [Day], count: Int) -> F32 {
   }
 
   if count == 0 { return 0.0 }
-  before = most_among_first(history, count - 1)
+  before = rounded_most_sold(history, count - 1)
   if history[count - 1] is :sold(units) | :sold_out(units) and F32(units) > before {
     F32(units)
   } else {
@@ -109,7 +110,7 @@ pub spec fn most_among_first(history: [Day], count: Int) -> F32 {
 }
 
 // The most really sold on any of the days in first..end, without F32's rounding.
-pub spec fn most_sold_between(history: [Day], first: Int, end: Int) -> u32 {
+pub spec fn exact_most_sold(history: [Day], first: Int, end: Int) -> u32 {
   require 0 <= first <= end <= history.size
   decreases end
   claim result == 0 or any at in first..end {
@@ -117,13 +118,13 @@ pub spec fn most_sold_between(history: [Day], first: Int, end: Int) -> u32 {
   }
 
   if end == first { return 0 }
-  before = most_sold_between(history, first, end - 1)
+  before = exact_most_sold(history, first, end - 1)
   if history[end - 1] is :sold(units) | :sold_out(units) { max(before, units) } else { before }
 }
 
 // The most really sold on any of the `max_age` days before the day asked about.
 pub fn most_sold_lately(history: [Day], ahead: DaysAhead) -> u32 {
-  claim result == most_sold_between(history, max(0, asked_day(history, ahead) - 91), history.size)
+  claim result == exact_most_sold(history, max(0, asked_day(history, ahead) - 91), history.size)
 
   first = max(0, ahead.day_after(history.size) - max_age)
   var most: u32 = 0

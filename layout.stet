@@ -2,7 +2,7 @@
 part proofs/layout
 
 import ./batch { Batch, LateStart, Row, no_sales, width }
-import ./demand { counts_as, peak_among_first }
+import ./demand { counts_as, peak_demand_among_first }
 import ./history { Day, Weekday, scored_among_first, was_open_before, week }
 
 // The histories that share a batch. They all end on the last of its days.
@@ -68,12 +68,12 @@ pub spec fn Lanes.scored_before(self, k: Int, day: Int) -> Int {
   @scored_before(k, day - 1) + if @is_scored(k, day - 1) { 1 } else { 0 }
 }
 
-pub spec fn Lanes.most_before(self, k: Int, day: Int) -> F32 {
+pub spec fn Lanes.peak_demand_before(self, k: Int, day: Int) -> F32 {
   decreases day
   claim result >= 0.0
 
   if day <= 0 { return 0.0 }
-  before = @most_before(k, day - 1)
+  before = @peak_demand_before(k, day - 1)
   if @sales(k, day - 1) > before { @sales(k, day - 1) } else { before }
 }
 

@@ -4,7 +4,7 @@ part proofs/model
 
 import ./demand { counts_as }
 import ./history {
-  Day, asked_day, most_among_first, most_sold_between, scored_among_first, steps_to, was_last_open,
+  Day, asked_day, exact_most_sold, rounded_most_sold, scored_among_first, steps_to, was_last_open,
   was_open_before, was_open_lately,
 }
 import ./horizon { DaysAhead }
@@ -64,7 +64,7 @@ pub spec fn overflows(history: [Day], candidates: [Settings]) -> Bool {
 
 // Whether an amount is more than three times the most really sold on any day.
 pub spec fn is_too_large(history: [Day], amount: F32) -> Bool {
-  amount > 3.0 * most_among_first(history, history.size)
+  amount > 3.0 * rounded_most_sold(history, history.size)
 }
 
 // The settings don't overflow, but their forecast or their typical error is too large.
@@ -173,7 +173,7 @@ pub spec fn margin(taken: [F32], cover: Int) -> F32 {
 
 // Twice the most really sold in a day, in the 91 days before the day asked about.
 pub spec fn need_limit(history: [Day], ahead: DaysAhead) -> Int {
-  2 * Int(most_sold_between(history, max(0, asked_day(history, ahead) - 91), history.size))
+  2 * Int(exact_most_sold(history, max(0, asked_day(history, ahead) - 91), history.size))
 }
 
 // The order's need and trays are the right ones for its forecast.

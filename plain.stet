@@ -5,7 +5,7 @@
 // as well as model.stet.
 import ./demand { counts_as }
 import ./history {
-  Day, Weekday, asked_day, most_among_first, most_sold_between, scored_among_first, steps_to,
+  Day, Weekday, asked_day, exact_most_sold, rounded_most_sold, scored_among_first, steps_to,
   was_last_open, was_open_before,
 }
 import ./horizon { DaysAhead }
@@ -152,7 +152,7 @@ pub fn forecast(history: [Day], candidates: [Settings], ahead: DaysAhead) -> Out
 
   units = if projected > 0.0 { projected } else { 0.0 }
   typical_error = (best.squared_error / F32(best.scored_days)).sqrt()
-  limit = 3.0 * most_sales(history)
+  limit = 3.0 * rounded_most_ever_sold(history)
   if units > limit or typical_error > limit { return :unstable }
 
   :fitted(Forecast { units, typical_error, settings })
@@ -170,8 +170,8 @@ fn trend_steps(history: [Day], ahead: DaysAhead) -> Int {
   steps
 }
 
-fn most_sales(history: [Day]) -> F32 {
-  claim identical(result, most_among_first(history, history.size))
+fn rounded_most_ever_sold(history: [Day]) -> F32 {
+  claim identical(result, rounded_most_sold(history, history.size))
 
   var most: F32 = 0.0
   for day in history {
@@ -243,7 +243,7 @@ fn need_limit(history: [Day], ahead: DaysAhead) -> Int {
   asked = history.size - 1 + ahead.count
   var most: u32 = 0
   for at, day in history {
-    invariant most == most_sold_between(history, min(at, max(0, asked - 91)), at)
+    invariant most == exact_most_sold(history, min(at, max(0, asked - 91)), at)
 
     if asked - at <= 91 and day is :sold(units) | :sold_out(units) and units > most { most = units }
   }

@@ -4,7 +4,7 @@ part proofs/cover, proofs/waiting
 import ./bakery { Day, DaysAhead, Order, Outcome, Product, Settings }
 import ./demand { counts_as }
 import ./history {
-  asked_day, most_among_first, scored_among_first, most_sold_between, steps_to, was_open_lately,
+  asked_day, exact_most_sold, rounded_most_sold, scored_among_first, steps_to, was_open_lately,
 }
 import ./model
 import ./plain
@@ -241,7 +241,7 @@ proof fn is_never_wild(history: [Day], usual: [u32; 7], settings: Settings, ahea
   never_misses(history, usual, gains(settings), history.size)
   model.seasons_start_when_open(history, gains(settings), history.size)
   if end.seasons[asked_day(history, ahead) % 7] is some(season) {
-    spec most = most_among_first(history, history.size)
+    spec most = rounded_most_sold(history, history.size)
     spec scored = scored_among_first(history, history.size)
     prove every at in 0..history.size {
       if history[at] is not :closed { F32(usual[at % 7]) <= 3.0 * most }
@@ -258,7 +258,7 @@ proof fn is_never_wild(history: [Day], usual: [u32; 7], settings: Settings, ahea
 proof fn counts_within_limit(history: [Day], at: Int) {
   decreases at
 
-  spec most = most_among_first(history, history.size)
+  spec most = rounded_most_sold(history, history.size)
   claim if counts_as(history, at) is some(units) { F32(units) <= 3.0 * most }
 
   if not (0 <= at < history.size) { return }

@@ -64,7 +64,7 @@ spec fn is_scored_mask(was_scored: u16, lanes: Lanes, day: Int) -> Bool {
   every k in 0..width { has_bit(was_scored, k) == (lanes.scored_before(k, day) > 0) }
 }
 
-// All but the counts of scored days and the largest sales is right for the days before this one.
+// All but the counts of scored days and the peak demands is right for the days before this one.
 spec fn Batch.is_done_to(self, lanes: Lanes, day: Int, progress: Progress) -> Bool {
   0 <= day <= lanes.days
     and @sales.size == lanes.days
@@ -91,9 +91,9 @@ spec fn are_counts_with_open(counts: [Int; width], lanes: Lanes, day: Int) -> Bo
   }
 }
 
-spec fn are_most(most: Row, lanes: Lanes, day: Int) -> Bool {
+spec fn are_peak_demands(peak: Row, lanes: Lanes, day: Int) -> Bool {
   opaque
-  every k in 0..width { most[k] == lanes.most_before(k, day) }
+  every k in 0..width { peak[k] == lanes.peak_demand_before(k, day) }
 }
 
 // Writing beyond the finished rows leaves them right.

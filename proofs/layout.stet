@@ -29,17 +29,17 @@ pub proof fn counts_scored_days(lanes: Lanes, batch: Batch, k: Int) {
   counts_match(lanes, k, lanes.days)
 }
 
-pub proof fn most_matches(lanes: Lanes, k: Int, day: Int) {
+pub proof fn peak_demand_matches(lanes: Lanes, k: Int, day: Int) {
   require lanes.is_valid(), 0 <= k < lanes.products.size, 0 <= day <= lanes.days
   decreases day
 
   spec history = lanes.histories[lanes.products[k]]
   claim identical(
-    lanes.most_before(k, day),
-    peak_among_first(history, max(0, day - lanes.start(k))),
+    lanes.peak_demand_before(k, day),
+    peak_demand_among_first(history, max(0, day - lanes.start(k))),
   )
 
-  if day > 0 { most_matches(lanes, k, day - 1) }
+  if day > 0 { peak_demand_matches(lanes, k, day - 1) }
 }
 
 proof fn units_are_plain(units: u32) {

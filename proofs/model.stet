@@ -91,7 +91,7 @@ pub proof fn stays_near_sales(
       and forecast.typical_error <= 3.0 * F32(units)
   }
 
-  spec most = most_among_first(history, history.size)
+  spec most = rounded_most_sold(history, history.size)
   gives_sound_numbers(history, candidates, :fitted(forecast), ahead)
 
   prove every day in history {

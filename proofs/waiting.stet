@@ -47,17 +47,17 @@ proof fn sells_the_same(late: [Day], early: [Day], count: Int) {
   require adds_closed_days(late, early), 0 <= count <= late.size
   decreases count
   claim scored_among_first(late, count) == scored_among_first(early, min(count, early.size))
-  claim identical(most_among_first(late, count), most_among_first(early, min(count, early.size)))
+  claim identical(rounded_most_sold(late, count), rounded_most_sold(early, min(count, early.size)))
 
   if count > 0 { sells_the_same(late, early, count - 1) }
 }
 
-proof fn peaks_the_same(late: [Day], early: [Day], first: Int, end: Int) {
+proof fn most_sold_is_the_same(late: [Day], early: [Day], first: Int, end: Int) {
   require adds_closed_days(late, early), 0 <= first <= end <= late.size, first <= early.size
   decreases end
-  claim most_sold_between(late, first, end) == most_sold_between(early, first, min(end, early.size))
+  claim exact_most_sold(late, first, end) == exact_most_sold(early, first, min(end, early.size))
 
-  if end > first { peaks_the_same(late, early, first, end - 1) }
+  if end > first { most_sold_is_the_same(late, early, first, end - 1) }
 }
 
 // No day in between is on the weekday asked about.
@@ -140,5 +140,5 @@ proof fn order_still_holds(
   // The misses are either those of the weekday asked about or those of all weekdays.
   misses_the_same(late, early, shares, late.size, asked % 7)
   misses_the_same(late, early, shares, late.size, none)
-  peaks_the_same(late, early, max(0, asked - 91), late.size)
+  most_sold_is_the_same(late, early, max(0, asked - 91), late.size)
 }
