@@ -2,8 +2,8 @@
 A *floor* is a number that a setting's squared error can't be below. If it's above the error of the
 best setting so far, there's no need to try that setting. This page is the argument that the floors
 hold for the plain version's own F32 arithmetic. It's written by hand, and isn't machine-checked.
-floors.tests repeats its allowances, so change the two together. A sold-out day's sales here are what it
-counts as, even in Y below.
+floors.tests repeats its allowances, so change the two together. A day's *demand* is what it counts
+as, which for a sold-out day is an estimate.
 
 ## The idea
 Take one product, and settings with gains α, β and γ for the level, the trend and the season. Give
@@ -14,7 +14,7 @@ later days. They start at 0, and each scored day does this:
     a' = a + w        b' = b + a'        c' = c + w
 
 A weekday that starts late takes its c from a. None of that depends on the gains. Now add up the
-weighted sales, less what the starting seasons account for, and call that r. Each day's sales are its
+weighted demand, less what the starting seasons account for, and call that r. Each day's demand is its
 forecast plus its miss, and the forecasts are made of earlier misses, so for *any* gains
 
     r = Σ miss · v,    where v = w + α a + β b + γ c.
@@ -43,7 +43,7 @@ w, a, b and c. Six sums over the days give all ten, because some telescope. Thes
 
 ## Rounding
 An F32 operation is off by at most u = 2⁻²⁴ of its result. Below, |x| is the root of the sum of x² over
-the scored days, and R is |miss|. D is the batch's days, K its weeks, Y the product's largest sales
+the scored days, and R is |miss|. D is the batch's days, K its weeks, Y the product's peak demand
 and f its number of late starts. Second-order terms are at most D u of the first-order ones, so they're
 covered by taking u a sixteenth larger, and by giving no floors beyond 65,536 days. Underflow is far
 too small to matter, since the first miss that isn't 0 is a whole number. The sizes are
@@ -55,7 +55,7 @@ term. One in an estimate is multiplied by its influence a, b or c, and one in an
 estimate. So it's enough to know how large the estimates are, and the run needn't be stable:
 - The trend is a sum of β · miss, so its norm is at most β D R.
 - A season moves from its start by a sum of γ · miss. That's at most γ √K R, with a norm of γ K R.
-- The level is the sales, less the season and part of the miss.
+- The level is the demand, less the season and part of the miss.
 - So the seasons start below Y + f (2 Y + R + γ √K R), since each late start builds on the last.
 
 The norms of the level and the seasons are then below V, which has room for the misses and the late

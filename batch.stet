@@ -1,5 +1,5 @@
-// Lays out several products' histories side by side, one in each lane of a vector. From here on, a
-// day's "sales" are what it counts as, so those of a sold-out day are an estimate.
+// Lays out several products' histories side by side, one in each lane of a vector. It holds each
+// day's demand, which for a sold-out day is an estimate, and not what was really sold.
 part proofs/batch
 
 import masks
@@ -12,22 +12,22 @@ pub const width = 16
 
 pub type Row = [F32; width]
 
-// Marks a lane that has nothing in a row, as on a closed day. Real sales are never negative.
-pub const no_sales: F32 = -1.0
+// Marks a lane that has nothing in a row, as on a closed day. Demand is never negative.
+pub const blank: F32 = -1.0
 
-// The first sales of a weekday, in the lanes that have already been scored on other weekdays. Their
-// season starts from the level of its time, which depends on the settings.
-pub data LateStart { row: Size, sales: Row }
+// The first demand of a weekday, in the lanes that have already been scored on other weekdays.
+// Their season starts from the level of its time, which depends on the settings.
+pub data LateStart { row: Size, demand: Row }
 
 // The histories all end on the last day. A shorter one is padded at its start with closed days,
 // which change nothing in a fit, and so is a lane that has no product. A day has no row if nothing
 // happens on it in any lane, as on the shop's holidays.
 pub type Batch {
-  // For each row, the sales that settings are scored on, and their weekday.
-  pub readonly sales: List<Row>,
+  // For each row, the demand that settings are scored on, and its weekday.
+  pub readonly demand: List<Row>,
   pub readonly weekdays: List<Weekday>,
 
-  // Until a day is scored the level is 0, so a weekday's season starts as its first sales.
+  // Until a day is scored the level is 0, so a weekday's season starts as its first demand.
   pub readonly first_seasons: [Row; week] = [[0.0; width]; week],
 
   // In the order of their rows.
@@ -39,8 +39,8 @@ pub type Batch {
   pub readonly scored_days: [Int; width] = [0; width],
   pub readonly peak_demand: Row = [0.0; width],
 }
-  claim @weekdays.size == @sales.size <= @days
-  claim every start in @late_starts { start.row < @sales.size }
+  claim @weekdays.size == @demand.size <= @days
+  claim every start in @late_starts { start.row < @demand.size }
   claim every at in 1..@late_starts.size { @late_starts[at - 1].row < @late_starts[at].row }
 
 // How many rows to reserve. The allocator keeps freed blocks of each size, so it takes less memory
@@ -65,10 +65,10 @@ pub fn Batch.new(histories: [List<Day>], products: [Size]) -> Batch {
   }
 
   days = products.map(product => histories[product].size).max() else 0
-  var batch = Batch { sales: [], weekdays: [], days }
-  batch.sales.reserve_exact(room_for(days))
+  var batch = Batch { demand: [], weekdays: [], days }
+  batch.demand.reserve_exact(room_for(days))
   batch.weekdays.reserve_exact(room_for(days))
-  batch.sales.grow_by(days, [0.0; width])
+  batch.demand.grow_by(days, [0.0; width])
   batch.weekdays.grow_by(days, 0)
 
   // Asking for every history's first days at once is quicker than waiting for each in turn.
@@ -101,9 +101,9 @@ pub fn Batch.new(histories: [List<Day>], products: [Size]) -> Batch {
   }
 
   spec whole = batch
-  batch.sales.truncate(progress.rows)
+  batch.demand.truncate(progress.rows)
   batch.weekdays.truncate(progress.rows)
-  proof rows_stay(all, days, whole.sales, whole.weekdays, batch.sales, batch.weekdays)
+  proof rows_stay(all, days, whole.demand, whole.weekdays, batch.demand, batch.weekdays)
   prove every k, product in products {
     batch.scored_days[k] == scored_among_first(histories[product], histories[product].size)
   } by {
@@ -123,22 +123,22 @@ pub fn Batch.new(histories: [List<Day>], products: [Size]) -> Batch {
 // where the stretch starts and ends. Each but stretch 0 starts with late_starts[stretch - 1].
 pub fn Batch.rows_of(self, stretch: Size) -> (Size, Size) {
   require stretch <= @late_starts.size
-  claim result.0 <= result.1 <= @sales.size
+  claim result.0 <= result.1 <= @demand.size
   claim if stretch > 0 { result.0 < result.1 }
 
   start = if stretch == 0 { 0 } else { @late_starts[stretch - 1].row }
-  (start, @late_starts.get(stretch)?.row else @sales.size)
+  (start, @late_starts.get(stretch)?.row else @demand.size)
 }
 
-// Sets a season to the sales less the level, in the lanes that start late.
+// Sets a season to the demand less the level, in the lanes that start late.
 pub inline fn LateStart.set_season(self, level: Row, edit season: Row) {
   claim every k in 0..width {
-    identical(season[k], if @sales[k] != no_sales { @sales[k] - level[k] } else { (old season)[k] })
+    identical(season[k], if @demand[k] != blank { @demand[k] - level[k] } else { (old season)[k] })
   }
 
   for k in 0..width {
-    (start, kept) = (@sales[k] - level[k], season[k])
-    season[k] = if @sales[k] != no_sales { start } else { kept }
+    (start, kept) = (@demand[k] - level[k], season[k])
+    season[k] = if @demand[k] != blank { start } else { kept }
   }
 }
 
@@ -282,7 +282,7 @@ fn Batch.add(
   }
 }
 
-// Adds a row for each day until one has a lane's first sales for its weekday. That day's row is
+// Adds a row for each day until one has a lane's first demand for its weekday. That day's row is
 // written but left unfinished, and the result is its position in `days` and its open lanes.
 simd fn Batch.add_usual(
   edit self,
@@ -301,7 +301,7 @@ simd fn Batch.add_usual(
       and @is_done_to(lanes, first + count, progress)
       and are_counts_with_open(@scored_days, lanes, first + count)
       and are_peak_demands(@peak_demand, lanes, first + count + 1)
-      and is_whole_row(@sales[progress.rows], open, lanes, first + count)
+      and is_whole_row(@demand[progress.rows], open, lanes, first + count)
       and @weekdays[progress.rows] == progress.weekday
   } else {
     @is_done_to(lanes, first + days.size, progress)
@@ -312,14 +312,14 @@ simd fn Batch.add_usual(
   var rows = progress.rows, weekday = progress.weekday, was_scored = progress.was_scored
   var counts = [u32(0); width], peak = [F32(0); width], unusual: (Size, u16)? = none
   for at, day in days {
-    invariant unusual is none and @sales.size == lanes.days and @weekdays.size == lanes.days
+    invariant unusual is none and @demand.size == lanes.days and @weekdays.size == lanes.days
     invariant rows == lanes.rows_before(first + at) and weekday == (first + at) % 7
 
     // A usual day starts no weekday, so `was_open` stays right without being written.
     invariant are_open_masks(progress.was_open, lanes, first + at)
       and is_scored_mask(was_scored, lanes, first + at)
 
-    invariant lanes.are_rows(first + at, @sales, @weekdays)
+    invariant lanes.are_rows(first + at, @demand, @weekdays)
     invariant lanes.are_late_starts(first + at, @late_starts)
     invariant lanes.are_first_seasons(first + at, @first_seasons)
     invariant every k in 0..width {
@@ -342,22 +342,22 @@ simd fn Batch.add_usual(
       }
 
       invariant every i in 0..width {
-        is_more = i < k and lanes.sales(i, today) > was_peak[i]
-        identical(peak[i], if is_more { lanes.sales(i, today) } else { was_peak[i] })
+        is_more = i < k and lanes.demand(i, today) > was_peak[i]
+        identical(peak[i], if is_more { lanes.demand(i, today) } else { was_peak[i] })
       }
 
       // Only `closed` wraps, and it isn't used. AVX2 can convert a u32, but not an Int.
       units = F32(u32.wrap(day[k]))
-      row[k] = if day[k] == closed { no_sales } else { units }
-      counts[k] += if row[k] == no_sales { 0 } else { 1 }
+      row[k] = if day[k] == closed { blank } else { units }
+      counts[k] += if row[k] == blank { 0 } else { 1 }
       peak[k] = if row[k] > peak[k] { row[k] } else { peak[k] }
     }
 
-    @sales[rows] = row
+    @demand[rows] = row
     @weekdays[rows] = weekday
-    open = masks.bitmask_x16(k => row[k] != no_sales)
+    open = masks.bitmask_x16(k => row[k] != blank)
     prove is_whole_row(row, open, lanes, today)
-    proof rows_stay(lanes, today, before.sales, before.weekdays, @sales, @weekdays)
+    proof rows_stay(lanes, today, before.demand, before.weekdays, @demand, @weekdays)
     if open & ~progress.was_open[weekday] != 0 {
       unusual = (at, open)
       break
@@ -375,7 +375,7 @@ simd fn Batch.add_usual(
   unusual
 }
 
-// Takes the first sales of its weekday out of a row. Returns whether the row is still needed.
+// Takes the first demand of its weekday out of a row. Returns whether the row is still needed.
 fn Batch.start_weekday(
   edit self,
   row: Size,
@@ -386,7 +386,7 @@ fn Batch.start_weekday(
 ) -> Bool {
   proved require day < lanes.days and @is_done_to(lanes, day, progress) and row == progress.rows
   proved require are_counts_with_open(@scored_days, lanes, day)
-  proved require is_whole_row(@sales[row], open, lanes, day) and @weekdays[row] == day % 7
+  proved require is_whole_row(@demand[row], open, lanes, day) and @weekdays[row] == day % 7
   claim progress.rows == old progress.rows and progress.weekday == old progress.weekday
   claim are_counts(@scored_days, lanes, day + 1)
   claim @is_done_to(lanes, day + 1, Progress {
@@ -395,63 +395,63 @@ fn Batch.start_weekday(
     weekday: (day + 1) % 7,
   })
 
-  proof day_masks(lanes, day, @sales[row], open, progress.was_open, progress.was_scored)
+  proof day_masks(lanes, day, @demand[row], open, progress.was_open, progress.was_scored)
   weekday = @weekdays[row]
   scored = open & progress.was_open[weekday]
   late = open & ~scored & progress.was_scored
   progress.was_open[weekday] |= open
   progress.was_scored |= scored
 
-  var late_sales = [no_sales; width], left = u64(open & ~scored)
+  var late_demand = [blank; width], left = u64(open & ~scored)
   spec var from = 0
   while left != 0 {
-    invariant left < 65_536 and @sales.size == lanes.days
+    invariant left < 65_536 and @demand.size == lanes.days
     invariant every k in 0..width {
       has_bit(left, k) == (k >= from and has_bit(open & ~scored, k))
     }
 
     invariant every k in 0..width {
       is_moved = k < from and has_bit(open & ~scored, k)
-      identical(@sales[row][k], if is_moved { no_sales } else { lanes.sales(k, day) })
+      identical(@demand[row][k], if is_moved { blank } else { lanes.demand(k, day) })
         and @scored_days[k] == (old @scored_days)[k] - Int(is_moved)
     }
 
     invariant every k in 0..width {
       is_moved = k < from and lanes.is_late(k, day)
-      identical(late_sales[k], if is_moved { lanes.sales(k, day) } else { no_sales })
+      identical(late_demand[k], if is_moved { lanes.demand(k, day) } else { blank })
     }
 
     invariant every other in 0..week {
       every k in 0..width {
         is_moved = other == weekday and k < from and lanes.is_early(k, day)
         kept = (old @first_seasons)[other][k]
-        identical(@first_seasons[other][k], if is_moved { lanes.sales(k, day) } else { kept })
+        identical(@first_seasons[other][k], if is_moved { lanes.demand(k, day) } else { kept })
       }
     }
 
     k = masks.first_set_bit(left)
     spec from = k + 1
     left = masks.clear_first_set_bit(left)
-    units = replace(edit @sales[row][k], no_sales)
-    if (late >> k) & 1 == 1 { late_sales[k] = units } else { @first_seasons[weekday][k] = units }
+    units = replace(edit @demand[row][k], blank)
+    if (late >> k) & 1 == 1 { late_demand[k] = units } else { @first_seasons[weekday][k] = units }
     @scored_days[k] -= 1
   }
 
   proof next_open_masks(
     lanes,
     day,
-    (old @sales)[row],
+    (old @demand)[row],
     open,
     old progress.was_open,
     progress.was_open,
   )
   proof early_starts(lanes, day, old @first_seasons, @first_seasons)
-  proof rows_stay(lanes, day, old @sales, @weekdays, @sales, @weekdays)
-  proof one_more_row(lanes, day, @sales, @weekdays)
+  proof rows_stay(lanes, day, old @demand, @weekdays, @demand, @weekdays)
+  proof one_more_row(lanes, day, @demand, @weekdays)
   proof if late != 0 {
-    one_more_late_start(lanes, day, @late_starts, LateStart { row, sales: late_sales })
+    one_more_late_start(lanes, day, @late_starts, LateStart { row, demand: late_demand })
   }
 
-  if late != 0 { @late_starts.push(LateStart { row, sales: late_sales }) }
+  if late != 0 { @late_starts.push(LateStart { row, demand: late_demand }) }
   scored | late != 0
 }

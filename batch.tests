@@ -1,10 +1,10 @@
 import ./samples { days, sold_for }
 
-fn Batch.scored(self, lane: Size) -> List<F32> { @sales.map(row => row[lane]) }
+fn Batch.scored(self, lane: Size) -> List<F32> { @demand.map(row => row[lane]) }
 
 fn Batch.firsts(self, lane: Size) -> List<F32> { @first_seasons.map(row => row[lane]) }
 
-const x = no_sales
+const x = blank
 
 test "histories end together, and what's left over is closed" {
   batch = Batch([days("8 0 x x x x x  6 5"), days("9 9 9 9"), days("1 x 3 x x x x  2 x 4")], [2, 0])
@@ -18,12 +18,12 @@ test "histories end together, and what's left over is closed" {
   expect batch.peak_demand[..3] == [4.0, 8.0, 0.0]
 }
 
-test "each weekday's first sales are set apart, however late they come" {
+test "each weekday's first demand is set apart, however late it comes" {
   batch = Batch([days("x 2 3 x 5 6 7  1 9 8 4"), days("1 2 x")], [0, 1])
   expect batch.firsts(0) == [1.0, 2.0, 3.0, 0.0, 5.0, 6.0, 7.0]
   expect batch.firsts(1) == [0.0, 1.0, 2.0, 0.0, 0.0, 0.0, 0.0]
   expect batch.scored(0) == [9.0, 8.0, x]
-  expect batch.late_starts.map(start => (start.row, start.sales[0], start.sales[1]))
+  expect batch.late_starts.map(start => (start.row, start.demand[0], start.demand[1]))
     == [(2, 4.0, x)]
 }
 
@@ -50,4 +50,4 @@ test "the largest order isn't taken for a closed day" {
   expect Batch([sold_for(8, u32.max_value())], [0]).scored(0) == [F32(u32.max_value())]
 }
 
-expect Batch([], []).sales.is_empty()
+expect Batch([], []).demand.is_empty()

@@ -1,4 +1,7 @@
 // What a day counts as. That's its sales, unless it sold out, and then its demand is estimated.
+//
+// Throughout the package, a name with "demand" in it includes those estimates, and one with "sold"
+// or "sales" doesn't. Settings are fitted to demand, but the limits go by what was really sold.
 import ./history { Day, week }
 
 // What a history's day counts as. There's nothing for one that's closed or outside the history.

@@ -1,4 +1,4 @@
-import ./batch { Batch, no_sales }
+import ./batch { Batch, blank }
 import ./plain
 import ./samples { days }
 
@@ -6,7 +6,7 @@ import ./samples { days }
 fn last_counts_as(history: [Day]) -> u32 {
   units = plain.demands(history)[history.size - 1] else panic("the last day is closed")
   batch = Batch([copy history], [0])
-  held = if batch.sales.last() is some(row) {
+  held = if batch.demand.last() is some(row) {
     row
   } else {
     batch.first_seasons[(history.size - 1) % 7]
@@ -59,7 +59,7 @@ test "a batch counts each day as the plain version does, across its blocks" (
       (was_open[at % week], peak) = (true, max(peak, units))
     }
 
-    expect batch.sales.map(row => row[lane]).filter(units => units != no_sales) == scored
+    expect batch.demand.map(row => row[lane]).filter(units => units != blank) == scored
     expect batch.peak_demand[lane] == F32(peak)
   }
 }

@@ -82,7 +82,7 @@ simd fn Sizes.new(sums: Sums) -> Sizes {
 
 // Raises Q's diagonal by enough to cover the rounding in its sums, and in working out a floor.
 simd fn Quadratic.allow_for_sums(edit self, sizes: Sizes, batch: Batch) {
-  blocks = batch.sales.size / block_rows + batch.late_starts.size + 1
+  blocks = batch.demand.size / block_rows + batch.late_starts.size + 1
   error = F32(count * (block_rows + blocks + 64)) * rounding
   for i in 0..count {
     at = pair(i, i)
@@ -111,7 +111,7 @@ simd fn Floors.allow_for_runs(edit self, sizes: Sizes, batch: Batch) {
   var late = zeros, least = copy @r[0]
   for start in batch.late_starts {
     for k in 0..width {
-      late[k] += if start.sales[k] >= 0.0 { 1.0 } else { 0.0 }
+      late[k] += if start.demand[k] >= 0.0 { 1.0 } else { 0.0 }
     }
   }
 
@@ -134,8 +134,8 @@ simd fn Floors.allow_for_runs(edit self, sizes: Sizes, batch: Batch) {
 
       gains = probes.probes[i]
       own = p0[i][k] + gains.trend * p_trend[i][k] + gains.season * p_season[i][k]
-      from_sales = reach * spread * 2.0 * batch.peak_demand[k] * (late[k] + 1.0)
-      x[i][k] = 2.0 * from_sales + own * @r[i][k].sqrt() + rounding * days * @r[i][k]
+      from_demand = reach * spread * 2.0 * batch.peak_demand[k] * (late[k] + 1.0)
+      x[i][k] = 2.0 * from_demand + own * @r[i][k].sqrt() + rounding * days * @r[i][k]
 
       // Any positive shares would do. These lose about the least.
       x_share[k] += x[i][k] / @r[i][k] / F32(2 * count)

@@ -240,7 +240,7 @@ fn allowance_for_sums(batch: Batch, sums: Sums) -> Quadratic {
 test "so are the allowances for the sums" (seed: u32) {
   batch = Batch(any_pair(seed), [0, 1])
   sums = probes.run(batch)
-  blocks = batch.sales.size / block_rows + batch.late_starts.size + 1
+  blocks = batch.demand.size / block_rows + batch.late_starts.size + 1
   epsilon = F64(block_rows + blocks + 64) * u
   for i in 0..count {
     (w, a, b, c) = norms(sums, i)

@@ -4,7 +4,7 @@
 // operations in the same order. Don't regroup a sum here or fuse a multiply with an add.
 part proofs/lanes, proofs/lane_model
 
-import ./batch { Batch, Row, no_sales, width }
+import ./batch { Batch, Row, blank, width }
 import ./history { Day, Weekday, steps_to, trend_steps, week }
 import ./horizon { DaysAhead }
 import ./layout { Lanes }
@@ -86,13 +86,13 @@ pub simd fn smooth(batch: Batch, gains: Trials, target: Target, edit results: Re
       }
     }
 
-    // In a lane with no sales the trend isn't applied and the miss is 0, so nothing changes.
+    // In a blank lane the trend isn't applied and the miss is 0, so nothing changes.
     for row in start..end {
       spec at_row = Tiles { level, trend, seasons, squared_error }
 
       invariant at_row.are_at(0, tile, batch, gains, stretch, row)
 
-      (sales, weekday) = (batch.sales[row], batch.weekdays[row])
+      (demand, weekday) = (batch.demand[row], batch.weekdays[row])
       for j in 0..tile {
         spec now = Tiles { level, trend, seasons, squared_error }
 
@@ -106,7 +106,7 @@ pub simd fn smooth(batch: Batch, gains: Trials, target: Target, edit results: Re
 
           invariant part.keeps_rest(now, j, weekday)
           invariant every i in 0..k {
-            part.row_follows(now, season, j, i, weekday, sales[i], gains.at(j, i))
+            part.row_follows(now, season, j, i, weekday, demand[i], gains.at(j, i))
           }
 
           invariant every i in k..width {
@@ -116,9 +116,9 @@ pub simd fn smooth(batch: Batch, gains: Trials, target: Target, edit results: Re
               and identical(squared_error[j][i], now.squared_error[j][i])
           }
 
-          is_open = sales[k] != no_sales
+          is_open = demand[k] != blank
           base = if is_open { level[j][k] + trend[j][k] } else { level[j][k] }
-          difference = (sales[k] - season[k]) - base
+          difference = (demand[k] - season[k]) - base
           miss = if is_open { difference } else { 0.0 }
           level[j][k] = base + gains.level[j][k] * miss
           trend[j][k] += gains.trend[j][k] * miss

@@ -1,7 +1,7 @@
 // Where a batch has to keep each day of each history. It's for claims alone.
 part proofs/layout
 
-import ./batch { Batch, LateStart, Row, no_sales, width }
+import ./batch { Batch, LateStart, Row, blank, width }
 import ./demand { counts_as, peak_demand_among_first }
 import ./history { Day, Weekday, scored_among_first, was_open_before, week }
 
@@ -28,10 +28,10 @@ pub spec fn Lanes.units(self, k: Int, day: Int) -> u32? {
   counts_as(history, day - @start(k))
 }
 
-// A lane's sales on a day, or no_sales if it's closed.
-pub spec fn Lanes.sales(self, k: Int, day: Int) -> F32 {
+// A lane's demand on a day, or blank if it's closed.
+pub spec fn Lanes.demand(self, k: Int, day: Int) -> F32 {
   opaque
-  if @units(k, day) is some(units) { F32(units) } else { no_sales }
+  if @units(k, day) is some(units) { F32(units) } else { blank }
 }
 
 pub spec fn Lanes.is_open(self, k: Int, day: Int) -> Bool {
@@ -74,15 +74,15 @@ pub spec fn Lanes.peak_demand_before(self, k: Int, day: Int) -> F32 {
 
   if day <= 0 { return 0.0 }
   before = @peak_demand_before(k, day - 1)
-  if @sales(k, day - 1) > before { @sales(k, day - 1) } else { before }
+  if @demand(k, day - 1) > before { @demand(k, day - 1) } else { before }
 }
 
-// The sales of a weekday's early start, if it had one before a day.
+// The demand of a weekday's early start, if it had one before a day.
 pub spec fn Lanes.first_season(self, k: Int, weekday: Int, day: Int) -> F32 {
   decreases day
 
   if day <= 0 { return 0.0 }
-  if (day - 1) % 7 == weekday and @is_early(k, day - 1) { return @sales(k, day - 1) }
+  if (day - 1) % 7 == weekday and @is_early(k, day - 1) { return @demand(k, day - 1) }
   @first_season(k, weekday, day - 1)
 }
 
@@ -118,28 +118,28 @@ pub spec fn Lanes.late_starts_before(self, day: Int) -> Int {
 pub spec fn Lanes.is_row(self, day: Int, row: Row) -> Bool {
   opaque
   every k in 0..width {
-    identical(row[k], if @is_scored(k, day) { @sales(k, day) } else { no_sales })
+    identical(row[k], if @is_scored(k, day) { @demand(k, day) } else { blank })
   }
 }
 
 pub spec fn Lanes.is_late_row(self, day: Int, row: Row) -> Bool {
   opaque
   every k in 0..width {
-    identical(row[k], if @is_late(k, day) { @sales(k, day) } else { no_sales })
+    identical(row[k], if @is_late(k, day) { @demand(k, day) } else { blank })
   }
 }
 
 // Each of these says that one part of a batch is right for the days before `end`.
-pub spec fn Lanes.are_rows(self, end: Int, sales: [Row], weekdays: [Weekday]) -> Bool {
+pub spec fn Lanes.are_rows(self, end: Int, demand: [Row], weekdays: [Weekday]) -> Bool {
   opaque
   every day in 0..end {
     if @has_row(day) {
       row = @rows_before(day)
       row < @rows_before(end)
-        and row < sales.size
+        and row < demand.size
         and row < weekdays.size
         and weekdays[row] == day % 7
-        and @is_row(day, sales[row])
+        and @is_row(day, demand[row])
     }
   }
 }
@@ -151,7 +151,7 @@ pub spec fn Lanes.are_late_starts(self, end: Int, starts: [LateStart]) -> Bool {
       at = @late_starts_before(day)
       at < starts.size
         and starts[at].row == @rows_before(day)
-        and @is_late_row(day, starts[at].sales)
+        and @is_late_row(day, starts[at].demand)
     }
   }
 }
@@ -167,8 +167,8 @@ pub spec fn Lanes.are_first_seasons(self, end: Int, seasons: [Row; week]) -> Boo
 
 pub spec fn Lanes.are_in(self, batch: Batch) -> Bool {
   batch.days == @days
-    and batch.sales.size == @rows_before(@days)
-    and @are_rows(@days, batch.sales, batch.weekdays)
+    and batch.demand.size == @rows_before(@days)
+    and @are_rows(@days, batch.demand, batch.weekdays)
     and @are_late_starts(@days, batch.late_starts)
     and @are_first_seasons(@days, batch.first_seasons)
     and every k in 0..width { batch.scored_days[k] == @scored_before(k, @days) }

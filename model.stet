@@ -15,17 +15,17 @@ import ./smoothing { Gains, Settings, gains }
 // A weekday has no season until its first open day.
 pub spec data State { level: F32, trend: F32, seasons: [F32?; 7], squared_error: F32 }
 
-pub spec fn step(state: State, weekday: Int, sales: F32, shares: Gains) -> State {
+pub spec fn step(state: State, weekday: Int, demand: F32, shares: Gains) -> State {
   require 0 <= weekday < 7
 
   var next = state
   season = state.seasons[weekday] else {
-    next.seasons[weekday] = sales - state.level
+    next.seasons[weekday] = demand - state.level
     return next
   }
 
   base = state.level + state.trend
-  miss = (sales - season) - base
+  miss = (demand - season) - base
   next.level = base + shares.level * miss
   next.trend = state.trend + shares.trend * miss
   next.seasons[weekday] = season + shares.season * miss

@@ -15,7 +15,7 @@ import ./outcome { Forecast, Outcome }
 import ./smoothing { Settings, gains }
 
 // Additive Holt-Winters, partway through a history. A day's forecast is level + trend + season.
-// The level starts at 0, and each weekday's season starts at whatever explains its first sales.
+// The level starts at 0, and each weekday's season starts at whatever explains its first demand.
 type Model {
   level: F32 = 0.0,
   trend: F32 = 0.0,
@@ -28,17 +28,17 @@ spec fn Model.state(self) -> right.State {
   right.State { level: @level, trend: @trend, seasons: @season, squared_error: @squared_error }
 }
 
-fn Model.observe(edit self, weekday: Weekday, sales: F32, settings: Settings) {
+fn Model.observe(edit self, weekday: Weekday, demand: F32, settings: Settings) {
   proved require @scored_days < 1 << 56
-  claim identical(@state(), right.step((old self).state(), weekday, sales, gains(settings)))
+  claim identical(@state(), right.step((old self).state(), weekday, demand, gains(settings)))
 
   season = @season[weekday] else {
-    @season[weekday] = sales - @level
+    @season[weekday] = demand - @level
     return
   }
 
   base = @level + @trend
-  miss = (sales - season) - base
+  miss = (demand - season) - base
   @level = base + settings.level * miss
   @trend += (settings.level * settings.trend) * miss
   @season[weekday] = season + ((1.0 - settings.level) * settings.season) * miss

@@ -4,7 +4,7 @@
 //
 // No answer is taken from a probe, so this code may round differently from the plain version. But
 // the floors allow for just the roundings that are here, so check FLOORS.md after any change.
-import ./batch { Batch, Row, no_sales, room_for, width }
+import ./batch { Batch, Row, blank, room_for, width }
 import ./history { Weekday, week }
 import ./smoothing { Gains }
 
@@ -71,7 +71,7 @@ type Block {
 
 pub fn run(batch: Batch) -> Sums {
   var misses = List<Row>()
-  misses.reserve_exact(count * room_for(batch.sales.size))
+  misses.reserve_exact(count * room_for(batch.demand.size))
   var sums = Sums { squared_error: go_forward(batch, edit misses) }
 
   var influence = Influence {}, block = Block {}
@@ -89,8 +89,8 @@ pub fn run(batch: Batch) -> Sums {
     }
 
     if stretch > 0 {
-      sales = batch.late_starts[stretch - 1].sales
-      undo_late_start(sales, batch.weekdays[first], edit influence, edit sums)
+      demand = batch.late_starts[stretch - 1].demand
+      undo_late_start(demand, batch.weekdays[first], edit influence, edit sums)
     }
   }
 
@@ -102,7 +102,7 @@ pub fn run(batch: Batch) -> Sums {
 
 // Saves each row's misses, and returns the sums of their squares.
 simd fn go_forward(batch: Batch, edit misses: List<Row>) -> Rows {
-  claim misses.size == old misses.size + count * batch.sales.size
+  claim misses.size == old misses.size + count * batch.demand.size
 
   var level = no_rows, trend = no_rows, squares = no_rows, seasons = [no_rows; week]
   for weekday in 0..week {
@@ -123,13 +123,13 @@ simd fn go_forward(batch: Batch, edit misses: List<Row>) -> Rows {
     for row in start..end {
       invariant misses.size == old misses.size + count * row
 
-      (sales, weekday) = (batch.sales[row], batch.weekdays[row])
+      (demand, weekday) = (batch.demand[row], batch.weekdays[row])
       for i in 0..count {
         var season = seasons[weekday][i], miss = no_rows[0]
         for k in 0..width {
-          is_open = sales[k] != no_sales
+          is_open = demand[k] != blank
           base = if is_open { level[i][k] + trend[i][k] } else { level[i][k] }
-          difference = (sales[k] - season[k]) - base
+          difference = (demand[k] - season[k]) - base
           miss[k] = if is_open { difference } else { 0.0 }
           level[i][k] = miss[k].mul_add(probes[i].level, base)
           trend[i][k] = miss[k].mul_add(probes[i].trend, trend[i][k])
@@ -158,8 +158,8 @@ simd fn go_back(
   edit block: Block,
   edit sum: Pairs,
 ) {
-  require start <= end <= batch.sales.size, end - start <= block_rows
-  require misses.size == count * batch.sales.size
+  require start <= end <= batch.demand.size, end - start <= block_rows
+  require misses.size == count * batch.demand.size
 
   var level = no_rows, trend = no_rows, squares = no_pairs
   for i in 0..count {
@@ -167,13 +167,13 @@ simd fn go_back(
   }
 
   for row in reverse start..end {
-    (sales, weekday) = (batch.sales[row], batch.weekdays[row])
+    (demand, weekday) = (batch.demand[row], batch.weekdays[row])
     var weight = no_rows
     for i in 0..count {
       var season = influence.seasons[weekday][i], miss = misses[count * row + i]
       var a = no_rows[0], b = no_rows[0], c = no_rows[0]
       for k in 0..width {
-        is_open = sales[k] != no_sales
+        is_open = demand[k] != blank
         a[k] = if is_open { level[i][k] } else { 0.0 }
         b[k] = if is_open { trend[i][k] } else { 0.0 }
         c[k] = if is_open { season[k] } else { 0.0 }
@@ -200,12 +200,12 @@ simd fn go_back(
   add_pairs(squares, edit sum)
 }
 
-// A season that starts late is its first sales less the level, so the level loses its influence.
-simd fn undo_late_start(sales: Row, weekday: Weekday, edit influence: Influence, edit sums: Sums) {
+// A season that starts late is its first demand less the level, so the level loses its influence.
+simd fn undo_late_start(demand: Row, weekday: Weekday, edit influence: Influence, edit sums: Sums) {
   var drop = copy influence.seasons[weekday]
   for i in 0..count {
     for k in 0..width {
-      drop[i][k] = if sales[k] != no_sales { drop[i][k] } else { 0.0 }
+      drop[i][k] = if demand[k] != blank { drop[i][k] } else { 0.0 }
     }
   }
 

@@ -194,16 +194,16 @@ proof fn stays_at_rest(state: model.State, usual: [u32; 7], weekday: Int, shares
   require 0 <= weekday < 7, shares.are_shares(), is_at_rest(state, usual)
   claim is_at_rest(model.step(state, weekday, F32(usual[weekday]), shares), usual)
 
-  spec sales = F32(usual[weekday])
-  prove sales.is_finite()
+  spec demand = F32(usual[weekday])
+  prove demand.is_finite()
   if state.seasons[weekday] is some(season) {
-    spec miss = (sales - season) - (state.level + state.trend)
-    prove season == sales
+    spec miss = (demand - season) - (state.level + state.trend)
+    prove season == demand
     prove miss == 0.0
     prove shares.season * miss == 0.0 and shares.level * miss == 0.0 and shares.trend * miss == 0.0
-    prove season + shares.season * miss == sales
+    prove season + shares.season * miss == demand
   } else {
-    prove sales - state.level == sales
+    prove demand - state.level == demand
   }
 }
 

@@ -46,14 +46,14 @@ fn recent_misses(history: [Day], shares: Gains, ahead: DaysAhead) -> List<F32> {
     invariant identical(same_weekday, model.misses(history, shares, at, asked_weekday))
 
     if units == closed { continue }
-    (sales, weekday) = (F32(u32(units)), at % week)
+    (demand, weekday) = (F32(u32(units)), at % week)
     season = seasons[weekday] else {
-      seasons[weekday] = sales - level
+      seasons[weekday] = demand - level
       continue
     }
 
     base = level + trend
-    miss = (sales - season) - base
+    miss = (demand - season) - base
     level = base + shares.level * miss
     trend += shares.trend * miss
     seasons[weekday] = season + shares.season * miss

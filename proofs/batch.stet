@@ -42,11 +42,11 @@ spec fn is_day(units: [Int; width], lanes: Lanes, day: Int) -> Bool {
   every k in 0..width { units[k] == code(lanes, k, day) }
 }
 
-// A row that still has all of a day's sales, and the mask of its open lanes.
+// A row that still has all of a day's demand, and the mask of its open lanes.
 spec fn is_whole_row(row: Row, open: u16, lanes: Lanes, day: Int) -> Bool {
   opaque
   every k in 0..width {
-    identical(row[k], lanes.sales(k, day)) and has_bit(open, k) == lanes.is_open(k, day)
+    identical(row[k], lanes.demand(k, day)) and has_bit(open, k) == lanes.is_open(k, day)
   }
 }
 
@@ -67,7 +67,7 @@ spec fn is_scored_mask(was_scored: u16, lanes: Lanes, day: Int) -> Bool {
 // All but the counts of scored days and the peak demands is right for the days before this one.
 spec fn Batch.is_done_to(self, lanes: Lanes, day: Int, progress: Progress) -> Bool {
   0 <= day <= lanes.days
-    and @sales.size == lanes.days
+    and @demand.size == lanes.days
     and @weekdays.size == lanes.days
     and @days == lanes.days
     and progress.rows == lanes.rows_before(day)
@@ -75,7 +75,7 @@ spec fn Batch.is_done_to(self, lanes: Lanes, day: Int, progress: Progress) -> Bo
     and (every start in @late_starts { start.row < progress.rows })
     and are_open_masks(progress.was_open, lanes, day)
     and is_scored_mask(progress.was_scored, lanes, day)
-    and lanes.are_rows(day, @sales, @weekdays)
+    and lanes.are_rows(day, @demand, @weekdays)
     and lanes.are_late_starts(day, @late_starts)
     and lanes.are_first_seasons(day, @first_seasons)
 }
@@ -102,28 +102,30 @@ proof fn rows_stay(
   day: Int,
   was: [Row],
   were: [Weekday],
-  sales: [Row],
+  demand: [Row],
   weekdays: [Weekday],
 ) {
-  require lanes.are_rows(day, was, were), sales.size == weekdays.size, was.size == were.size
-  require lanes.rows_before(day) <= sales.size <= was.size
+  require lanes.are_rows(day, was, were), demand.size == weekdays.size, was.size == were.size
+  require lanes.rows_before(day) <= demand.size <= was.size
   require every row in 0..lanes.rows_before(day) {
-    identical(sales[row], was[row]) and weekdays[row] == were[row]
+    identical(demand[row], was[row]) and weekdays[row] == were[row]
   }
 
-  claim lanes.are_rows(day, sales, weekdays)
+  claim lanes.are_rows(day, demand, weekdays)
 }
 
-proof fn one_more_row(lanes: Lanes, day: Int, sales: [Row], weekdays: [Weekday]) {
-  require 0 <= day < sales.size, sales.size == weekdays.size, lanes.are_rows(day, sales, weekdays)
+proof fn one_more_row(lanes: Lanes, day: Int, demand: [Row], weekdays: [Weekday]) {
+  require 0 <= day < demand.size,
+    demand.size == weekdays.size,
+    lanes.are_rows(day, demand, weekdays)
   require weekdays[lanes.rows_before(day)] == day % 7
-  require lanes.is_row(day, sales[lanes.rows_before(day)])
-  claim lanes.are_rows(day + 1, sales, weekdays)
+  require lanes.is_row(day, demand[lanes.rows_before(day)])
+  claim lanes.are_rows(day + 1, demand, weekdays)
 }
 
 proof fn one_more_late_start(lanes: Lanes, day: Int, starts: [LateStart], start: LateStart) {
   require day >= 0, lanes.are_late_starts(day, starts), lanes.has_late_start(day)
-  require start.row == lanes.rows_before(day), lanes.is_late_row(day, start.sales)
+  require start.row == lanes.rows_before(day), lanes.is_late_row(day, start.demand)
   claim lanes.are_late_starts(day + 1, starts + [start])
 }
 
@@ -196,7 +198,7 @@ proof fn early_starts(lanes: Lanes, day: Int, was: [Row; week], now: [Row; week]
   require every weekday in 0..week {
     every k in 0..width {
       is_new = weekday == day % 7 and lanes.is_early(k, day)
-      identical(now[weekday][k], if is_new { lanes.sales(k, day) } else { was[weekday][k] })
+      identical(now[weekday][k], if is_new { lanes.demand(k, day) } else { was[weekday][k] })
     }
   }
 
@@ -206,7 +208,7 @@ proof fn early_starts(lanes: Lanes, day: Int, was: [Row; week], now: [Row; week]
 proof fn reads_day(units: [Int; width], lanes: Lanes, day: Int) {
   require is_day(units, lanes, day)
   claim every k in 0..width {
-    sales = if units[k] == closed { no_sales } else { F32(u32.wrap(units[k])) }
-    identical(sales, lanes.sales(k, day)) and (sales != no_sales) == lanes.is_open(k, day)
+    demand = if units[k] == closed { blank } else { F32(u32.wrap(units[k])) }
+    identical(demand, lanes.demand(k, day)) and (demand != blank) == lanes.is_open(k, day)
   }
 }

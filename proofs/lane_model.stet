@@ -13,7 +13,7 @@ spec fn state(lanes: Lanes, k: Int, gains: Gains, day: Int) -> State {
 
   before = state(lanes, k, gains, day - 1)
   if not lanes.is_open(k, day - 1) { return before }
-  model.step(before, (day - 1) % 7, lanes.sales(k, day - 1), gains)
+  model.step(before, (day - 1) % 7, lanes.demand(k, day - 1), gains)
 }
 
 // A lane has its early starts from the first, before the model has come to them.
@@ -50,7 +50,7 @@ proof fn adds_nothing(estimate: F32, gain: F32) {
 
 proof fn closed_row_changes_nothing(each: Lane, weekday: Weekday, gains: Gains) {
   require each.has_no_minus_zero(), gains.are_shares()
-  claim identical(each.after_row(weekday, no_sales, gains), each)
+  claim identical(each.after_row(weekday, blank, gains), each)
 
   adds_nothing(each.level, gains.level)
   adds_nothing(each.trend, gains.trend)
@@ -76,11 +76,11 @@ proof fn one_day(each: Lane, lanes: Lanes, batch: Batch, k: Int, gains: Gains, d
   require 0 <= k < width, 0 <= day < lanes.days, gains.are_shares(), lanes.are_in(batch)
   require each.has_no_minus_zero(), each.agrees(state(lanes, k, gains, day), batch, k)
 
-  spec sales = lanes.sales(k, day)
+  spec demand = lanes.demand(k, day)
   spec next = if lanes.is_scored(k, day) {
-    each.after_row(day % 7, sales, gains)
+    each.after_row(day % 7, demand, gains)
   } else if lanes.is_late(k, day) {
-    each.after_late_start(day % 7, sales)
+    each.after_late_start(day % 7, demand)
   } else {
     each
   }
@@ -91,11 +91,11 @@ proof fn one_day(each: Lane, lanes: Lanes, batch: Batch, k: Int, gains: Gains, d
   spec before = state(lanes, k, gains, day)
   state_so_far(lanes, k, gains, day)
   if not lanes.is_open(k, day) { return }
-  layout.sales_are_plain(lanes, k, day)
-  if lanes.is_late(k, day) { sum_is_not_minus_zero(sales, each.level) }
+  layout.demand_is_plain(lanes, k, day)
+  if lanes.is_late(k, day) { sum_is_not_minus_zero(demand, each.level) }
   if lanes.is_early(k, day) {
     layout.early_start_stays(lanes, k, day, lanes.days)
-    prove identical(sales - before.level, sales)
+    prove identical(demand - before.level, demand)
   }
 }
 
@@ -105,7 +105,7 @@ proof fn follows(lanes: Lanes, batch: Batch, k: Int, gains: Gains, day: Int) {
   spec starts = lanes.late_starts_before(day)
   spec rows = lanes.rows_before(day)
 
-  require starts <= batch.late_starts.size, rows <= batch.sales.size
+  require starts <= batch.late_starts.size, rows <= batch.demand.size
   decreases day
 
   claim starts == 0 or batch.late_starts[starts - 1].row < rows

@@ -3,10 +3,10 @@ part of lanes
 
 spec data Lane { level: F32, trend: F32, seasons: [F32; week], squared_error: F32 }
 
-spec fn Lane.after_row(self, weekday: Weekday, sales: F32, gains: Gains) -> Lane {
-  is_open = sales != no_sales
+spec fn Lane.after_row(self, weekday: Weekday, demand: F32, gains: Gains) -> Lane {
+  is_open = demand != blank
   base = if is_open { @level + @trend } else { @level }
-  miss = if is_open { (sales - @seasons[weekday]) - base } else { 0.0 }
+  miss = if is_open { (demand - @seasons[weekday]) - base } else { 0.0 }
   var next = self
   next.level = base + gains.level * miss
   next.trend = @trend + gains.trend * miss
@@ -15,9 +15,9 @@ spec fn Lane.after_row(self, weekday: Weekday, sales: F32, gains: Gains) -> Lane
   next
 }
 
-spec fn Lane.after_late_start(self, weekday: Weekday, sales: F32) -> Lane {
+spec fn Lane.after_late_start(self, weekday: Weekday, demand: F32) -> Lane {
   var next = self
-  if sales != no_sales { next.seasons[weekday] = sales - @level }
+  if demand != blank { next.seasons[weekday] = demand - @level }
   next
 }
 
@@ -25,18 +25,18 @@ spec fn Lane.after_late_start(self, weekday: Weekday, sales: F32) -> Lane {
 spec fn lane(batch: Batch, k: Int, gains: Gains, starts: Int, rows: Int) -> Lane {
   opaque
 
-  require 0 <= k < width, 0 <= starts <= batch.late_starts.size, 0 <= rows <= batch.sales.size
+  require 0 <= k < width, 0 <= starts <= batch.late_starts.size, 0 <= rows <= batch.demand.size
   decreases starts + rows
 
   if starts > 0 and rows <= batch.late_starts[starts - 1].row {
     late = batch.late_starts[starts - 1]
     return lane(batch, k, gains, starts - 1, rows)
-      .after_late_start(batch.weekdays[late.row], late.sales[k])
+      .after_late_start(batch.weekdays[late.row], late.demand[k])
   }
 
   if rows > 0 {
     before = lane(batch, k, gains, starts, rows - 1)
-    return before.after_row(batch.weekdays[rows - 1], batch.sales[rows - 1][k], gains)
+    return before.after_row(batch.weekdays[rows - 1], batch.demand[rows - 1][k], gains)
   }
 
   first = batch.first_seasons
@@ -64,7 +64,7 @@ pub spec fn error_of(batch: Batch, k: Int, gains: Gains) -> F32 {
 
   require 0 <= k < width
 
-  lane(batch, k, gains, batch.late_starts.size, batch.sales.size).squared_error
+  lane(batch, k, gains, batch.late_starts.size, batch.demand.size).squared_error
 }
 
 pub spec fn units_of(batch: Batch, k: Int, gains: Gains, target: Target) -> F32 {
@@ -72,7 +72,7 @@ pub spec fn units_of(batch: Batch, k: Int, gains: Gains, target: Target) -> F32 
 
   require 0 <= k < width
 
-  end = lane(batch, k, gains, batch.late_starts.size, batch.sales.size)
+  end = lane(batch, k, gains, batch.late_starts.size, batch.demand.size)
   (end.level + target.steps[k] * end.trend) + end.seasons[target.weekday]
 }
 
@@ -101,7 +101,7 @@ spec fn Tiles.are_at(
   require 0 <= from,
     to <= tile,
     0 <= starts <= batch.late_starts.size,
-    0 <= rows <= batch.sales.size
+    0 <= rows <= batch.demand.size
 
   every j in from..to {
     every k in 0..width { @has(j, k, lane(batch, k, gains.at(j, k), starts, rows)) }
@@ -130,14 +130,14 @@ spec fn Tiles.row_follows(
   j: Int,
   k: Int,
   weekday: Weekday,
-  sales: F32,
+  demand: F32,
   gains: Gains,
 ) -> Bool {
   require 0 <= j < tile, 0 <= k < width
 
-  is_open = sales != no_sales
+  is_open = demand != blank
   base = if is_open { was.level[j][k] + was.trend[j][k] } else { was.level[j][k] }
-  miss = if is_open { (sales - was.seasons[weekday][j][k]) - base } else { 0.0 }
+  miss = if is_open { (demand - was.seasons[weekday][j][k]) - base } else { 0.0 }
   identical(@level[j][k], base + gains.level * miss)
     and identical(@trend[j][k], was.trend[j][k] + gains.trend * miss)
     and identical(season[k], was.seasons[weekday][j][k] + gains.season * miss)
@@ -171,7 +171,7 @@ proof fn takes_late_start(
     row == batch.late_starts[starts - 1].row
 
   spec weekday = batch.weekdays[row]
-  spec sales = batch.late_starts[starts - 1].sales
+  spec demand = batch.late_starts[starts - 1].demand
 
   require was.are_at(0, j, batch, gains, starts, row),
     was.are_at(j, tile, batch, gains, starts - 1, row)
@@ -182,7 +182,7 @@ proof fn takes_late_start(
   require every k in 0..width {
     identical(
       now.seasons[weekday][j][k],
-      if sales[k] != no_sales { sales[k] - was.level[j][k] } else { was.seasons[weekday][j][k] },
+      if demand[k] != blank { demand[k] - was.level[j][k] } else { was.seasons[weekday][j][k] },
     )
   }
 
@@ -199,7 +199,7 @@ proof fn takes_row(
   starts: Int,
   row: Int,
 ) {
-  require 0 <= j < tile, 0 <= starts <= batch.late_starts.size, 0 <= row < batch.sales.size
+  require 0 <= j < tile, 0 <= starts <= batch.late_starts.size, 0 <= row < batch.demand.size
   require starts == 0 or batch.late_starts[starts - 1].row <= row
 
   spec weekday = batch.weekdays[row]
@@ -214,7 +214,7 @@ proof fn takes_row(
       j,
       k,
       weekday,
-      batch.sales[row][k],
+      batch.demand[row][k],
       gains.at(j, k),
     )
   }
@@ -224,7 +224,7 @@ proof fn takes_row(
 }
 
 proof fn ends_right(tiles: Tiles, batch: Batch, gains: Trials, target: Target) {
-  require tiles.are_at(0, tile, batch, gains, batch.late_starts.size, batch.sales.size)
+  require tiles.are_at(0, tile, batch, gains, batch.late_starts.size, batch.demand.size)
   claim every j in 0..tile {
     every k in 0..width {
       season = tiles.seasons[target.weekday][j][k]
@@ -236,7 +236,7 @@ proof fn ends_right(tiles: Tiles, batch: Batch, gains: Trials, target: Target) {
 }
 
 proof fn stays_not_negative(batch: Batch, k: Int, gains: Gains, starts: Int, rows: Int) {
-  require 0 <= k < width, 0 <= starts <= batch.late_starts.size, 0 <= rows <= batch.sales.size
+  require 0 <= k < width, 0 <= starts <= batch.late_starts.size, 0 <= rows <= batch.demand.size
   decreases starts + rows
   claim not (lane(batch, k, gains, starts, rows).squared_error < 0.0)
 
@@ -248,5 +248,5 @@ pub proof fn error_is_not_negative(batch: Batch, k: Int, gains: Gains) {
   require 0 <= k < width
   claim not (error_of(batch, k, gains) < 0.0)
 
-  stays_not_negative(batch, k, gains, batch.late_starts.size, batch.sales.size)
+  stays_not_negative(batch, k, gains, batch.late_starts.size, batch.demand.size)
 }

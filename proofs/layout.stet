@@ -48,10 +48,10 @@ proof fn units_are_plain(units: u32) {
   if units == 0 { prove identical(F32(units), 0.0) } else { prove F32(units) >= 1.0 }
 }
 
-// An open day's sales aren't taken for no_sales, and aren't -0.
-pub proof fn sales_are_plain(lanes: Lanes, k: Int, day: Int) {
+// An open day's demand isn't taken for a blank, and isn't -0.
+pub proof fn demand_is_plain(lanes: Lanes, k: Int, day: Int) {
   require lanes.is_open(k, day)
-  claim lanes.sales(k, day) >= 0.0 and not identical(lanes.sales(k, day), -0.0)
+  claim lanes.demand(k, day) >= 0.0 and not identical(lanes.demand(k, day), -0.0)
 
   if lanes.units(k, day) is some(units) { units_are_plain(units) }
 }
@@ -62,7 +62,7 @@ pub proof fn first_season_is_plain(lanes: Lanes, k: Int, weekday: Int, day: Int)
 
   if day <= 0 { return }
   first_season_is_plain(lanes, k, weekday, day - 1)
-  if lanes.is_open(k, day - 1) { sales_are_plain(lanes, k, day - 1) }
+  if lanes.is_open(k, day - 1) { demand_is_plain(lanes, k, day - 1) }
 }
 
 // A weekday only starts once.
@@ -70,7 +70,7 @@ pub proof fn early_start_stays(lanes: Lanes, k: Int, day: Int, end: Int) {
   require 0 <= day < end, lanes.is_early(k, day)
   decreases end
   claim lanes.was_open(k, day % 7, end)
-  claim identical(lanes.first_season(k, day % 7, end), lanes.sales(k, day))
+  claim identical(lanes.first_season(k, day % 7, end), lanes.demand(k, day))
 
   if end > day + 1 { early_start_stays(lanes, k, day, end - 1) }
 }
@@ -82,11 +82,11 @@ pub proof fn finds_day(lanes: Lanes, batch: Batch, k: Int, day: Int) {
   spec row = lanes.rows_before(day)
   spec start = lanes.late_starts_before(day)
   claim if lanes.has_row(day) {
-    row < batch.sales.size
+    row < batch.demand.size
       and batch.weekdays[row] == day % 7
       and identical(
-        batch.sales[row][k],
-        if lanes.is_scored(k, day) { lanes.sales(k, day) } else { no_sales },
+        batch.demand[row][k],
+        if lanes.is_scored(k, day) { lanes.demand(k, day) } else { blank },
       )
   } else {
     not lanes.is_scored(k, day) and not lanes.has_late_start(day)
@@ -96,8 +96,8 @@ pub proof fn finds_day(lanes: Lanes, batch: Batch, k: Int, day: Int) {
     start < batch.late_starts.size
       and batch.late_starts[start].row == row
       and identical(
-        batch.late_starts[start].sales[k],
-        if lanes.is_late(k, day) { lanes.sales(k, day) } else { no_sales },
+        batch.late_starts[start].demand[k],
+        if lanes.is_late(k, day) { lanes.demand(k, day) } else { blank },
       )
   } else {
     not lanes.is_late(k, day)
