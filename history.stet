@@ -16,7 +16,8 @@ pub const max_age = 91
 // many were sold and then there were none left.
 pub type Day = sold(u32) | sold_out(u32) | closed
 
-// The position that the day asked about would have in the history.
+// The position that the day asked about would have in the history. It's the claims' own version of
+// `DaysAhead.asked_day`, so that a slip in that one can't change them too.
 pub spec fn asked_day(history: [Day], ahead: DaysAhead) -> Int { history.size - 1 + ahead.count }
 
 // How many days before the day asked about the product was last on sale on that weekday, if it ever
@@ -28,7 +29,7 @@ pub fn weekday_age(history: [Day], ahead: DaysAhead) -> Size? {
     was_last_open(history, days, ahead) and (days <= 91) == was_open_lately(history, ahead)
   }
 
-  asked = ahead.day_after(history.size)
+  asked = ahead.asked_day(history.size)
   for days in week..=asked by week {
     if history[asked - days] is not :closed { return days }
   }
@@ -79,7 +80,7 @@ pub fn trend_steps(history: [Day], ahead: DaysAhead) -> Size {
   claim result == steps_to(history, ahead.count)
 
   var steps: Size = 1
-  for day in history.size..ahead.day_after(history.size) {
+  for day in history.size..ahead.asked_day(history.size) {
     if day >= week and history[day - week] is not :closed { steps += 1 }
   }
 
@@ -126,7 +127,7 @@ pub spec fn exact_most_sold(history: [Day], first: Int, end: Int) -> u32 {
 pub fn most_sold_lately(history: [Day], ahead: DaysAhead) -> u32 {
   claim result == exact_most_sold(history, max(0, asked_day(history, ahead) - 91), history.size)
 
-  first = max(0, ahead.day_after(history.size) - max_age)
+  first = max(0, ahead.asked_day(history.size) - max_age)
   var most: u32 = 0
   for at in first..history.size {
     if history[at] is :sold(units) | :sold_out(units) { most = max(most, units) }

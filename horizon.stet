@@ -22,4 +22,7 @@ pub fn DaysAhead.new(count: Int) -> DaysAhead fails InvalidDaysAhead {
 }
 
 // The position that the day asked about would have, in a history of this many days.
-pub fn DaysAhead.day_after(self, days: Size) -> Int { days + @count - 1 }
+pub fn DaysAhead.asked_day(self, days: Size) -> Int { days + @count - 1 }
+
+// The old name of `asked_day`. Users can call it, so it's kept for their programs to still build.
+pub fn DaysAhead.day_after(self, days: Size) -> Int { @asked_day(days) }

@@ -8,5 +8,10 @@ test "any other number is refused" {
   expect DaysAhead(count) fails InvalidDaysAhead { .. }
 }
 
+test "tomorrow is the position after a history's last, by either name" {
+  expect tomorrow.asked_day(14) == 14 and DaysAhead(7).asked_day(14) == 20
+  expect tomorrow.day_after(14) == 14 and DaysAhead(7).day_after(14) == 20
+}
+
 expect DaysAhead(1) == tomorrow
 expect "{InvalidDaysAhead { count: 8 }}" == "the days ahead must be from 1 to 7, not 8"

@@ -31,7 +31,7 @@ pub data Target { weekday: Weekday, steps: Row }
 pub spec fn Target.is_for(self, batch: Batch, k: Int, history: [Day], ahead: DaysAhead) -> Bool {
   require 0 <= k < width
 
-  @weekday == ahead.day_after(batch.days) % week
+  @weekday == ahead.asked_day(batch.days) % week
     and identical(@steps[k], F32(steps_to(history, ahead.count)))
 }
 
@@ -48,7 +48,7 @@ pub fn Target.new(
 
   var steps = [F32(0); width]
   for k, product in products { steps[k] = F32(trend_steps(histories[product], ahead)) }
-  Target { weekday: ahead.day_after(batch.days) % week, steps }
+  Target { weekday: ahead.asked_day(batch.days) % week, steps }
 }
 
 pub simd fn smooth(batch: Batch, gains: Trials, target: Target, edit results: Results) {

@@ -34,7 +34,7 @@ pub fn order_for(product: Product, forecast: Forecast, ahead: DaysAhead) -> Orde
 fn recent_misses(history: [Day], shares: Gains, ahead: DaysAhead) -> List<F32> {
   claim identical(result, model.recent_misses(history, shares, ahead))
 
-  asked_weekday = ahead.day_after(history.size) % week
+  asked_weekday = ahead.asked_day(history.size) % week
   var level: F32 = 0.0, trend: F32 = 0.0, seasons: [F32?; week] = [none; week]
   var all = List<F32>(), same_weekday = List<F32>()
   for at, units in demand.of_days(history) {
