@@ -11,6 +11,7 @@ part proofs/bakery
 
 import parallel
 import ./batch { Batch, width }
+import ./flags
 import ./history as sales
 import ./horizon
 import ./lanes { Target }
@@ -277,24 +278,7 @@ pub fn order_all(
 
   forecasts =
     forecast_all(parallel.map(products, product => copy product.history), candidates, ahead)
-  parallel.filled_by(products.size, at => order_outcome(products[at], forecasts[at], ahead))
-}
-
-// allow(slow-guard): its `require` stops reading once a history is long enough.
-fn order_outcome(product: Product, answer: Outcome, ahead: DaysAhead) -> OrderOutcome {
-  // Every user's release would have to prove a `proved require` again, and with it most of what
-  // `forecast_all` claims, which fails outside this package. `must not panic` proves this one here.
-  require answer is not :fitted(_) or sales.missing_days(product.history) == 0
-  claim identical(model.carried_by(result), answer)
-  claim if result is :ordered(order) { model.is_order_for(product, order, ahead) }
-
-  match answer {
-    :fitted(forecast) => :ordered(trays.order_for(product, forecast, ahead))
-    :too_short(days) => :too_short(days)
-    :unseen_weekday => :unseen_weekday
-    :stale(days) => :stale(days)
-    :unstable => :unstable
-  }
+  parallel.filled_by(products.size, at => trays.order_outcome(products[at], forecasts[at], ahead))
 }
 
 // No floor of this product's is above the error that it stands for, in any batch that these
@@ -351,7 +335,7 @@ fn batch_outcomes(
       keeps_rules(histories, products[done], candidates, all[done], ahead)
     }
 
-    all[lane] = outcome(histories[product], fits[lane], candidates, ahead)
+    all[lane] = flags.outcome_of(histories[product], fits[lane], candidates, ahead)
     spec fit = fits[lane]
     proof fit_keeps_rules(
       histories,
@@ -368,36 +352,4 @@ fn batch_outcomes(
   }
 
   all
-}
-
-// A fit is wild if its units or its typical error is more than this many times the largest sales.
-const wild_ratio: F32 = 3.0
-
-// Whether an amount is over the limit of every day's real sales. The last few usually settle it.
-fn is_too_large(history: [Day], amount: F32) -> Bool {
-  claim result == model.is_too_large(history, amount)
-
-  for day in reverse history {
-    if day is :sold(units) | :sold_out(units) and amount <= wild_ratio * F32(units) { return false }
-  }
-
-  amount > 0.0
-}
-
-fn outcome(history: [Day], fit: search.Fit, candidates: [Settings], ahead: DaysAhead) -> Outcome {
-  proved require fit.candidate < candidates.size
-  claim comes_from(history, fit, candidates, result, ahead)
-
-  missing = sales.missing_days(history)
-  if missing > 0 { return :too_short(missing) }
-  age = sales.weekday_age(history, ahead) else return :unseen_weekday
-  if age > sales.max_age { return :stale(age) }
-  if not (fit.squared_error.is_finite() and fit.units.is_finite()) { return :unstable }
-
-  // A falling trend can carry the model below zero.
-  units = if fit.units > 0.0 { fit.units } else { 0.0 }
-  typical_error = (fit.squared_error / F32(fit.scored_days)).sqrt()
-  if is_too_large(history, units) or is_too_large(history, typical_error) { return :unstable }
-
-  :fitted(Forecast { units, typical_error, settings: candidates[fit.candidate] })
 }

@@ -1,10 +1,10 @@
 // Turns a product's forecast into trays, with a margin from the misses that its settings made.
 import ./demand { closed }
-import ./history { Day, most_sold_lately, scored_among_first, week }
+import ./history { Day, missing_days, most_sold_lately, scored_among_first, week }
 import ./horizon { DaysAhead }
 import ./model
-import ./order { Count, Cover, Order, Product }
-import ./outcome { Forecast }
+import ./order { Count, Cover, Order, OrderOutcome, Product }
+import ./outcome { Forecast, Outcome }
 import ./smoothing { Gains, gains }
 
 // A margin goes by this many of the latest misses at most.
@@ -13,8 +13,25 @@ const max_misses = 52
 // A weekday with fewer misses than this goes by those of all weekdays.
 const min_weekday_misses = 13
 
-// The forecast has to be the product's own, for the same days ahead.
-pub fn order_for(product: Product, forecast: Forecast, ahead: DaysAhead) -> Order {
+// The answer has to be the product's own, for the same days ahead. A flag is passed on as it is.
+// allow(slow-guard): its `require` stops reading once a history is long enough.
+pub fn order_outcome(product: Product, answer: Outcome, ahead: DaysAhead) -> OrderOutcome {
+  // Every user's release would have to prove a `proved require` again, and with it most of what
+  // `forecast_all` claims, which fails outside this package. `must not panic` proves this one here.
+  require answer is not :fitted(_) or missing_days(product.history) == 0
+  claim identical(model.carried_by(result), answer)
+  claim if result is :ordered(order) { model.is_order_for(product, order, ahead) }
+
+  match answer {
+    :fitted(forecast) => :ordered(order_for(product, forecast, ahead))
+    :too_short(days) => :too_short(days)
+    :unseen_weekday => :unseen_weekday
+    :stale(days) => :stale(days)
+    :unstable => :unstable
+  }
+}
+
+fn order_for(product: Product, forecast: Forecast, ahead: DaysAhead) -> Order {
   proved require scored_among_first(product.history, product.history.size) > 0
   claim identical(result.forecast, forecast) and model.is_order_for(product, result, ahead)
 

@@ -20,38 +20,6 @@ spec fn keeps_rules(
     }
 }
 
-// What `outcome` makes of a fit.
-spec fn comes_from(
-  history: [Day],
-  fit: search.Fit,
-  candidates: [Settings],
-  answer: Outcome,
-  ahead: DaysAhead,
-) -> Bool {
-  require fit.candidate < candidates.size
-
-  scored = sales.scored_among_first(history, history.size)
-  is_seen = sales.was_open_before(history, sales.asked_day(history, ahead) % 7, history.size)
-  typical_error = (fit.squared_error / F32(fit.scored_days)).sqrt()
-  is_stable = fit.squared_error.is_finite()
-    and fit.units.is_finite()
-    and not model.is_too_large(history, fit.units)
-    and not model.is_too_large(history, typical_error)
-  match answer {
-    :too_short(days) =>
-      scored < 7 and days == 7 - scored and history.count(day => day is not :closed) < 14
-    :unseen_weekday => scored >= 7 and not is_seen
-    :stale(days) => scored >= 7 and sales.was_last_open(history, days, ahead) and days > 91
-    :unstable => scored >= 7 and sales.was_open_lately(history, ahead) and not is_stable
-    :fitted(forecast) => scored >= 7
-      and sales.was_open_lately(history, ahead)
-      and is_stable
-      and identical(forecast.units, if fit.units > 0.0 { fit.units } else { 0.0 })
-      and identical(forecast.typical_error, typical_error)
-      and identical(forecast.settings, candidates[fit.candidate])
-  }
-}
-
 proof fn fit_keeps_rules(
   histories: [List<Day>],
   products: [Size],
@@ -81,7 +49,7 @@ proof fn fit_keeps_rules(
   require fit.scored_days == sales.scored_among_first(history, history.size)
   require fit.scored_days < 7 or fit.is_best(batch, lane, gains, gains.size, target)
   require target.is_for(batch, lane, history, ahead)
-  require comes_from(history, fit, candidates, answer, ahead)
+  require flags.comes_from(history, fit, candidates, answer, ahead)
 
   claim keeps_rules(histories, products[lane], candidates, answer, ahead)
 
