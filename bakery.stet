@@ -10,6 +10,7 @@ must not panic
 part proofs/bakery
 
 import parallel
+import ./assumption { can_trust_search }
 import ./batch { Batch, width }
 import ./flags
 import ./history as sales
@@ -174,11 +175,11 @@ pub fn forecast_all(
     }
   }
 
-  // If a product's floors hold, no settings fit it better than its own, a tie goes to the first,
-  // it's that fit which is judged wild or not, and its outcome is just what the plain version gives
-  // it alone. A short list has no floors.
+  // With up to 24 settings, or if its floors hold, no settings fit a product better than its own, a
+  // tie goes to the first, it's that fit which is judged wild or not, and its outcome is just what
+  // the plain version gives it alone.
   claim every at, history in histories {
-    if candidates.size <= 24 or floors_hold(histories, at, candidates) {
+    if can_trust_search(histories, at, candidates) {
       model.has_best_settings(history, candidates, result[at], ahead)
         and identical(result[at], plain.forecast(history, candidates, ahead))
     }
@@ -269,9 +270,10 @@ pub fn order_all(
     }
   }
 
-  // So if a product's floors hold, its whole answer is what the plain version gives it alone.
+  // So with up to 24 settings, or if its floors hold, a product's whole answer is what the plain
+  // version gives it alone.
   claim every at, product in products {
-    if candidates.size <= 24 or floors_hold(histories, at, candidates) {
+    if can_trust_search(histories, at, candidates) {
       identical(result[at], plain.order(product, candidates, ahead))
     }
   }
@@ -279,35 +281,6 @@ pub fn order_all(
   forecasts =
     forecast_all(parallel.map(products, product => copy product.history), candidates, ahead)
   parallel.filled_by(products.size, at => trays.order_outcome(products[at], forecasts[at], ahead))
-}
-
-// No floor of this product's is above the error that it stands for, in any batch that these
-// histories could make. FLOORS.md argues that this is always so, but it isn't proved.
-internal spec fn floors_hold(histories: [List<Day>], product: Int, candidates: [Settings]) -> Bool {
-  opaque
-
-  require 0 <= product < histories.size
-
-  gains = candidates.map(smoothing.gains)
-  every products: List<Size> {
-    if products.size <= width and products.all(each => each < histories.size) {
-      every lane in 0..products.size {
-        if products[lane] == product {
-          has_true_floors(Batch(histories, products), lane, histories[product], gains)
-        }
-      }
-    }
-  }
-}
-
-spec fn has_true_floors(batch: Batch, lane: Int, history: [Day], gains: [Gains]) -> Bool {
-  opaque
-
-  require 0 <= lane < width
-
-  every at, each in gains {
-    not (model.squared_error(history, each) < search.floor_of(batch, gains, at)[lane])
-  }
 }
 
 // The outcomes are made while the batch's histories are still in this core's cache.

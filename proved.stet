@@ -1,6 +1,7 @@
 // Rules about what a baker would expect, which don't restate the model's equations.
 part proofs/cover, proofs/waiting
 
+import ./assumption { can_trust_search }
 import ./bakery { Day, DaysAhead, Order, Outcome, Product, Settings }
 import ./demand { counts_as }
 import ./history {
@@ -50,7 +51,7 @@ pub proof fn every_day_has_the_same_fit(
   other: DaysAhead,
 ) {
   require not candidates.is_empty(), at < histories.size
-  require candidates.size <= 24 or bakery.floors_hold(histories, at, candidates)
+  require can_trust_search(histories, at, candidates)
 
   spec first = bakery.forecast_all(histories, candidates, one)[at]
   spec second = bakery.forecast_all(histories, candidates, other)[at]
@@ -86,8 +87,7 @@ pub proof fn asking_early_keeps_the_forecast(
 ) {
   require not candidates.is_empty(), at < early.size, at < late.size
   require asks_weekly_product_again(early[at], far, late[at], near)
-  require candidates.size <= 24
-    or (bakery.floors_hold(early, at, candidates) and bakery.floors_hold(late, at, candidates))
+  require can_trust_search(early, at, candidates), can_trust_search(late, at, candidates)
   claim identical(
     bakery.forecast_all(early, candidates, far)[at],
     bakery.forecast_all(late, candidates, near)[at],
@@ -117,9 +117,8 @@ pub proof fn asking_early_keeps_the_order(
 
   require now.cover == was.cover, now.tray_size == was.tray_size, now.max_trays == was.max_trays
   require asks_weekly_product_again(was.history, far, now.history, near)
-  require candidates.size <= 24
-    or (bakery.floors_hold(early_sales, at, candidates)
-      and bakery.floors_hold(late_sales, at, candidates))
+  require can_trust_search(early_sales, at, candidates)
+  require can_trust_search(late_sales, at, candidates)
 
   claim identical(
     bakery.order_all(early, candidates, far)[at],

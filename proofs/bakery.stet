@@ -15,7 +15,7 @@ spec fn keeps_rules(
   history = histories[product]
   model.explains(history, candidates, answer, ahead)
     and (answer is not :too_short(_) or history.count(day => day is not :closed) < 14)
-    and if candidates.size <= 24 or floors_hold(histories, product, candidates) {
+    and if can_trust_search(histories, product, candidates) {
       model.has_best_settings(history, candidates, answer, ahead)
     }
 }
@@ -42,8 +42,8 @@ proof fn fit_keeps_rules(
 
   spec history = histories[products[lane]]
 
-  require if floors_hold(histories, products[lane], candidates) {
-    has_true_floors(batch, lane, history, gains)
+  require if assumption.floors_hold(histories, products[lane], candidates) {
+    assumption.has_true_floors(batch, lane, history, gains)
   }
 
   require fit.scored_days == sales.scored_among_first(history, history.size)
@@ -80,8 +80,8 @@ proof fn fit_keeps_rules(
   model.seasons_start_when_open(history, chosen, history.size)
   model.forecast_is_finite(history, chosen, ahead)
   prove model.projection(history, chosen, ahead) is some(units) and identical(units, fit.units)
-  prove if candidates.size <= 24 { has_true_floors(batch, lane, history, gains) }
-  prove if has_true_floors(batch, lane, history, gains) {
+  prove if candidates.size <= 24 { assumption.has_true_floors(batch, lane, history, gains) }
+  prove if assumption.has_true_floors(batch, lane, history, gains) {
     model.is_first_best(history, candidates, fit.candidate)
   }
 }
@@ -110,7 +110,7 @@ proof fn rules_give_claims(
   }
 
   claim every at, history in histories {
-    if candidates.size <= 24 or floors_hold(histories, at, candidates) {
+    if can_trust_search(histories, at, candidates) {
       identical(all[at], plain.forecast(history, candidates, ahead))
     }
   }
