@@ -11,18 +11,15 @@ part proofs/bakery
 
 import parallel
 import ./assumption { can_trust_search }
-import ./batch { Batch, width }
-import ./flags
+import ./batch { width }
+import ./forecasts { batch_outcomes, keeps_rules }
 import ./history as sales
 import ./horizon
-import ./lanes { Target }
-import ./layout { Lanes }
 import ./model
 import ./order as orders
 import ./outcome as outcomes
 import ./plain
-import ./search
-import ./smoothing { Gains }
+import ./smoothing
 import ./trays
 
 // One calendar day of a product's history: `:sold(units)`, `:sold_out(units)` or `:closed`. A day
@@ -187,31 +184,31 @@ pub fn forecast_all(
 
   // A batch takes as long as its longest history, so those of like length go together. The longest
   // go first, so that the cores finish at about the same time.
-  var order = List<Size>.filled_by(histories.size, product => product)
-  order.sort_by_int(product => -histories[product].size)
+  var longest_first = List<Size>.filled_by(histories.size, product => product)
+  longest_first.sort_by_int(product => -histories[product].size)
 
   gains = candidates.map(smoothing.gains)
-  batches = parallel.filled_by(order.size.ceil_div(width), at => {
-    products = order[at * width..min(at * width + width, order.size)]
+  batches = parallel.filled_by(longest_first.size.ceil_div(width), at => {
+    products = longest_first[at * width..min(at * width + width, longest_first.size)]
     batch_outcomes(histories, products, candidates, gains, ahead)
   })
 
   prove every at, batch in batches {
-    every lane in 0..min(width, order.size - at * width) {
-      keeps_rules(histories, order[at * width + lane], candidates, batch[lane], ahead)
+    every lane in 0..min(width, longest_first.size - at * width) {
+      keeps_rules(histories, longest_first[at * width + lane], candidates, batch[lane], ahead)
     }
   }
 
   var all = List<Outcome>.filled(histories.size, :unstable)
-  for place, product in order {
-    invariant every done in order[..place] {
+  for place, product in longest_first {
+    invariant every done in longest_first[..place] {
       keeps_rules(histories, done, candidates, all[done], ahead)
     }
 
     all[product] = batches[place / width][place % width]
   }
 
-  // Every product is somewhere in `order`, so none keeps the placeholder.
+  // Every product is somewhere in `longest_first`, so none keeps the placeholder.
   prove every at in 0..histories.size { keeps_rules(histories, at, candidates, all[at], ahead) }
   proof rules_give_claims(histories, candidates, all, ahead)
   proof rules_give_limits(histories, candidates, all, ahead)
@@ -278,51 +275,6 @@ pub fn order_all(
     }
   }
 
-  forecasts =
-    forecast_all(parallel.map(products, product => copy product.history), candidates, ahead)
-  parallel.filled_by(products.size, at => trays.order_outcome(products[at], forecasts[at], ahead))
-}
-
-// The outcomes are made while the batch's histories are still in this core's cache.
-fn batch_outcomes(
-  histories: [List<Day>],
-  products: [Size],
-  candidates: [Settings],
-  gains: [Gains],
-  ahead: DaysAhead,
-) -> [Outcome; width] {
-  require products.size <= width
-  proved require every product in products { product < histories.size }
-  proved require not candidates.is_empty() and identical(gains, candidates.map(smoothing.gains))
-  claim every lane, product in products {
-    keeps_rules(histories, product, candidates, result[lane], ahead)
-  }
-
-  batch = Batch(histories, products)
-  target = Target(batch, histories, products, ahead)
-  fits = search.best_fits(batch, gains, target)
-  var all = [Outcome.unstable; width]
-  for lane, product in products {
-    // The lanes so far have their right outcomes.
-    invariant every done in 0..lane {
-      keeps_rules(histories, products[done], candidates, all[done], ahead)
-    }
-
-    all[lane] = flags.outcome_of(histories[product], fits[lane], candidates, ahead)
-    spec fit = fits[lane]
-    proof fit_keeps_rules(
-      histories,
-      products,
-      batch,
-      lane,
-      candidates,
-      gains,
-      fit,
-      all[lane],
-      ahead,
-      target,
-    )
-  }
-
-  all
+  answers = forecast_all(parallel.map(products, product => copy product.history), candidates, ahead)
+  parallel.filled_by(products.size, at => trays.order_outcome(products[at], answers[at], ahead))
 }
