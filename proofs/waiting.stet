@@ -1,10 +1,6 @@
 // Closed days at the end of a history change nothing but the steps of trend.
 part of proved
 
-spec fn adds_closed_days(late: [Day], early: [Day]) -> Bool {
-  early.size <= late.size and every at, day in late { day == (early.get(at) else :closed) }
-}
-
 proof fn counts_the_same(late: [Day], early: [Day], at: Int) {
   require adds_closed_days(late, early)
   decreases at
