@@ -209,9 +209,11 @@ pub fn forecast_all(
   }
 
   // Every product is somewhere in `longest_first`, so none keeps the placeholder.
-  prove every at in 0..histories.size { keeps_rules(histories, at, candidates, all[at], ahead) }
-  proof rules_give_claims(histories, candidates, all, ahead)
-  proof rules_give_limits(histories, candidates, all, ahead)
+  prove all_keep_rules(histories, candidates, all, ahead)
+  proof numbers_are_sound(histories, candidates, all, ahead)
+  proof numbers_stay_near_sales(histories, candidates, all, ahead)
+  proof flags_have_their_reasons(histories, candidates, all, ahead)
+  proof outcomes_match_plain(histories, candidates, all, ahead)
   all
 }
 
