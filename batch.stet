@@ -71,9 +71,12 @@ pub fn Batch.new(histories: [List<Day>], products: [Size]) -> Batch {
   batch.demand.grow_by(days, [0.0; width])
   batch.weekdays.grow_by(days, 0)
 
-  // Asking for every history's first days at once is quicker than waiting for each in turn.
+  // `read_block` only prefetches the later blocks. Asking for every history's first ones at once is
+  // quicker than waiting for each in turn.
   for product in products {
-    for ahead in 0..6 { histories[product].prefetch(12 * ahead) }
+    for line in 0..prefetched_blocks * lines_per_block {
+      histories[product].prefetch(line * days_per_line)
+    }
   }
 
   var block: Block = [[closed; width]; block_days], progress = Progress {}
@@ -144,6 +147,14 @@ pub inline fn LateStart.set_season(self, level: Row, edit season: Row) {
 
 const block_days = 32
 
+// A Day takes 5 bytes, so prefetching every 12th never skips a cache line of 64 bytes. It takes
+// three such steps to cover a block.
+const days_per_line = 12
+const lines_per_block = block_days.ceil_div(days_per_line)
+
+// A history's days are prefetched this many blocks before they're read.
+const prefetched_blocks = 2
+
 // Some days of every lane, on their way from the histories to the rows. Vector instructions can't
 // read a Day, so as little as possible is done to each before it's here.
 type Block = [[Int; width]; block_days]
@@ -185,47 +196,10 @@ simd fn read_block(
 
   claim every k in 0..width { has_lane(block, lanes, k, first, count) }
 
-  var has_edge = days_left < block_days
-  if not has_edge {
-    for lane, product in products {
-      invariant every k in 0..width {
-        if k < lane and lanes.start(k) <= first {
-          has_lane(block, lanes, k, first, count)
-        } else {
-          every day in 0..block_days { block[day][k] == (old block)[day][k] }
-        }
-      }
-
-      invariant has_edge or every k in 0..lane { lanes.start(k) <= first }
-
-      history = histories[product]
-      from = history.size - days_left
-      for ahead in 0..3 { history.prefetch(from + 2 * block_days + 12 * ahead) }
-      if from < 0 {
-        has_edge = true
-        continue
-      }
-
-      // It's quicker to look for sold-out days first than to branch on each day.
-      days = history[from..from + block_days]
-      if days.count(day => day is :sold_out(_)) > 0 {
-        spec was = block
-        for day in 0..block_days {
-          invariant is_read_to(block, lanes, lane, first, day) and keeps_others(block, was, lane)
-
-          proof counts_next_day(block, lanes, lane, first, day)
-          block[day][lane] = count_day(block, lane, day, days[day])
-        }
-      } else {
-        for day in 0..block_days { block[day][lane] = units_or_closed(days[day]) }
-      }
-    }
-  }
-
-  if not has_edge { return }
   for lane, product in products {
+    // The lanes before this one are read, and the rest are as they were.
     invariant every k in 0..width {
-      if k < lane or (lanes.start(k) <= first and days_left >= block_days) {
+      if k < lane {
         has_lane(block, lanes, k, first, count)
       } else {
         every day in 0..block_days { block[day][k] == (old block)[day][k] }
@@ -234,12 +208,36 @@ simd fn read_block(
 
     history = histories[product]
     from = history.size - days_left
-    if from >= 0 and days_left >= block_days { continue }
-    spec was = block
-    for day in max(0, -from)..min(block_days, days_left) {
-      invariant is_read_to(block, lanes, lane, first, day) and keeps_others(block, was, lane)
+    for line in 0..lines_per_block {
+      history.prefetch(from + prefetched_blocks * block_days + line * days_per_line)
+    }
 
-      block[day][lane] = count_day(block, lane, day, history[from + day])
+    spec was = block
+    fills_block = from >= 0 and days_left >= block_days
+    if not fills_block {
+      // This loop would do for any block. The two below are only there for speed, since their fixed
+      // length lets them be unrolled.
+      for day in max(0, -from)..min(block_days, days_left) {
+        invariant is_read_to(block, lanes, lane, first, day) and keeps_others(block, was, lane)
+
+        block[day][lane] = count_day(block, lane, day, history[from + day])
+      }
+
+      continue
+    }
+
+    // It's quicker to look for sold-out days first than to branch on each day, and `count` is
+    // quicker than `any`, as it has no branch either.
+    days = history[from..from + block_days]
+    if days.count(day => day is :sold_out(_)) > 0 {
+      for day in 0..block_days {
+        invariant is_read_to(block, lanes, lane, first, day) and keeps_others(block, was, lane)
+
+        proof counts_next_day(block, lanes, lane, first, day)
+        block[day][lane] = count_day(block, lane, day, days[day])
+      }
+    } else {
+      for day in 0..block_days { block[day][lane] = units_or_closed(days[day]) }
     }
   }
 }
