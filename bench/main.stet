@@ -7,48 +7,52 @@ import ../horizon { DaysAhead, tomorrow }
 import ../plain
 import ./chain
 import ./made_up
+import ./timing { timed }
 
-// Returns whether the two versions agree.
-fn compare(
+// Times both versions, and returns whether they agree. It also prints how many of the answers
+// aren't flags, since a run of nothing but flags would compare no numbers.
+fn compare<T: Owned + Equal + Shown>(
+  title: Str,
+  fast: fn() -> List<T>,
+  slow: fn() -> List<T>,
+  has_numbers: fn(T) -> Bool,
+) -> Bool {
+  (answers, time) = timed(fast)
+  (expected, plain_time) = timed(slow)
+  times = "{time.ms()} ms, plain {plain_time.ms()} ms"
+  Console.print("{title}: {times}, {answers.count(has_numbers)} of {answers.size} not flagged")
+
+  for product, answer in answers {
+    if answer != expected[product] {
+      Console.print("product {product} got {answer}, and not {expected[product]}")
+      return false
+    }
+  }
+
+  answers.size == expected.size
+}
+
+fn forecasts_agree(
   title: Str,
   histories: [List<bakery.Day>],
   candidates: [bakery.Settings] = bakery.default_grid,
   ahead: DaysAhead = tomorrow,
 ) -> Bool {
-  start = Clock.monotonic()
-  outcomes = bakery.forecast_all(histories, candidates, ahead)
-  middle = Clock.monotonic()
-  expected = plain.forecast_all(histories, candidates, ahead)
-  end = Clock.monotonic()
-
-  fitted = outcomes.count(outcome => outcome is :fitted(_))
-  times = "{(middle - start).ms()} ms, plain {(end - middle).ms()} ms"
-  Console.print("{title}: {times}, {fitted} of {histories.size} fitted")
-  are_same(outcomes, expected)
+  compare(
+    title,
+    () => bakery.forecast_all(histories, candidates, ahead),
+    () => plain.forecast_all(histories, candidates, ahead),
+    answer => answer is :fitted(_),
+  )
 }
 
-fn compare_orders(title: Str, products: [bakery.Product], ahead: DaysAhead = tomorrow) -> Bool {
-  start = Clock.monotonic()
-  outcomes = bakery.order_all(products, ahead: ahead)
-  middle = Clock.monotonic()
-  expected = plain.order_all(products, bakery.default_grid, ahead)
-  end = Clock.monotonic()
-
-  ordered = outcomes.count(outcome => outcome is :ordered(_))
-  times = "{(middle - start).ms()} ms, plain {(end - middle).ms()} ms"
-  Console.print("{title}: {times}, {ordered} of {products.size} ordered")
-  are_same(outcomes, expected)
-}
-
-fn are_same<T: Equal + Shown>(outcomes: [T], expected: [T]) -> Bool {
-  for product, outcome in outcomes {
-    if outcome != expected[product] {
-      Console.print("product {product} got {outcome}, and not {expected[product]}")
-      return false
-    }
-  }
-
-  outcomes.size == expected.size
+fn orders_agree(title: Str, products: [bakery.Product], ahead: DaysAhead = tomorrow) -> Bool {
+  compare(
+    title,
+    () => bakery.order_all(products, ahead: ahead),
+    () => plain.order_all(products, bakery.default_grid, ahead),
+    answer => answer is :ordered(_),
+  )
 }
 
 fn sizes_asked_for() -> (Size, Size)? {
@@ -93,16 +97,16 @@ fn main() -> u8 {
   for edit history in odd_sold_out { made_up.sell_out(edit rng, edit history, rng.float()) }
   odd_products = odd_sold_out.map(history => made_up.product(edit rng, history))
 
-  agree = compare("full histories", full)
-    and compare("mixed lengths", mixed)
-    and compare("a chain's shop", shop)
-    and compare("odd sales", odd)
-    and compare("odd sales, wide grid", odd[..products / 20], wide)
-    and compare("standing orders, wide grid", standing, wide)
-    and compare_orders("a shop's orders", sold_out_shop)
-    and compare_orders("odd sales' orders", odd_products)
-    and compare("full histories, 7 days ahead", full, ahead: DaysAhead(7))
-    and compare("odd sales, 2 days ahead", odd, ahead: DaysAhead(2))
-    and compare_orders("a shop's orders, 4 days ahead", sold_out_shop, DaysAhead(4))
+  agree = forecasts_agree("full histories", full)
+    and forecasts_agree("mixed lengths", mixed)
+    and forecasts_agree("a chain's shop", shop)
+    and forecasts_agree("odd sales", odd)
+    and forecasts_agree("odd sales, wide grid", odd[..products / 20], wide)
+    and forecasts_agree("standing orders, wide grid", standing, wide)
+    and orders_agree("a shop's orders", sold_out_shop)
+    and orders_agree("odd sales' orders", odd_products)
+    and forecasts_agree("full histories, 7 days ahead", full, ahead: DaysAhead(7))
+    and forecasts_agree("odd sales, 2 days ahead", odd, ahead: DaysAhead(2))
+    and orders_agree("a shop's orders, 4 days ahead", sold_out_shop, DaysAhead(4))
   if agree { 0 } else { 1 }
 }

@@ -6,30 +6,17 @@
 import random
 import ../bakery
 import ./chain
+import ./timing { timed }
 
-fn add_to_digest(digest: u64, outcome: Str) -> u64 {
-  var next = digest
-  for byte in outcome.bytes { next = (next ^ u64(byte)) *% 0x100_0000_01b3 }
-  next
-}
+// The time that the calls have taken so far, and a digest of their answers.
+type Totals { spent: Duration = 0s, digest: u64 = 0 }
 
-// Each of these makes up a shop and makes its call, and returns how long the call took.
-fn forecast_shop(edit rng: random.Rng, edit digest: u64) -> Duration {
-  histories = chain.shop(edit rng, 2000)
-  start = Clock.monotonic()
-  outcomes = bakery.forecast_all(histories)
-  spent = Clock.monotonic() - start
-  for outcome in outcomes { digest = add_to_digest(digest, "{outcome}") }
-  spent
-}
-
-fn order_shop(edit rng: random.Rng, edit digest: u64) -> Duration {
-  products = chain.sold_out_shop(edit rng, 2000)
-  start = Clock.monotonic()
-  outcomes = bakery.order_all(products)
-  spent = Clock.monotonic() - start
-  for outcome in outcomes { digest = add_to_digest(digest, "{outcome}") }
-  spent
+fn Totals.add_call<T: Owned + Shown>(edit self, call: fn() -> List<T>) {
+  (answers, time) = timed(call)
+  @spent += time
+  for answer in answers {
+    for byte in "{answer}".bytes { @digest = (@digest ^ u64(byte)) *% 0x100_0000_01b3 }
+  }
 }
 
 data Run { shops: Size = 300, is_orders: Bool = false }
@@ -50,15 +37,17 @@ fn main() -> u8 {
     return 2
   }
 
-  var rng = random.new(1), spent = 0s, digest: u64 = 0
+  var rng = random.new(1), totals = Totals {}
   for _ in 0..run.shops {
-    spent += if run.is_orders {
-      order_shop(edit rng, edit digest)
+    if run.is_orders {
+      products = chain.sold_out_shop(edit rng, 2000)
+      totals.add_call(() => bakery.order_all(products))
     } else {
-      forecast_shop(edit rng, edit digest)
+      histories = chain.shop(edit rng, 2000)
+      totals.add_call(() => bakery.forecast_all(histories))
     }
   }
 
-  Console.print("{run.shops} shops: {spent.ms()} ms, digest {digest.hex(16)}")
+  Console.print("{run.shops} shops: {totals.spent.ms()} ms, digest {totals.digest.hex(16)}")
   0
 }

@@ -14,10 +14,10 @@ for flag in "" --no-avx512; do
   "$work/bench" > "$work/report" || { cat "$work/report"; exit 1; }
   cat "$work/report"
 
-  ms=$(sed -n 's/^full histories: \([0-9]*\) ms,.* of 2000 fitted$/\1/p' "$work/report")
+  ms=$(sed -n 's/^full histories: \([0-9]*\) ms,.* of 2000 not flagged$/\1/p' "$work/report")
   test "$ms" -lt 5000
 
-  ms=$(sed -n 's/^full histories, 7 days ahead: \([0-9]*\) ms,.* of 2000 fitted$/\1/p' "$work/report")
+  ms=$(sed -n 's/^full histories, 7 days ahead: \([0-9]*\) ms,.* of 2000 not flagged$/\1/p' "$work/report")
   test "$ms" -lt 5000
 done
 
