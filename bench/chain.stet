@@ -6,10 +6,16 @@ import ./made_up
 
 pub const two_years = 730
 
-// Returns the histories of one shop's products. The shop closes for about ten holidays a year, and
-// one shop in three on a weekday too. Four products in five go back for the whole two years.
+// Returns the histories of one shop's products. One shop in three closes on a weekday, which may be
+// tomorrow's. The nightly run's digests rest on the order of the random draws here and below.
 pub fn shop(edit rng: random.Rng, products: Size) -> List<List<Day>> {
-  day_off = if rng.chance(1.0 / 3.0) { rng.below(7) } else { -1 }
+  day_off: Int? = if rng.chance(1.0 / 3.0) { rng.below(7) } else { none }
+  shop_with(edit rng, products, day_off)
+}
+
+// The shop closes for about ten holidays a year, besides any weekday off. Four products in five go
+// back for the whole two years.
+pub fn shop_with(edit rng: random.Rng, products: Size, day_off: Int?) -> List<List<Day>> {
   is_open = List.filled_by(two_years, day => day % 7 != day_off and not rng.chance(10.0 / 365.0))
   List.filled_by(products, _ => {
     days = if rng.chance(0.8) { two_years } else { rng.between(3, two_years - 1) }
@@ -19,9 +25,8 @@ pub fn shop(edit rng: random.Rng, products: Size) -> List<List<Day>> {
   })
 }
 
-// The same, as products to order, and with a fifth of their open days sold out.
-pub fn sold_out_shop(edit rng: random.Rng, products: Size) -> List<Product> {
-  var histories = shop(edit rng, products)
+// Makes a shop's histories into products to order, with a fifth of their open days sold out.
+pub fn sold_out_products(edit rng: random.Rng, take histories: List<List<Day>>) -> List<Product> {
   for edit history in histories { made_up.sell_out(edit rng, edit history, 0.2) }
   histories.map(history => made_up.product(edit rng, history))
 }

@@ -92,10 +92,15 @@ fn main() -> u8 {
   weights: List<bakery.Weight> = [0.0, 0.01, 0.05, 0.1, 0.3, 0.5, 0.7, 0.9, 1.0]
   wide = bakery.grid(weights, weights, weights)
 
-  sold_out_shop = chain.sold_out_shop(edit rng, products)
+  other_shop = chain.shop(edit rng, products)
+  sold_out_shop = chain.sold_out_products(edit rng, other_shop)
   var odd_sold_out = copy odd[..products / 4]
   for edit history in odd_sold_out { made_up.sell_out(edit rng, edit history, rng.float()) }
   odd_products = odd_sold_out.map(history => made_up.product(edit rng, history))
+
+  // A shop whose day off is tomorrow would get nothing but flags, so this one has none.
+  daily_histories = chain.shop_with(edit rng, products, day_off: none)
+  daily_shop = chain.sold_out_products(edit rng, daily_histories)
 
   agree = forecasts_agree("full histories", full)
     and forecasts_agree("mixed lengths", mixed)
@@ -103,7 +108,7 @@ fn main() -> u8 {
     and forecasts_agree("odd sales", odd)
     and forecasts_agree("odd sales, wide grid", odd[..products / 20], wide)
     and forecasts_agree("standing orders, wide grid", standing, wide)
-    and orders_agree("a shop's orders", sold_out_shop)
+    and orders_agree("a shop's orders", daily_shop)
     and orders_agree("odd sales' orders", odd_products)
     and forecasts_agree("full histories, 7 days ahead", full, ahead: DaysAhead(7))
     and forecasts_agree("odd sales, 2 days ahead", odd, ahead: DaysAhead(2))

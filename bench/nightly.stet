@@ -39,11 +39,11 @@ fn main() -> u8 {
 
   var rng = random.new(1), totals = Totals {}
   for _ in 0..run.shops {
+    histories = chain.shop(edit rng, 2000)
     if run.is_orders {
-      products = chain.sold_out_shop(edit rng, 2000)
+      products = chain.sold_out_products(edit rng, histories)
       totals.add_call(() => bakery.order_all(products))
     } else {
-      histories = chain.shop(edit rng, 2000)
       totals.add_call(() => bakery.forecast_all(histories))
     }
   }

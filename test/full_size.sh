@@ -19,6 +19,9 @@ for flag in "" --no-avx512; do
 
   ms=$(sed -n 's/^full histories, 7 days ahead: \([0-9]*\) ms,.* of 2000 not flagged$/\1/p' "$work/report")
   test "$ms" -lt 5000
+
+  # A flag has no numbers to compare, so most of each run's answers have to be real ones.
+  awk '$(NF - 4) * 2 <= $(NF - 2) { print "mostly flags: " $0; exit 1 }' "$work/report"
 done
 
 stet build bench/nightly.stet -o "$work/nightly"
