@@ -359,7 +359,7 @@ test "waiting through a product's usual closed days doesn't change its order" (
     == bakery.order_all([late], ahead: DaysAhead(ahead.count - wait))
 }
 
-// --- What sales can't tell it, which README.md warns of ---
+// --- The limits that README.md warns of ---
 
 test "a product that sells out at 0 stays at no trays, until someone bakes one anyway" {
   history = sold_for(14, 0) + sold_out_for(364, 0)
