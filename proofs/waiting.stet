@@ -83,8 +83,10 @@ proof fn projects_the_same(
   fits_the_same(late, early, shares, late.size)
   sells_the_same(late, early, late.size)
 
-  // Both calls take a single step of trend.
+  // The early call takes a single step of trend.
   takes_one_step(early, far, far.count)
+
+  // So does the late one, which is why their forecasts match.
   takes_one_step(late, near, near.count)
 }
 
